@@ -1,0 +1,86 @@
+// The balance of the water that enters and leaves the dryer, and the outlet humidity that follows.
+// It's worked out in whole numbers, and each step rounds toward damper air.
+import ./air { Millipascals, water_to_air_mass }
+import ./units {
+  AirRate, Celsius, FeedRate, Hectopascals, Number, Percent, PowderMoisture, Solids, WeatherCelsius,
+}
+
+// One reading from each sensor.
+pub data Conditions {
+  feed: FeedRate,
+  solids: Solids,
+  airflow: AirRate,
+  outlet_temperature: Celsius,
+  weather_temperature: WeatherCelsius,
+  weather_humidity: Percent,
+  pressure: Hectopascals,
+}
+
+// A mass flow, in mg/h.
+pub type Flow = Int where 0 <= it <= 10_000_000_000_000
+
+pub data Water { in_feed: Flow, in_air: Flow, out_powder: Flow, out_air: Flow }
+
+// All that the outlet humidity depends on, apart from the feed rate.
+pub data Dryer {
+  dry_air: Flow,
+  air_water: Flow,
+  solids: Solids,
+  powder_moisture: PowderMoisture,
+  pressure: Hectopascals,
+  outlet_saturation: Millipascals,
+} where dry_air > 0 and air_water <= 5_000_000_000_000
+
+pub fn Dryer.new(conditions: Conditions, powder_moisture: PowderMoisture) -> Dryer {
+  claim result.dry_air + result.air_water == conditions.airflow.units * 10_000
+
+  share = air.water_share(
+    conditions.weather_temperature, conditions.weather_humidity, conditions.pressure,
+  )
+  air_water = (conditions.airflow.units * share).ceil_div(100)
+  Dryer {
+    dry_air: conditions.airflow.units * 10_000 - air_water,
+    air_water,
+    solids: conditions.solids,
+    powder_moisture,
+    pressure: conditions.pressure,
+    outlet_saturation: air.saturation_pressure(conditions.outlet_temperature),
+  }
+}
+
+pub fn Dryer.water(self, feed: FeedRate) -> Water {
+  // All the water that enters the dryer leaves it.
+  claim result.in_feed + result.in_air == result.out_powder + result.out_air
+
+  // Drying never takes water out of the air.
+  claim result.out_air >= result.in_air
+
+  // Hundredths of a kg/h, times hundredths of a percent, are mg/h.
+  solids = feed.units * @solids.units
+  in_feed = feed.units * 10_000 - solids
+  powder = solids * 10_000 / (10_000 - @powder_moisture.units)
+  evaporated = feed.units * 10_000 - powder
+  Water {
+    in_feed,
+    in_air: @air_water,
+    out_powder: powder - solids,
+    out_air: @air_water + evaporated,
+  }
+}
+
+// Returns the relative humidity of the outlet air, in percent. It's over 100 if that air couldn't
+// carry the water.
+pub fn Dryer.outlet_humidity(self, feed: FeedRate) -> Number {
+  // The vapor's share of the pressure is its share of the molecules.
+  vapor = i128(@water(feed).out_air) * 1000
+  molecules = vapor + i128(@dry_air) * water_to_air_mass
+  pressure = i128(@pressure.units) * 1000
+  numerator = vapor * pressure * 10_000
+  denominator = molecules * @outlet_saturation
+  Number.units(Int((numerator + denominator - 1) / denominator))
+}
+
+// Returns the grams of water that leave with each kilogram of dry air.
+pub fn Dryer.outlet_grams_per_kg(self, feed: FeedRate) -> F64 {
+  F64(@water(feed).out_air) / F64(@dry_air) * 1000.0
+}
