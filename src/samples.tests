@@ -1,5 +1,6 @@
 // Values that several modules' tests share.
 import ./balance { Conditions }
+import ./curve { Curve, Point }
 
 // A large dryer on an ordinary day. Its outlet air is at 13.90 %RH.
 pub const ordinary = Conditions {
@@ -11,3 +12,10 @@ pub const ordinary = Conditions {
   weather_humidity: 50,
   pressure: 1013.25,
 }
+
+pub const skim_curve: Curve = [
+  Point { temperature: 60, humidity: 30 },
+  Point { temperature: 70, humidity: 22 },
+  Point { temperature: 80, humidity: 15 },
+  Point { temperature: 95, humidity: 7.5 },
+]
