@@ -84,3 +84,41 @@ pub fn Dryer.outlet_humidity(self, feed: FeedRate) -> Number {
 pub fn Dryer.outlet_grams_per_kg(self, feed: FeedRate) -> F64 {
   F64(@water(feed).out_air) / F64(@dry_air) * 1000.0
 }
+
+pub proof fn more_feed_is_never_drier(dryer: Dryer, less: FeedRate, more: FeedRate) {
+  require less <= more
+
+  claim dryer.outlet_humidity(less) <= dryer.outlet_humidity(more)
+
+  spec solids = dryer.solids.units
+  spec dry = 10_000 - dryer.powder_moisture.units
+  powder_grows_slower(less.units, more.units, solids, dry)
+  spec drier = dryer.water(less).out_air * 1000
+  spec damper = dryer.water(more).out_air * 1000
+  prove drier <= damper
+  spec air = dryer.dry_air * water_to_air_mass
+  spec scale = dryer.pressure.units * 10_000_000
+  spec saturation = dryer.outlet_saturation
+  share_rises(drier, damper, air, scale, saturation)
+}
+
+proof fn powder_grows_slower(less: Int, more: Int, solids: Int, dry: Int) {
+  require 0 <= less <= more and 0 <= solids <= dry and dry > 0
+
+  claim more * solids * 10_000 / dry - less * solids * 10_000 / dry <= (more - less) * 10_000
+}
+
+proof fn share_rises(less: Int, more: Int, rest: Int, scale: Int, divisor: Int) {
+  require 0 <= less <= more and rest > 0 and scale > 0 and divisor > 0
+
+  claim rounded_up(less * scale, (less + rest) * divisor)
+    <= rounded_up(more * scale, (more + rest) * divisor)
+
+  spec bound = rounded_up(more * scale, (more + rest) * divisor)
+  prove more * scale <= bound * divisor * (more + rest)
+  prove less * scale <= bound * divisor * (less + rest) by { cases scale <= bound * divisor }
+}
+
+spec fn rounded_up(numerator: Int, denominator: Int) -> Int {
+  if denominator > 0 { (numerator + denominator - 1) / denominator } else { 0 }
+}

@@ -1,6 +1,7 @@
 // Values that several modules' tests share.
 import ./balance { Conditions }
 import ./curve { Curve, Point }
+import ./margin { Product }
 
 // A large dryer on an ordinary day. Its outlet air is at 13.90 %RH.
 pub const ordinary = Conditions {
@@ -19,3 +20,5 @@ pub const skim_curve: Curve = [
   Point { temperature: 80, humidity: 15 },
   Point { temperature: 95, humidity: 7.5 },
 ]
+
+pub const skim = Product { name: "Skim milk", powder_moisture: 4, curve: skim_curve }

@@ -1,0 +1,79 @@
+// How close the powder is to sticking, and the highest feed rate that keeps it under the line.
+import json { Json }
+import ./balance { Conditions, Dryer }
+import ./curve { Curve }
+import ./units { Celsius, FeedRate, Number, Percent, PowderMoisture, max_feed }
+
+pub data Product is Json { name: Name, powder_moisture: PowderMoisture, curve: Curve }
+
+pub type Name = Text where not it.is_blank(), "can't be blank"
+
+// Where the outlet air is on the curve's chart.
+pub data Position { temperature: Celsius, humidity: Number }
+
+pub data Assessment {
+  dryer: Dryer,
+  feed: FeedRate,
+  position: Position,
+  limit: Percent?,  // This is none outside the curve's range.
+}
+
+pub type WholeFeedRate = Int where 0 <= it <= max_feed
+
+pub fn assess(conditions: Conditions, product: Product) -> Assessment {
+  claim result.dryer == Dryer.new(conditions, product.powder_moisture)
+  claim result.feed == conditions.feed
+  claim result.position.humidity == result.dryer.outlet_humidity(conditions.feed)
+  claim result.limit == curve.limit_at(product.curve, conditions.outlet_temperature)
+
+  dryer = Dryer.new(conditions, product.powder_moisture)
+  temperature = conditions.outlet_temperature
+  Assessment {
+    dryer,
+    feed: conditions.feed,
+    position: Position { temperature, humidity: dryer.outlet_humidity(conditions.feed) },
+    limit: curve.limit_at(product.curve, temperature),
+  }
+}
+
+// Returns the points of relative humidity that are left. It's negative over the line.
+pub fn Assessment.margin(self) -> Number? { (try @limit) - @position.humidity }
+
+// Returns the highest whole feed rate whose outlet humidity is within `limit`, or none if the air
+// is over it with no feed at all. This searches with the function that gives the margin, so the two
+// can't disagree by a rounding.
+pub fn highest_feed(dryer: Dryer, limit: Percent) -> WholeFeedRate? {
+  claim (result is none) == (dryer.outlet_humidity(0) > limit)
+  claim if result is some(rate) {
+    dryer.outlet_humidity(FeedRate(rate)) <= limit
+      and (rate == max_feed or dryer.outlet_humidity(FeedRate(rate + 1)) > limit)
+  }
+
+  if dryer.outlet_humidity(0) > limit { return none }
+  var within = 0, over = max_feed + 1
+  while over - within > 1 {
+    invariant 0 <= within < over <= max_feed + 1
+    invariant dryer.outlet_humidity(FeedRate(within)) <= limit
+    invariant over > max_feed or dryer.outlet_humidity(FeedRate(over)) > limit
+
+    middle = (within + over) / 2
+    if dryer.outlet_humidity(FeedRate(middle)) <= limit { within = middle } else { over = middle }
+  }
+
+  within
+}
+
+// An operator who runs the suggested rate, or any lower one, isn't shown as over the line.
+pub proof fn following_the_suggestion_is_safe(now: Conditions, product: Product, feed: FeedRate) {
+  claim if assess(now, product).limit is some(limit)
+      and highest_feed(assess(now, product).dryer, limit) is some(rate)
+      and feed <= FeedRate(rate) {
+    assess(Conditions { ..now, feed }, product).margin() is some(margin) and margin >= 0
+  }
+
+  if assess(now, product).limit is some(limit)
+      and highest_feed(assess(now, product).dryer, limit) is some(rate)
+      and feed <= FeedRate(rate) {
+    balance.more_feed_is_never_drier(assess(now, product).dryer, feed, FeedRate(rate))
+  }
+}
