@@ -1,0 +1,61 @@
+// The dryer's sensors, and one line of the log: `2027-01-07T08:00:00Z,feed,10000`.
+import csv
+import time
+import ./units { AirRate, Celsius, FeedRate, Hectopascals, Number, Percent, Solids, WeatherCelsius }
+
+// A sensor goes by its case's name in the log.
+pub table Sensor      | title: Str    | unit: Str {
+  feed                | "Feed"        | "kg/h"
+  solids              | "Feed solids" | "%"
+  airflow             | "Airflow"     | "kg/h"
+  outlet_temperature  | "Outlet air"  | "°C"
+  weather_temperature | "Weather"     | "°C"
+  weather_humidity    | "Weather RH"  | "%"
+  pressure            | "Pressure"    | "hPa"
+}
+
+pub fn Sensor.accepts(self, value: Number) -> Bool {
+  match self {
+    :feed => FeedRate.of(value) is not none
+    :solids => Solids.of(value) is not none
+    :airflow => AirRate.of(value) is not none
+    :outlet_temperature => Celsius.of(value) is not none
+    :weather_temperature => WeatherCelsius.of(value) is not none
+    :weather_humidity => Percent.of(value) is not none
+    :pressure => Hectopascals.of(value) is not none
+  }
+}
+
+// `value` is none if the sensor gave something unusable. That's still a reading, so that the value
+// before it isn't trusted any longer.
+pub data Reading { sensor: Sensor, time: Moment, value: Number? }
+  where value is not some(number) or sensor.accepts(number)
+
+pub table Problem | message: Str {
+  malformed       | "it isn't time,sensor,value"
+  bad_time        | "its time isn't like 2027-01-07T08:00:00Z"
+  unknown_sensor  | "its sensor is unknown"
+  from_the_future | "its time is ahead of this clock"
+}
+
+// Returns none for a blank line or the header.
+pub fn parse(line: [u8]) -> Reading? {
+  text = line.trim().utf8_lossy()
+  if text.is_empty() { return none }
+  rows = csv.rows(text, ',') catch _ { fail Problem.malformed }
+  [cells] = rows else fail Problem.malformed
+  [time_cell, sensor_cell, ..] = cells else fail Problem.malformed
+  if time_cell.trim() == "time" and sensor_cell.trim() == "sensor" { return none }
+
+  taken = time.parse(time_cell.trim()) else fail Problem.bad_time
+  sensor = Sensor.from_name(sensor_cell.trim()) else fail Problem.unknown_sensor
+
+  // A fourth cell may be the rest of a number with a comma in it.
+  value = if cells is [_, _, value_cell] { parse_value(sensor, value_cell.trim()) } else { none }
+  Reading { sensor, time: taken, value }
+}
+
+fn parse_value(sensor: Sensor, text: Str) -> Number? {
+  value = try Number.from_float(try text.to_float(), :half_even)
+  if sensor.accepts(value) { value } else { none }
+}

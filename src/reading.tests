@@ -1,0 +1,47 @@
+const eight = Moment.from_seconds(1_799_308_800)
+
+fn value_of(sensor: Sensor, text: Str) -> Number? {
+  reading = parse("2027-01-07T08:00:00Z,{sensor.name},{text}") else panic("it's a reading")
+  reading.value
+}
+
+test "a line is a time, a sensor and a value" {
+  line = each(
+    "2027-01-07T08:00:00Z,feed,10000.5",
+    "2027-01-07T21:00:00+13:00, feed , 1.00005e4\r",
+    `"2027-01-07T08:00:00.000Z","feed","10000.499"`,
+  )
+  expect parse(line) == Reading { sensor: :feed, time: eight, value: 10_000.5 }
+}
+
+test "a blank line and the header are passed over" {
+  expect parse(each("", " \r", "time,sensor,value", "\u{feff}time,sensor,value\r")) is none
+}
+
+test "a value that isn't one number is a reading with no value" {
+  expect value_of(:feed, each("", "NaN", "inf", "Bad", "1e300", "10,000", "48,5")) is none
+}
+
+test "each sensor's range includes its ends and no more" {
+  (sensor, low, high): (Sensor, Number, Number) = each(
+    (:feed, 0, 1_000_000),
+    (:solids, 0, 80),
+    (:airflow, 1, 10_000_000),
+    (:outlet_temperature, -50, 200),
+    (:weather_temperature, -50, 60),
+    (:weather_humidity, 0, 100),
+    (:pressure, 500, 1200),
+  )
+  expect value_of(sensor, "{low}") == low and value_of(sensor, "{high}") == high
+  expect value_of(sensor, "{low - 0.01}") is none and value_of(sensor, "{high + 0.01}") is none
+}
+
+test "other lines say what's wrong with them" {
+  expect parse(each("hello", `"open,feed,1`)) fails :malformed
+  expect parse("2027-01-07T08:00:00,feed,1") fails :bad_time  // It has no zone.
+  expect parse("2027-01-07T08:00:00Z,fan,1") fails :unknown_sensor
+}
+
+test "no bytes make it panic" (start: Bool, rest: List<u8>) {
+  _ = parse(concat([if start { "2027-01-07T08:00:00Z,feed," } else { "" }, rest])) catch _ { none }
+}
