@@ -1,4 +1,4 @@
-const eight = Moment.from_seconds(1_799_308_800)
+import ./samples { eight }
 
 fn value_of(sensor: Sensor, text: Str) -> Number? {
   reading = parse("2027-01-07T08:00:00Z,{sensor.name},{text}") else panic("it's a reading")

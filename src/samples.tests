@@ -2,6 +2,7 @@
 import ./balance { Conditions }
 import ./curve { Curve, Point }
 import ./margin { Product }
+import ./reading { Reading }
 
 // A large dryer on an ordinary day. Its outlet air is at 13.90 %RH.
 pub const ordinary = Conditions {
@@ -22,3 +23,18 @@ pub const skim_curve: Curve = [
 ]
 
 pub const skim = Product { name: "Skim milk", powder_moisture: 4, curve: skim_curve }
+
+// 2027-01-07T08:00:00Z
+pub const eight = Moment.from_seconds(1_799_308_800)
+
+pub fn readings_of(conditions: Conditions, time: Moment) -> List<Reading> {
+  [
+    Reading { sensor: :feed, time, value: conditions.feed },
+    Reading { sensor: :solids, time, value: conditions.solids },
+    Reading { sensor: :airflow, time, value: conditions.airflow },
+    Reading { sensor: :outlet_temperature, time, value: conditions.outlet_temperature },
+    Reading { sensor: :weather_temperature, time, value: conditions.weather_temperature },
+    Reading { sensor: :weather_humidity, time, value: conditions.weather_humidity },
+    Reading { sensor: :pressure, time, value: conditions.pressure },
+  ]
+}

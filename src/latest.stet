@@ -1,0 +1,104 @@
+// The latest reading from each sensor, and the only way to combine them.
+import ./balance { Conditions }
+import ./reading { Problem, Reading, Sensor }
+import ./units { AirRate, Celsius, FeedRate, Hectopascals, Number, Percent, Solids, WeatherCelsius }
+
+// How far readings may be from each other, and from the clock.
+pub type Gap = Duration where 1s <= it <= 24h
+
+pub type Latest { pub readonly max_gap: Gap, pub readonly by_sensor: Map<Sensor, Reading> }
+  claim every sensor, held in @by_sensor { held.sensor == sensor }
+
+// Why there's no set of readings to work from. It names the sensor to look at.
+pub type Unusable = missing(Sensor) | faulty(Sensor) | too_old(Sensor) | too_far_ahead(Sensor)
+
+pub data Combined {
+  conditions: Conditions,
+  expires: Moment,  // After this, the oldest of the readings is too old.
+}
+
+pub fn Latest.new(max_gap: Gap) -> Latest { Latest { max_gap, by_sensor: Map() } }
+
+// Keeps the reading unless its sensor has a later one. Of two with the same time, the second wins.
+pub fn Latest.add(edit self, new: Reading, now: Moment) {
+  claim fails == (new.time - now > @max_gap)
+  claim @max_gap == old @max_gap
+
+  // If this were kept, it would shut out the sensor's true readings.
+  if new.time - now > @max_gap { fail Problem.from_the_future }
+
+  // A held reading can only be that far ahead if the clock has been set back.
+  if @by_sensor.get(new.sensor) is some(held) and new.time < held.time <= now + @max_gap { return }
+  @by_sensor[new.sensor] = new
+}
+
+// Returns what's wrong with one sensor's reading at `now`, if anything.
+pub fn Latest.fault(self, sensor: Sensor, now: Moment) -> Unusable? {
+  held = @by_sensor.get(sensor) else return :missing(sensor)
+  if held.time - now > @max_gap { return :too_far_ahead(sensor) }
+  if now - held.time > @max_gap { return :too_old(sensor) }
+  if held.value is none { return :faulty(sensor) }
+
+  // Another reading may be a little ahead of the clock.
+  if @by_sensor.any((_, other) => other.time - held.time > @max_gap) {
+    :too_old(sensor)
+  } else {
+    none
+  }
+}
+
+// Every sensor has a value, and no two of their times and the clock are more than the gap apart.
+pub spec fn Latest.is_combinable(self, now: Moment) -> Bool {
+  every sensor: Sensor {
+    @by_sensor.get(sensor) is some(held)
+      and held.value is not none
+      and (held.time.micros() - now.micros()).abs() <= @max_gap.micros()
+      and every _, other in @by_sensor {
+        (held.time.micros() - other.time.micros()).abs() <= @max_gap.micros()
+      }
+  }
+}
+
+pub fn Latest.combine(self, now: Moment) -> Combined {
+  // Readings too far apart in time are never combined, and all others are.
+  claim succeeds == @is_combinable(now)
+
+  // Each value is its own sensor's.
+  claim if succeeds {
+    @by_sensor[:feed].value == result.conditions.feed
+      and @by_sensor[:solids].value == result.conditions.solids
+      and @by_sensor[:airflow].value == result.conditions.airflow
+      and @by_sensor[:outlet_temperature].value == result.conditions.outlet_temperature
+      and @by_sensor[:weather_temperature].value == result.conditions.weather_temperature
+      and @by_sensor[:weather_humidity].value == result.conditions.weather_humidity
+      and @by_sensor[:pressure].value == result.conditions.pressure
+  }
+
+  // They can be combined from now until they expire, and no longer.
+  claim if succeeds {
+    result.expires >= now and every later: Moment {
+      if later >= now { @is_combinable(later) == (later <= result.expires) }
+    }
+  }
+
+  for sensor in Sensor.all {
+    if @fault(sensor, now) is some(fault) { fail fault }
+  }
+
+  oldest = Sensor.all.map(sensor => @by_sensor[sensor].time).min() else panic("there are sensors")
+  conditions = Conditions {
+    feed: FeedRate(@value(:feed)),
+    solids: Solids(@value(:solids)),
+    airflow: AirRate(@value(:airflow)),
+    outlet_temperature: Celsius(@value(:outlet_temperature)),
+    weather_temperature: WeatherCelsius(@value(:weather_temperature)),
+    weather_humidity: Percent(@value(:weather_humidity)),
+    pressure: Hectopascals(@value(:pressure)),
+  }
+
+  Combined { conditions, expires: oldest + @max_gap }
+}
+
+fn Latest.value(self, sensor: Sensor) -> Number {
+  @by_sensor[sensor].value else panic("a sensor with no fault has a value")
+}
