@@ -19,23 +19,30 @@ pub data Combined {
 
 pub fn Latest.new(max_gap: Gap) -> Latest { Latest { max_gap, by_sensor: Map() } }
 
+pub fn Latest.is_too_far_ahead(self, time: Moment, now: Moment) -> Bool { time - now > @max_gap }
+
 // Keeps the reading unless its sensor has a later one. Of two with the same time, the second wins.
 pub fn Latest.add(edit self, new: Reading, now: Moment) {
   claim fails == (new.time - now > @max_gap)
   claim @max_gap == old @max_gap
 
   // If this were kept, it would shut out the sensor's true readings.
-  if new.time - now > @max_gap { fail Problem.from_the_future }
+  if @is_too_far_ahead(new.time, now) { fail Problem.from_the_future }
 
   // A held reading can only be that far ahead if the clock has been set back.
-  if @by_sensor.get(new.sensor) is some(held) and new.time < held.time <= now + @max_gap { return }
+  if @by_sensor.get(new.sensor) is some(held)
+      and new.time < held.time
+      and not @is_too_far_ahead(held.time, now) {
+    return
+  }
+
   @by_sensor[new.sensor] = new
 }
 
 // Returns what's wrong with one sensor's reading at `now`, if anything.
 pub fn Latest.fault(self, sensor: Sensor, now: Moment) -> Unusable? {
   held = @by_sensor.get(sensor) else return :missing(sensor)
-  if held.time - now > @max_gap { return :too_far_ahead(sensor) }
+  if @is_too_far_ahead(held.time, now) { return :too_far_ahead(sensor) }
   if now - held.time > @max_gap { return :too_old(sensor) }
   if held.value is none { return :faulty(sensor) }
 
