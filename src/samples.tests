@@ -38,3 +38,5 @@ pub fn readings_of(conditions: Conditions, time: Moment) -> List<Reading> {
     Reading { sensor: :pressure, time, value: conditions.pressure },
   ]
 }
+
+pub const plant_json: [u8] = embed "../sample/plant.json"

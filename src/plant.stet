@@ -1,0 +1,27 @@
+// The plant's own settings: its products with their curves, and how fresh readings have to be.
+import json { Json }
+import ./latest { Gap }
+import ./margin { Name, Product }
+import ./units { Percent }
+
+pub data Plant is Json {
+  dryer: Name,
+  max_gap_seconds: GapSeconds,
+  warning_margin: Percent = 1,  // A smaller margin than this is shown as close to the line.
+  products: Products,
+}
+
+pub type GapSeconds = Int where 1 <= it <= 86_400
+
+pub type Products = List<Product>
+  where it.size >= 1, "needs at least one product",
+    has_distinct_names(it), "can't have two products with one name"
+
+fn has_distinct_names(products: [Product]) -> Bool {
+  Set.of(products.map(product => product.name)).size == products.size
+}
+
+// A misspelled setting is refused, so that it can't quietly take its default.
+pub fn parse(contents: [u8]) -> Plant { json.decode_strict<Plant>(contents) }
+
+pub fn Plant.max_gap(self) -> Gap { Gap(Duration.from_seconds(@max_gap_seconds)) }

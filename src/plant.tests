@@ -1,0 +1,27 @@
+import ./samples { plant_json, skim }
+
+// Returns what's said of the sample plant, once `from` is changed to `to`.
+fn refusal(from: Str, to: Str) -> Text {
+  _ = parse(plant_json.replace(from, to)) catch e { return "{e}" }
+  "accepted"
+}
+
+test "the sample plant is read" {
+  plant = parse(plant_json)
+  expect plant.max_gap() == 30s and plant.products.size == 3 and plant.products[0] == skim
+}
+
+test "a mistake is refused with its place and its reason" {
+  expect refusal(`"temperature": 70`, `"temperature": 60`)
+    == `"products[0].curve": must be in order of temperature, with no temperature given twice`
+  expect refusal("Whole milk", "Skim milk") == `"products": can't have two products with one name`
+  expect refusal("Whole milk", " ") == `"products[1].name": can't be blank`
+  expect refusal(`"humidity": 33`, `"humidity": 133`).contains("products[1].curve[0].humidity")
+  expect refusal(`"max_gap_seconds": 30`, `"max_gap_seconds": 0`).contains("max_gap_seconds")
+  expect refusal("warning_margin", "warning_margn").contains("warning_margn")
+}
+
+test "a plant needs a product and a gap" {
+  expect parse(`{"dryer":"D","max_gap_seconds":30,"products":[]}`) fails json.Error { .. }
+  expect refusal(`"max_gap_seconds": 30,`, "").contains("max_gap_seconds")
+}
