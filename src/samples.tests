@@ -40,3 +40,9 @@ pub fn readings_of(conditions: Conditions, time: Moment) -> List<Reading> {
 }
 
 pub const plant_json: [u8] = embed "../sample/plant.json"
+
+pub fn log_of(conditions: Conditions, time: Moment) -> Text {
+  readings_of(conditions, time)
+    .map(each_reading => "{time},{each_reading.sensor.name},{each_reading.value else 0}\n")
+    .join("")
+}
