@@ -5,6 +5,7 @@ import ./app { App }
 import ./curve
 import ./latest { Unusable }
 import ./margin { Assessment }
+import ./panels
 import ./units { Number }
 import ./watch { Status }
 
@@ -15,7 +16,19 @@ pub fn show(edit app: App) {
   ui.label(" {app.plant.dryer} · {product}", style: Style { bold: true })
   verdict(app, status)
   feed_advice(status)
-  ui.spacer()
+  ui.row(height: :fill, () => {
+    ui.column(width: :fill, () => {
+      ui.spacer()
+      panels.water_balance(status)
+    })
+
+    ui.column(width: :fixed(panels.width), () => {
+      panels.outlet_air(status)
+      panels.time_spent(app.watch.tally)
+      panels.readings(app.watch)
+    })
+  })
+
   log_notice(app)
 
   if ui.is_pressed(:char('q'), help: "quit") { ui.quit() }

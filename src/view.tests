@@ -64,3 +64,32 @@ test "lines that are skipped are counted, and the rest are used" {
   expect screen(app).contains("Skipped 2 lines. The last: its time is ahead of this clock")
   expect headlines(app)[0] == "OVER THE LINE   Margin -1.03 %RH"
 }
+
+// Whether a row of the screen has these words, however they're spaced.
+fn shows(text: Str, words: Str) -> Bool {
+  text.lines().any(row => row.words().list().join(" ").contains(words))
+}
+
+test "the panels show the outlet air, the water balance and the readings" {
+  text = screen(drying(ordinary))
+  expect shows(text, "Humidity 13.90 %RH") and shows(text, "Sticks above 15.00 %RH")
+  expect shows(text, "Water content 43.2 g/kg")
+  expect shows(text, "Airflow 140,000.00 kg/h 0s") and shows(text, "Pressure 1,013.25 hPa 0s")
+
+  // The weather's share is rounded up to 7,211 mg/kg, so it brings in 1,009.54 kg/h.
+  expect shows(text, "In feed 5,200 air 1,010") and shows(text, "Out powder 200 air 6,010")
+}
+
+test "outside the curve the humidity is still shown, but no limit" {
+  text = screen(drying(Conditions { ..ordinary, outlet_temperature: 100 }))
+  expect shows(text, "Humidity 6.50 %RH") and shows(text, "Sticks above unknown")
+}
+
+test "old readings are marked, and nothing that came from them is left" {
+  var app = drying(Conditions { ..ordinary, feed: 12_000 })
+  app.update("2027-01-07T08:01:35Z,pressure,oops\n", eight + 95s)
+  text = screen(app)
+  expect shows(text, "Feed ! 12,000.00 kg/h 95s") and shows(text, "Pressure ! bad hPa 0s")
+  expect shows(text, "Humidity unknown") and not shows(text, "Out powder")
+  expect shows(text, "Over the line 0:00:30") and shows(text, "Unknown 0:01:05")
+}

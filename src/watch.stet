@@ -9,9 +9,11 @@ pub data Tally { under: Duration = 0s, over: Duration = 0s, unknown: Duration = 
 
 pub type Status = no_product | unusable(Unusable) | assessed(Assessment, expires: Moment)
 
-pub fn Status.margin(self) -> Number? {
-  if self is :assessed(assessment, _) { assessment.margin() } else { none }
+pub fn Status.assessment(self) -> Assessment? {
+  if self is :assessed(assessment, _) { assessment } else { none }
 }
+
+pub fn Status.margin(self) -> Number? { (try @assessment()).margin() }
 
 pub type Watch {
   pub readonly now: Moment,  // The tally goes up to this time.
