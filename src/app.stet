@@ -5,18 +5,37 @@ import ./watch { Watch }
 
 pub data Skipped { count: Int, last_reason: Problem }
 
+// `highlighted` is a position in the plant's list of products.
+pub type Dialog = products(highlighted: Size) | confirm_reset
+
 pub data App {
   plant: Frozen<Plant>,
   watch: Watch,
   skipped: Skipped? = none,
   log_failure: Text? = none,
+  dialog: Dialog? = none,
 }
 
-// `product` is a position in the plant's list.
+// `product` is a position in the plant's list. If there's none, the operator is asked first.
 pub fn App.new(plant: Plant, product: Size?, now: Moment) -> App {
   var app = App { plant: Frozen.of(plant), watch: Watch.new(plant.max_gap(), now) }
-  if product is some(chosen) { app.watch.choose(plant.products[chosen]) }
+  if product is some(chosen) { app.choose_product(chosen) } else { app.open_products() }
   app
+}
+
+pub fn App.open_products(edit self) {
+  current = @plant.products.find_where(product => product.name == @watch.product?.name)
+  @dialog = :products(current else 0)
+}
+
+pub fn App.choose_product(edit self, position: Size) {
+  @watch.choose(@plant.products[position])
+  @dialog = none
+}
+
+pub fn App.reset_tally(edit self) {
+  @watch.reset_tally()
+  @dialog = none
 }
 
 // Takes in the log's new lines, and then moves on to `now`.

@@ -113,3 +113,14 @@ test "a product is assumed only if it's the plant's only one" {
   settings.products = [samples.skim]
   expect first_product(settings, none) == 0
 }
+
+test "the log is still followed while a dialog is open" {
+  log_now(ordinary)
+  Stdin.after(500ms, "p")
+  while_running(() => {
+    expect next_screen().contains("Which product")
+    log_now(Conditions { ..ordinary, feed: 12_000 })
+    screen = next_screen()
+    expect screen.contains("Which product") and screen.contains("OVER THE LINE")
+  })
+}

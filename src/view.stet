@@ -31,6 +31,43 @@ pub fn show(edit app: App) {
 
   log_notice(app)
 
+  if ui.is_pressed(:char('p'), help: "product") { app.open_products() }
+  if ui.is_pressed(:char('r'), help: "reset times") { app.dialog = :confirm_reset }
+  if ui.is_pressed(:char('q'), help: "quit") { ui.quit() }
+  ui.key_help()
+
+  match app.dialog {
+    some(:products(highlighted)) => product_dialog(edit app, highlighted)
+    some(:confirm_reset) => reset_dialog(edit app)
+    none => {}
+  }
+}
+
+fn product_dialog(edit app: App, highlighted: Size) {
+  ui.dialog("products", "Which product is being dried?", () => {
+    products = app.plant.products
+    row = ui.list(
+      "products",
+      products.size,
+      highlighted,
+      height: :at_most(10),
+      at => ui.label(products[at].name),
+    )
+    app.dialog = :products(row)
+    if ui.is_pressed(:enter, help: "choose") { app.choose_product(row) }
+    dialog_keys(edit app)
+  })
+}
+
+fn reset_dialog(edit app: App) {
+  ui.dialog("reset", "Set the times back to zero?", () => {
+    if ui.is_pressed(:char('y'), help: "reset") { app.reset_tally() }
+    dialog_keys(edit app)
+  })
+}
+
+fn dialog_keys(edit app: App) {
+  if ui.is_pressed(:escape, help: "cancel") { app.dialog = none }
   if ui.is_pressed(:char('q'), help: "quit") { ui.quit() }
   ui.key_help()
 }
@@ -50,7 +87,7 @@ fn verdict(app: App, status: Status) {
 }
 
 fn why_unknown(app: App, status: Status) -> Text {
-  product = app.watch.product else return "No product is chosen"
+  product = app.watch.product else return "No product is chosen. Press p"
   if status is :unusable(fault) { return describe(fault) }
   coolest = short(curve.coolest(product.curve))
   "The outlet is outside the curve's {coolest} to {short(curve.warmest(product.curve))} °C"

@@ -93,3 +93,36 @@ test "old readings are marked, and nothing that came from them is left" {
   expect shows(text, "Humidity unknown") and not shows(text, "Out powder")
   expect shows(text, "Over the line 0:00:30") and shows(text, "Unknown 0:01:05")
 }
+
+const down = "\x1b[B"
+const escape = "\x1b"
+
+test "with no product, it asks for one and shows no margin meanwhile" {
+  var app = App.new(plant.parse(plant_json), none, eight)
+  app.update(log_of(ordinary, eight), eight)
+  expect screen(app).contains("Which product") and screen(app).contains("Infant formula")
+  expect headlines(app) == ["UNKNOWN   No product is chosen. Press p", "Highest feed: unknown"]
+  expect screen_after(edit app, "\r").contains("UNDER THE LINE   Margin +1.10 %RH")
+}
+
+test "another product's curve is used as soon as it's chosen" {
+  var app = drying(ordinary)
+  text = screen_after(edit app, "p{down}{down}\r")
+  expect text.contains("· Infant formula") and shows(text, "Sticks above 12.66 %RH")
+  expect text.contains("OVER THE LINE") and app.dialog is none
+
+  // The list opens at the current product.
+  expect screen_after(edit app, "p\r").contains("· Infant formula")
+}
+
+test "Escape leaves the product as it was" {
+  var app = drying(ordinary)
+  expect screen_after(edit app, "p{down}{escape}").contains("· Skim milk") and app.dialog is none
+}
+
+test "the times are reset only after y" {
+  var app = drying(Conditions { ..ordinary, feed: 12_000 })
+  app.update("", eight + 10s)
+  expect shows(screen_after(edit app, "rr\r{escape}y"), "Over the line 0:00:10")
+  expect shows(screen_after(edit app, "ry"), "Over the line 0:00:00")
+}
