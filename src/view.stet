@@ -6,8 +6,17 @@ import ./curve
 import ./latest { Unusable }
 import ./margin { Assessment }
 import ./panels
+import ./plot
 import ./units { Number }
 import ./watch { Status }
+
+// Each color has its own words, so that none of them depends on being seen.
+table Standing | words: Str          | color: tui.Color {
+  under        | "UNDER THE LINE"    | :green
+  close        | "CLOSE TO THE LINE" | :yellow
+  over         | "OVER THE LINE"     | :red
+  unknown      | "UNKNOWN"           | :usual
+}
 
 // This runs again after every key or timer, so change the state only inside a handler.
 pub fn show(edit app: App) {
@@ -18,7 +27,7 @@ pub fn show(edit app: App) {
   feed_advice(status)
   ui.row(height: :fill, () => {
     ui.column(width: :fill, () => {
-      ui.spacer()
+      chart(app, status)
       panels.water_balance(status)
     })
 
@@ -72,18 +81,38 @@ fn dialog_keys(edit app: App) {
   ui.key_help()
 }
 
-// Each color has its own words, so that none of them depends on being seen.
+fn standing(app: App, status: Status) -> Standing {
+  points = status.margin() else return :unknown
+  if points < 0 { return :over }
+  if points == 0 or points < app.plant.warning_margin { :close } else { :under }
+}
+
 fn verdict(app: App, status: Status) {
-  (words, color): (Text, tui.Color) = match status.margin() {
-    none => ("UNKNOWN   {why_unknown(app, status)}", :usual)
-    some(points) if points < 0 => ("OVER THE LINE   Margin {points} %RH", :red)
-    some(points) if points < app.plant.warning_margin or points == 0 =>
-      ("CLOSE TO THE LINE   Margin +{points} %RH", :yellow)
-    some(points) => ("UNDER THE LINE   Margin +{points} %RH", :green)
+  detail = match status.margin() {
+    some(points) => "Margin {if points < 0 { "" } else { "+" }}{points} %RH"
+    none => why_unknown(app, status)
   }
 
-  style = Style { color, reverse: true, bold: true }
-  ui.row(style: style, () => ui.label(" {words}", style: style))
+  now = standing(app, status)
+  style = Style { color: now.color, reverse: true, bold: true }
+  ui.row(style: style, () => ui.label(" {now.words}   {detail}", style: style))
+}
+
+fn chart(app: App, status: Status) {
+  ui.panel("Outlet °C against %RH", height: :fill, () => {
+    product = app.watch.product else return
+    window = plot.whole_curve(product.curve)
+    color = standing(app, status).color
+    ui.canvas(
+      (edit frame) => plot.draw(
+        edit frame,
+        window,
+        product.curve,
+        status.assessment()?.position,
+        color,
+      )
+    )
+  })
 }
 
 fn why_unknown(app: App, status: Status) -> Text {

@@ -126,3 +126,10 @@ test "the times are reset only after y" {
   expect shows(screen_after(edit app, "rr\r{escape}y"), "Over the line 0:00:10")
   expect shows(screen_after(edit app, "ry"), "Over the line 0:00:00")
 }
+
+test "the point is on the chart only while the readings can be combined" {
+  var app = drying(ordinary)
+  expect screen(app).contains("●")
+  app.update("", eight + 31s)
+  expect not screen(app).contains("●")
+}
