@@ -1,6 +1,7 @@
 // The state behind the screen. This module knows nothing about drawing or files.
 import ./plant { Plant }
 import ./reading { Problem }
+import ./trail { Trail }
 import ./watch { Watch }
 
 pub data Skipped { count: Int, last_reason: Problem }
@@ -11,6 +12,8 @@ pub type Dialog = products(highlighted: Size) | confirm_reset
 pub data App {
   plant: Frozen<Plant>,
   watch: Watch,
+  trail: Trail = Trail.new(),
+  is_zoomed: Bool = false,
   skipped: Skipped? = none,
   log_failure: Text? = none,
   dialog: Dialog? = none,
@@ -29,7 +32,9 @@ pub fn App.open_products(edit self) {
 }
 
 pub fn App.choose_product(edit self, position: Size) {
-  @watch.choose(@plant.products[position])
+  product = @plant.products[position]
+  if product.name != @watch.product?.name { @trail = Trail.new() }
+  @watch.choose(product)
   @dialog = none
 }
 
@@ -47,6 +52,7 @@ pub fn App.update(edit self, lines: [u8], now: Moment) {
   }
 
   @watch.tick(now)
+  @trail.record(now, @watch.status().assessment()?.position)
 }
 
 fn App.add_line(edit self, line: [u8], now: Moment) {

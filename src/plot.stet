@@ -30,6 +30,29 @@ pub fn whole_curve(points: Curve) -> Window {
   }
 }
 
+// Shows these positions and the nearest part of the line. Its edges are whole numbers, so that it
+// doesn't move with every reading.
+pub fn close_up(points: Curve, positions: [Position]) -> Window {
+  last = positions.last() else return whole_curve(points)
+  var humidities = positions.map(position => F64(position.humidity))
+  if curve.limit_at(points, last.temperature) is some(limit) { humidities.push(F64(limit)) }
+  Window {
+    humidity: span_around(humidities),
+    temperature: span_around(positions.map(position => F64(position.temperature))),
+  }
+}
+
+fn span_around(values: [F64]) -> Span {
+  require not values.is_empty()
+
+  var span = Span { low: values[0], high: values[0] }
+  for value in values {
+    span = Span { low: min(span.low, value), high: max(span.high, value) }
+  }
+
+  Span { low: span.low.floor() - 1.0, high: span.high.ceil() + 1.0 }
+}
+
 // Returns which of `count` equal parts of the span holds `value`. It's -1 or `count` outside it.
 fn Span.part_of(self, value: F64, count: Int) -> Int {
   ((value - @low) / (@high - @low) * F64(count)).floor().to_int_clamped(-1, count)
@@ -87,6 +110,7 @@ pub fn draw(
   edit frame: Frame,
   window: Window,
   points: Curve,
+  trail: [Position],
   present: Position?,
   color: tui.Color,
 ) {
@@ -95,6 +119,7 @@ pub fn draw(
 
   chart.draw_axes(edit frame)
   chart.draw_zones(edit frame, points)
+  chart.draw_trail(edit frame, trail)
   chart.draw_curve(edit frame, points)
   if present is some(position) { chart.draw_point(edit frame, position, color) }
 }
@@ -149,6 +174,11 @@ fn Chart.draw_curve(self, edit frame: Frame, points: Curve) {
   }
 
   @put_dots(edit frame, dots, Style { color: :red, bold: true })
+}
+
+fn Chart.draw_trail(self, edit frame: Frame, trail: [Position]) {
+  dots = trail.map(past => (@across(F64(past.humidity), 2), @down(F64(past.temperature), 4)))
+  @put_dots(edit frame, dots, Style { color: :cyan })
 }
 
 // A point that's off the chart is an arrow at the edge.

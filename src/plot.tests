@@ -3,7 +3,7 @@ import ./units { Number }
 
 fn chart_with(present: Position?) -> Text {
   var frame = Frame.new((39, 13))
-  draw(edit frame, whole_curve(skim_curve), skim_curve, present, :green)
+  draw(edit frame, whole_curve(skim_curve), skim_curve, [], present, :green)
   frame.text()
 }
 
@@ -32,10 +32,40 @@ test "with no position there's no point" { expect not chart_with(none).contains(
 
 test "any curve and point can be drawn at any size" (
   points: Curve,
+  trail: List<Position>,
   present: Position?,
   columns: u8,
   rows: u8,
 ) {
   var frame = Frame.new((columns % 100, rows % 40))
-  draw(edit frame, whole_curve(points), points, present, :green)
+  draw(edit frame, whole_curve(points), points, trail, present, :green)
+  draw(edit frame, close_up(points, trail), points, trail, present, :green)
+}
+
+test "a close-up holds the trail and the line beside its end" {
+  trail = [
+    Position { temperature: 83.5, humidity: 9.2 },
+    Position { temperature: 80, humidity: 11 },
+  ]
+  expect close_up(skim_curve, trail) == Window {
+    humidity: Span { low: 8.0, high: 16.0 },
+    temperature: Span { low: 79.0, high: 85.0 },
+  }
+
+  expect close_up(skim_curve, []) == whole_curve(skim_curve)
+}
+
+test "the trail is a dot at each past position" {
+  var frame = Frame.new((14, 7))
+  window = Window {
+    humidity: Span { low: 0.0, high: 10.0 },
+    temperature: Span { low: 70.0, high: 75.0 },
+  }
+
+  trail = [
+    Position { temperature: 74.9, humidity: 0.2 },
+    Position { temperature: 70.1, humidity: 9.7 },
+  ]
+  draw(edit frame, window, skim_curve, trail, none, :green)
+  expect frame.text().lines()[0].ends_with("⠁") and frame.text().lines()[4].ends_with("⢀")
 }

@@ -41,6 +41,7 @@ pub fn show(edit app: App) {
   log_notice(app)
 
   if ui.is_pressed(:char('p'), help: "product") { app.open_products() }
+  if ui.is_pressed(:char('z'), help: "zoom") { app.is_zoomed = not app.is_zoomed }
   if ui.is_pressed(:char('r'), help: "reset times") { app.dialog = :confirm_reset }
   if ui.is_pressed(:char('q'), help: "quit") { ui.quit() }
   ui.key_help()
@@ -99,20 +100,19 @@ fn verdict(app: App, status: Status) {
 }
 
 fn chart(app: App, status: Status) {
-  ui.panel("Outlet °C against %RH", height: :fill, () => {
-    product = app.watch.product else return
-    window = plot.whole_curve(product.curve)
-    color = standing(app, status).color
-    ui.canvas(
-      (edit frame) => plot.draw(
-        edit frame,
-        window,
-        product.curve,
-        status.assessment()?.position,
-        color,
-      )
-    )
-  })
+  ui.panel(
+    "Outlet °C against %RH{if app.is_zoomed { ", close up" } else { "" }}",
+    height: :fill,
+    () => {
+      points = app.watch.product?.curve else return
+      present = status.assessment()?.position
+      var trail = app.trail.positions()
+      if present is some(position) { trail.push(position) }
+      window = if app.is_zoomed { plot.close_up(points, trail) } else { plot.whole_curve(points) }
+      color = standing(app, status).color
+      ui.canvas((edit frame) => plot.draw(edit frame, window, points, trail, present, color))
+    },
+  )
 }
 
 fn why_unknown(app: App, status: Status) -> Text {

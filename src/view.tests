@@ -133,3 +133,36 @@ test "the point is on the chart only while the readings can be combined" {
   app.update("", eight + 31s)
   expect not screen(app).contains("●")
 }
+
+test "z goes in close, and back out" {
+  var app = drying(ordinary)
+  expect screen_after(edit app, "z").contains("close up")
+  expect screen(app).contains("79┤") and screen(app).contains("●")
+  expect screen_after(edit app, "z") == screen(drying(ordinary))
+}
+
+test "the trail starts again for another product, but not for the same one" {
+  var app = drying(ordinary)
+  _ = screen_after(edit app, "p\r")
+  expect app.trail.marks.size == 1
+  _ = screen_after(edit app, "p{down}\r")
+  expect app.trail.marks.is_empty()
+}
+
+test "any keys, at any size, leave the margin as the readings give it" (
+  conditions: Conditions,
+  choices: List<u8>,
+  columns: u8,
+  rows: u8,
+) {
+  var app = drying(conditions), session = ui.Session.new((columns % 120, rows % 40))
+  for choice in choices.first_items(12) {
+    _ = session.render((edit provider) => with ui.View = edit provider { show(edit app) })
+    events = session.active_events()
+    if events.is_empty() { break }
+    session.send_event(events[choice % events.size])
+  }
+
+  product = app.watch.product else panic("a product stays chosen")
+  expect app.watch.status().margin() == margin.assess(conditions, product).margin()
+}
