@@ -1,4 +1,5 @@
-// stickwatch PLANT LOG
+// stickwatch PLANT LOG [--product NAME]
+// stickwatch --demo
 //
 // Follows a milk dryer's readings, and shows how close its powder is to sticking.
 import cli
@@ -7,16 +8,18 @@ import screen_io { ScreenIo }
 import terminal
 import extra/term_ui as ui
 import ./app { App }
+import ./demo { Demo }
 import ./follow { Follower }
 import ./plant { Plant }
 import ./view
 
 // Shows how close a milk dryer's powder is to sticking.
 data Options {
-  plant: cli.File,  // the products and their curves, as JSON
-  log: cli.File,    // the readings, as lines of time,sensor,value
-  product: Text?,   // the product that's being dried
-}
+  plant: cli.File?,  // the products and their curves, as JSON
+  log: cli.File?,    // the readings, as lines of time,sensor,value
+  product: Text?,    // the product that's being dried
+  demo: Bool,        // watch a made-up dryer, with no PLANT or LOG
+} where if demo { plant is none } else { log is not none }, "give PLANT and LOG, or else --demo"
 
 Options is cli.Cli { plant as "PLANT", log as "LOG", product as "--product NAME" }
 
@@ -27,7 +30,9 @@ const time_to_stop = 5s
 
 type Failure { exit_code: u8, message: LogLine }
 
-type State { app: App, follower: Follower }
+type Source = log(Path, Follower) | demo(Demo)
+
+type State { app: App, source: Source }
 
 fn load_plant(path: Path) -> Plant {
   contents = io.read(path) catch e {
@@ -46,34 +51,47 @@ fn first_product(settings: Plant, name: Text?) -> Size? {
     else fail Failure { exit_code: 2, message: "the plant's file has no product {wanted}" }
 }
 
+fn start(options: Options) -> State {
+  now = Clock.now()
+  (settings, source): (Plant, Source) = match (options.plant, options.log) {
+    (some(plant_file), some(log)) =>
+      (load_plant(plant_file.path()), :log(log.path(), Follower.new()))
+    else => (demo.settings(), :demo(Demo.new(now)))
+  }
+
+  State { app: App.new(settings, first_product(settings, options.product), now), source }
+}
+
 // Time moves on even if the log can't be read, so that the last readings get too old.
-fn poll(log: Path, edit state: State) {
+fn poll(edit state: State) {
   state.app.log_failure = none
-  lines = state.follower.read_new(log) catch e {
-    state.app.log_failure = "{e}"
-    []
+  lines: List<u8> = match edit state.source {
+    :log(path, follower) => follower.read_new(path) catch e {
+      state.app.log_failure = "{e}"
+      []
+    }
+    :demo(dryer) => dryer.read_new(Clock.now()).into_bytes()
   }
 
   state.app.update(lines, Clock.now())
 }
 
+fn show(edit state: State) {
+  if ui.every("poll", poll_interval) { poll(edit state) }
+  view.show(edit state.app)
+  if edit state.source is :demo(dryer) { dryer.handle_keys() }
+}
+
 // Takes over the terminal, runs the view until it ends, and then puts the terminal back.
 fn run(options: Options) -> ui.Ending {
-  settings = load_plant(options.plant.path())
-  product = first_product(settings, options.product)
-  log = options.log.path()
-  var state = State { app: App.new(settings, product, Clock.now()), follower: Follower.new() }
-  poll(log, edit state)
+  var state = start(options)
+  poll(edit state)
 
+  screen_options = ui.Options { uses_mouse: false }
   (ending, received) = terminal.full_screen(time_to_stop, screen => with ScreenIo = screen.io() {
-    ui.run(
-      edit state,
-      ui.Options { uses_mouse: false },
-      (edit draft, edit provider) => with ui.View = edit provider {
-        if ui.every("poll", poll_interval) { poll(log, edit draft) }
-        view.show(edit draft.app)
-      },
-    )
+    ui.run(edit state, screen_options, (edit draft, edit provider) => with ui.View = edit provider {
+      show(edit draft)
+    })
   }) catch e {
     fail Failure { exit_code: 1, message: "can't use the terminal: {e}" }
   }

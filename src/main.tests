@@ -124,3 +124,31 @@ test "the log is still followed while a dialog is open" {
     expect screen.contains("Which product") and screen.contains("OVER THE LINE")
   })
 }
+
+test "the demo's keys push it over the line, and cut off its weather" {
+  Env.arguments = ["--demo"]
+  Stdin.after(500ms, "\r")
+  Stdin.after(1500ms, "+".repeat(12))
+  Stdin.after(30s, "w")
+  while_running(() => {
+    expect next_screen().contains("UNDER THE LINE")
+    _ = tasks.sleep(26s)
+    screen = next_screen()
+    expect screen.contains("DEMO")
+      and screen.contains("13,000.00")
+      and screen.contains("OVER THE LINE")
+    _ = tasks.sleep(33s)
+    expect next_screen().contains("UNKNOWN   Weather is too old")
+  })
+}
+
+test "made-up readings are shown only if --demo alone asks for them" {
+  run_as_written()
+  Env.arguments = match each(0..3) {
+    0 => []
+    1 => ["plant.json"]
+    else => ["plant.json", "log.csv", "--demo"]
+  }
+
+  expect main() == 2 and Log.lines[0].contains("give PLANT and LOG, or else --demo")
+}
