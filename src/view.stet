@@ -95,8 +95,8 @@ fn verdict(app: App, status: Status) {
   }
 
   now = standing(app, status)
-  style = Style { color: now.color, reverse: true, bold: true }
-  ui.row(style: style, () => ui.label(" {now.words}   {detail}", style: style))
+  bar = Style { color: now.color, reverse: true, bold: true }
+  ui.row(style: bar, () => ui.label(" {now.words}   {detail}"))
 }
 
 fn chart(app: App, status: Status) {

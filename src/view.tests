@@ -166,3 +166,9 @@ test "any keys, at any size, leave the margin as the readings give it" (
   product = app.watch.product else panic("a product stays chosen")
   expect app.watch.status().margin() == margin.assess(conditions, product).margin()
 }
+
+test "the verdict's words are inside its colored bar" {
+  var app = drying(ordinary), session = ui.Session.new((80, 24))
+  frame = session.render((edit provider) => with ui.View = edit provider { show(edit app) })
+  expect frame.runs()[1].all(run => run.style.reverse and run.style.color == :green)
+}
