@@ -1,4 +1,6 @@
 // How much water air holds. These are the only formulas of the balance that use floats.
+must only panic explicitly
+
 import ./units { Celsius, Hectopascals, Percent, WeatherCelsius }
 
 // The molar mass of water is this many thousandths of dry air's.

@@ -1,8 +1,11 @@
 // The balance of the water that enters and leaves the dryer, and the outlet humidity that follows.
 // It's worked out in whole numbers, and each step rounds toward damper air.
+must only panic explicitly
+
 import ./air { Millipascals, water_to_air_mass }
 import ./units {
-  AirRate, Celsius, FeedRate, Hectopascals, Number, Percent, PowderMoisture, Solids, WeatherCelsius,
+  AirRate, Celsius, FeedRate, Hectopascals, OutletHumidity, Percent, PowderMoisture, Solids,
+  WeatherCelsius,
 }
 
 // One reading from each sensor.
@@ -70,14 +73,14 @@ pub fn Dryer.water(self, feed: FeedRate) -> Water {
 
 // Returns the relative humidity of the outlet air, in percent. It's over 100 if that air couldn't
 // carry the water.
-pub fn Dryer.outlet_humidity(self, feed: FeedRate) -> Number {
+pub fn Dryer.outlet_humidity(self, feed: FeedRate) -> OutletHumidity {
   // The vapor's share of the pressure is its share of the molecules.
   vapor = i128(@water(feed).out_air) * 1000
   molecules = vapor + i128(@dry_air) * water_to_air_mass
   pressure = i128(@pressure.units) * 1000
   numerator = vapor * pressure * 10_000
   denominator = molecules * @outlet_saturation
-  Number.units(Int((numerator + denominator - 1) / denominator))
+  OutletHumidity.units(Int((numerator + denominator - 1) / denominator))
 }
 
 // Returns the grams of water that leave with each kilogram of dry air.

@@ -1,4 +1,6 @@
 // The plant's stickiness curve for one product.
+must only panic explicitly
+
 import json { Json }
 import ./units { Celsius, Percent }
 

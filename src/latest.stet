@@ -1,4 +1,6 @@
 // The latest reading from each sensor, and the only way to combine them.
+must only panic explicitly
+
 import ./balance { Conditions }
 import ./reading { Problem, Reading, Sensor }
 import ./units { AirRate, Celsius, FeedRate, Hectopascals, Number, Percent, Solids, WeatherCelsius }
@@ -107,5 +109,5 @@ pub fn Latest.combine(self, now: Moment) -> Combined {
 }
 
 fn Latest.value(self, sensor: Sensor) -> Number {
-  @by_sensor[sensor].value else panic("a sensor with no fault has a value")
+  @by_sensor.get(sensor)?.value else panic("a sensor with no fault has a value")
 }

@@ -1,15 +1,17 @@
 // How close the powder is to sticking, and the highest feed rate that keeps it under the line.
+must only panic explicitly
+
 import json { Json }
 import ./balance { Conditions, Dryer }
 import ./curve { Curve }
-import ./units { Celsius, FeedRate, Number, Percent, PowderMoisture, max_feed }
+import ./units { Celsius, FeedRate, Number, OutletHumidity, Percent, PowderMoisture, max_feed }
 
 pub data Product is Json { name: Name, powder_moisture: PowderMoisture, curve: Curve }
 
 pub type Name = Text where not it.is_blank(), "can't be blank"
 
 // Where the outlet air is on the curve's chart.
-pub data Position { temperature: Celsius, humidity: Number }
+pub data Position { temperature: Celsius, humidity: OutletHumidity }
 
 pub data Assessment {
   dryer: Dryer,

@@ -1,5 +1,5 @@
 import ./samples { skim_curve }
-import ./units { Number }
+import ./units { OutletHumidity }
 
 fn chart_with(present: Position?) -> Text {
   var frame = Frame.new((39, 13))
@@ -7,7 +7,7 @@ fn chart_with(present: Position?) -> Text {
   frame.text()
 }
 
-fn row_with(mark: Str, temperature: Celsius, humidity: Number) -> Text {
+fn row_with(mark: Str, temperature: Celsius, humidity: OutletHumidity) -> Text {
   text = chart_with(Position { temperature, humidity })
   Text(text.lines().first_where(row => row.contains(mark)) else panic("no {mark} in {text}"))
 }

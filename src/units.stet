@@ -6,6 +6,7 @@ pub type Number = Decimal(2)
 pub type Celsius = Number where -50 <= it <= 200
 pub type WeatherCelsius = Number where -50 <= it <= 60
 pub type Percent = Number where 0 <= it <= 100
+pub type OutletHumidity = Number where it >= 0  // In percent. A balance can give more than 100.
 pub type Hectopascals = Number where 500 <= it <= 1200
 
 // These are in kg/h. With no air flowing, there's no outlet air to have a humidity.

@@ -1,5 +1,7 @@
 // The dryer as time goes by: its margin now, and the time that it has spent over the line. There
 // are no ports here, so the caller says what time it is.
+must only panic explicitly
+
 import ./latest { Gap, Latest, Unusable }
 import ./margin { Assessment, Product }
 import ./reading { Reading }
