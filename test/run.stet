@@ -1,6 +1,5 @@
-// Types into the built program, PROGRAM, on a terminal of its own, and checks what it draws.
-//
-// Keep this to starting, a key or two and quitting. Test whole screens with a ui.Session.
+// Runs the built program, PROGRAM, on a terminal of its own with real files, and checks what it
+// draws. Whole screens are tested with a ui.Session.
 import exec
 import io
 import net
@@ -8,11 +7,18 @@ import settings
 import tasks
 import extra/tui
 
-const plant_json = `{"dryer":"Test","max_gap_seconds":60,"products":[{"name":"Skim milk",`
-  + `"powder_moisture":4,"curve":[{"temperature":70,"humidity":22},{"temperature":80,"humidity":15}]}]}`
+// `points` is the curve, as JSON objects.
+fn save_plant(points: [Text]) {
+  product = `{"name":"Skim milk","powder_moisture":4,"curve":[` + points.join(",") + "]}"
+  io.save("plant.json", `{"dryer":"Test","max_gap_seconds":600,"products":[` + product + "]}")
+}
 
-// Adds a reading from each sensor to the log.
-fn log_readings(feed: Int) {
+fn point(temperature: F64, humidity: Int) -> Text {
+  "\{\"temperature\":{temperature.to_fixed(2)},\"humidity\":{humidity}}"
+}
+
+// Returns a line from each sensor.
+fn readings(feed: Int) -> Text {
   values = [
     "feed,{feed}",
     "solids,48",
@@ -23,18 +29,24 @@ fn log_readings(feed: Int) {
     "pressure,1013.25",
   ]
   now = Clock.now()
-  io.append_lines("log.csv", values.map(value => "{now},{value}\n").join(""))
+  values.map(value => "{now},{value}\n").join("")
 }
 
 // Plays the program's output on `screen`, which is a terminal emulator, until that shows `text`.
 fn wait_for(terminal: net.Conn, edit screen: tui.Pane, text: Str) {
+  start = Clock.monotonic()
   while not screen.frame(0).text().contains(text) {
-    output = tasks.limit_waits(10s, () => terminal.next()) catch _ { none }
-    _ = screen.push(output else panic("it didn't show {text}, but {screen.frame(0).text()}"))
+    output = tasks.limit_waits(20s, () => terminal.next()) catch _ { none }
+    if output is some(bytes) and Clock.monotonic() - start < 20s {
+      _ = screen.push(bytes)
+    } else {
+      panic("it didn't show {text}, but {screen.frame(0).text()}")
+    }
   }
 }
 
-fn main() {
+// Starts the program on plant.json and log.csv, runs `script`, and then quits it.
+fn while_running<E>(script: fn(net.Conn, edit tui.Pane) fails E) {
   program = settings.program("PROGRAM") else panic("PROGRAM isn't set")
   options = exec.Start {
     input: :terminal,
@@ -44,22 +56,45 @@ fn main() {
     input_permit: exec.any_input(),
   }
 
-  io.save("plant.json", plant_json)
   :started(child) =
     exec.start("{program} plant.json log.csv", options) else panic("it didn't start")
   terminal = Exec.stream(child, :input) else panic("it has no terminal")
   var screen = tui.Pane.new(80, 24, 0)
-  wait_for(terminal, edit screen, "Can't read the log")
-  log_readings(feed: 10_000)
-  wait_for(terminal, edit screen, "UNDER THE LINE   Margin +1.10 %RH")
-
-  // The log is rotated.
-  io.rename("log.csv", "old.csv")
-  log_readings(feed: 12_000)
-  wait_for(terminal, edit screen, "OVER THE LINE   Margin -1.03 %RH")
+  script(terminal, edit screen)
   terminal.add("q".bytes)
 
   // Read to the end, since it can't end while the terminal's buffer is full.
   while tasks.limit_waits(10s, () => terminal.next()) is not none {}
   if not exec.wait_for_end(child) is :exited(0) { panic("it didn't end cleanly") }
+}
+
+fn follow_a_log_that_appears_and_is_rotated() {
+  save_plant([point(70.0, 22), point(80.0, 15)])
+  while_running((terminal, edit screen) => {
+    wait_for(terminal, edit screen, "Can't read the log")
+    io.append_lines("log.csv", readings(feed: 10_000))
+    wait_for(terminal, edit screen, "UNDER THE LINE   Margin +1.10 %RH")
+
+    io.rename("log.csv", "old.csv")
+    io.append_lines("log.csv", readings(feed: 12_000))
+    wait_for(terminal, edit screen, "OVER THE LINE   Margin -1.03 %RH")
+  })
+}
+
+// The curve has a point at every temperature that can be read, and the log has 60 MB.
+fn follow_a_long_log_with_the_largest_curve() {
+  save_plant(List.filled_by(25_001, at => point(F64(at - 5000) / 100.0, 15)))
+  io.save("log.csv", readings(feed: 12_000).repeat(200_000) + readings(feed: 10_000))
+  while_running((terminal, edit screen) => {
+    wait_for(terminal, edit screen, "UNDER THE LINE   Margin +1.10 %RH")
+    io.append_lines("log.csv", readings(feed: 10_000).repeat(50_000) + readings(feed: 12_000))
+    wait_for(terminal, edit screen, "OVER THE LINE   Margin -1.03 %RH")
+    terminal.add("z".bytes)
+    wait_for(terminal, edit screen, "close up")
+  })
+}
+
+fn main() {
+  follow_a_log_that_appears_and_is_rotated()
+  follow_a_long_log_with_the_largest_curve()
 }
