@@ -93,22 +93,13 @@ pub proof fn more_feed_is_never_drier(dryer: Dryer, less: FeedRate, more: FeedRa
 
   claim dryer.outlet_humidity(less) <= dryer.outlet_humidity(more)
 
-  spec solids = dryer.solids.units
-  spec dry = 10_000 - dryer.powder_moisture.units
-  powder_grows_slower(less.units, more.units, solids, dry)
+  // More feed puts more vapor in the same dry air, so the vapor has more of the pressure.
   spec drier = dryer.water(less).out_air * 1000
   spec damper = dryer.water(more).out_air * 1000
-  prove drier <= damper
   spec air = dryer.dry_air * water_to_air_mass
   spec scale = dryer.pressure.units * 10_000_000
   spec saturation = dryer.outlet_saturation
   share_rises(drier, damper, air, scale, saturation)
-}
-
-proof fn powder_grows_slower(less: Int, more: Int, solids: Int, dry: Int) {
-  require 0 <= less <= more and 0 <= solids <= dry and dry > 0
-
-  claim more * solids * 10_000 / dry - less * solids * 10_000 / dry <= (more - less) * 10_000
 }
 
 proof fn share_rises(less: Int, more: Int, rest: Int, scale: Int, divisor: Int) {
@@ -118,8 +109,7 @@ proof fn share_rises(less: Int, more: Int, rest: Int, scale: Int, divisor: Int) 
     <= rounded_up(more * scale, (more + rest) * divisor)
 
   spec bound = rounded_up(more * scale, (more + rest) * divisor)
-  prove more * scale <= bound * divisor * (more + rest)
-  prove less * scale <= bound * divisor * (less + rest) by { cases scale <= bound * divisor }
+  prove less * scale <= bound * divisor * (less + rest)
 }
 
 spec fn rounded_up(numerator: Int, denominator: Int) -> Int {

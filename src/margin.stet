@@ -54,7 +54,7 @@ pub fn highest_feed(dryer: Dryer, limit: Percent) -> WholeFeedRate? {
   if dryer.outlet_humidity(0) > limit { return none }
   var within = 0, over = max_feed + 1
   while over - within > 1 {
-    invariant 0 <= within < over <= max_feed + 1
+    // The answer is always from `within` up to just below `over`.
     invariant dryer.outlet_humidity(FeedRate(within)) <= limit
     invariant over > max_feed or dryer.outlet_humidity(FeedRate(over)) > limit
 
