@@ -39,7 +39,13 @@ pub fn assess(conditions: Conditions, product: Product) -> Assessment {
 }
 
 // Returns the points of relative humidity that are left. It's negative over the line.
-pub fn Assessment.margin(self) -> Number? { (try @limit) - @position.humidity }
+pub fn Assessment.margin(self) -> Number? {
+  // Air that's damper than the limit is never shown as safe.
+  claim (result is some(points) and points >= 0)
+    == (@limit is some(limit) and @position.humidity <= limit)
+
+  (try @limit) - @position.humidity
+}
 
 // Returns the highest whole feed rate whose outlet humidity is within `limit`, or none if the air
 // is over it with no feed at all. This searches with the function that gives the margin, so the two
