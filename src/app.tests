@@ -1,0 +1,102 @@
+// A logger that writes in batches. Set N is a line from each sensor, dated second N.
+import ./balance { Conditions }
+import ./samples { eight, log_of, ordinary, plant_json }
+import ./watch { Tally }
+
+const sticky = Conditions { ..ordinary, feed: 12_000 }
+const whole_milk = 1
+
+// The sets from `first` to `last` have these conditions, and the rest are ordinary.
+data Upset { conditions: Conditions, first: Int, last: Int }
+
+const long_upset = Upset { conditions: sticky, first: 22, last: 36 }
+
+fn Upset.sets(self, first: Int, last: Int) -> Text {
+  var lines = ""
+  for set in first..=last {
+    lines.add(log_of(if @first <= set <= @last { @conditions } else { ordinary }, at(set)))
+  }
+
+  lines
+}
+
+fn at(second: Int) -> Moment { eight + 1s * second }
+
+fn started() -> App {
+  var app = App.new(plant.parse(plant_json), 0, eight)
+  app.update(log_of(ordinary, eight), eight)
+  app
+}
+
+// Looks at the log once a second until `second`, and finds `lines` there at the last look.
+fn App.run_until(edit self, second: Int, lines: Str = "") {
+  while @watch.now + 1s < at(second) { @update("", @watch.now + 1s) }
+  @update(lines, at(second))
+}
+
+fn after_first_batch(upset: Upset) -> App {
+  var app = started()
+  app.run_until(20, upset.sets(1, 20))
+  app
+}
+
+test "time over the line in the middle of a batch is counted" {
+  var app = after_first_batch(long_upset)
+  app.run_until(40, long_upset.sets(21, 40))
+  expect app.watch.tally == Tally { over: 15s, under: 25s }
+  expect app.watch.status().margin() == 1.10
+}
+
+test "a spike at the end of a batch counts only until the next batch corrects it" {
+  spike = Upset { conditions: sticky, first: 20, last: 20 }
+  var app = after_first_batch(spike)
+  app.run_until(39)
+  expect app.watch.tally == Tally { over: 19s, under: 20s }
+  app.run_until(40, spike.sets(21, 40))
+  expect app.watch.tally == Tally { over: 1s, under: 39s }
+}
+
+fn grouped_by_sensor(lines: Str) -> Text {
+  reading.Sensor.all
+    .flat_map(sensor => lines.lines().filter(line => line.contains(",{sensor.name},")))
+    .map(line => "{line}\n")
+    .join("")
+}
+
+test "a batch may have all of one sensor's lines before the next sensor's" {
+  var app = started()
+  app.run_until(20, grouped_by_sensor(long_upset.sets(1, 20)))
+  app.run_until(40, grouped_by_sensor(long_upset.sets(21, 40)))
+  expect app.watch.tally == Tally { over: 15s, under: 25s }
+}
+
+test "time outside the curve in the middle of a batch is unknown" {
+  cold = Upset { ..long_upset, conditions: Conditions { ..ordinary, outlet_temperature: 59 } }
+  var app = after_first_batch(cold)
+  app.run_until(40, cold.sets(21, 40))
+  expect app.watch.tally == Tally { under: 25s, unknown: 15s }
+}
+
+test "a batch doesn't bring back time from before a reset" {
+  var app = after_first_batch(long_upset)
+  app.run_until(30)
+  app.reset_tally()
+  app.run_until(40, long_upset.sets(21, 40))
+  expect app.watch.tally == Tally { over: 7s, under: 3s }
+}
+
+test "each moment of a batch is judged against the product of that moment" {
+  var app = after_first_batch(long_upset)
+  app.run_until(30)
+  app.choose_product(whole_milk)
+  app.run_until(40, long_upset.sets(21, 40))
+  expect app.watch.tally == Tally { over: 8s, under: 32s }
+}
+
+test "a batch corrects only as far back as the gap" {
+  var app = started()
+  app.run_until(49)
+  expect app.watch.tally == Tally { under: 30s, unknown: 19s }
+  app.run_until(50, Upset { conditions: sticky, first: 10, last: 24 }.sets(1, 50))
+  expect app.watch.tally == Tally { over: 5s, under: 45s }
+}
