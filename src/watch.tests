@@ -1,6 +1,9 @@
+import random
 import ./balance { Conditions }
+import ./curve { Point }
 import ./reading { Sensor }
 import ./samples { eight, ordinary, readings_of, skim }
+import ./units { AirRate, Celsius, FeedRate, Hectopascals, Percent, Solids, WeatherCelsius }
 
 const sticky = Conditions { ..ordinary, feed: 12_000 }
 
@@ -126,4 +129,213 @@ table conditions_in(scene: Scene) -> Conditions {
   :calm => ordinary
   :damp => sticky
   :cold => Conditions { ..ordinary, outlet_temperature: 40 }
+}
+
+// The tests below draw a plant's lines from a seed, with a short gap so that it often matters.
+const gap_seconds = 5
+const gap = 1s * gap_seconds
+
+// Its powder is under the line at the sticky feed too, unless another reading adds to it.
+const hardy = Product {
+  ..skim,
+  name: "Hardy",
+  curve: [Point { temperature: 60, humidity: 33 }, Point { temperature: 80, humidity: 17 }],
+}
+
+// Any one of these readings changes the margin.
+const upset = Conditions {
+  feed: 12_000,
+  solids: 40,
+  airflow: 120_000,
+  outlet_temperature: 59,
+  weather_temperature: 28,
+  weather_humidity: 80,
+  pressure: 1100,
+}
+
+fn draw_reading(edit rng: random.Rng, sensor: Sensor, time: Moment) -> Reading {
+  if rng.chance(0.02) { return Reading { sensor, time, value: none } }
+  readings_of(if rng.chance(0.15) { upset } else { ordinary }, time)[Int(sensor)]
+}
+
+// Returns the lines that are due, with the sensors mixed at random and each one's own in order.
+fn take_batch(
+  edit rng: random.Rng,
+  edit buffers: List<List<Reading>>,
+  now: Moment,
+) -> List<Reading> {
+  var due = List<List<Reading>>(), batch = List<Reading>()
+  for edit buffer in buffers {
+    if buffer.first() is some(oldest) and (now - oldest.time >= gap or rng.chance(0.05)) {
+      due.push(replace(edit buffer, []))
+    }
+  }
+
+  while not due.is_empty() {
+    batch.push(due[rng.below(due.size)].remove(0))
+    due.retain(lines => not lines.is_empty())
+  }
+
+  batch
+}
+
+test "lines that are read within the gap give the times that they'd give if none were late" (
+  seed: Int,
+) {
+  var rng = random.new(seed), buffers = List.filled(7, List<Reading>())
+  var prompt = Watch.new(gap, eight), late = Watch.new(gap, eight)
+  for quarter in 0..=260 {
+    now = eight + 250ms * quarter
+
+    // The sensors stop for the last gap, so that all of their lines get in.
+    for sensor in Sensor.all {
+      if quarter <= 240 and rng.chance(0.2) {
+        new = draw_reading(edit rng, sensor, now)
+        prompt.add(new, now)
+        buffers[Int(sensor)].push(new)
+      }
+    }
+
+    for new in take_batch(edit rng, edit buffers, now) { late.add(new, now) }
+    prompt.tick(now)
+    late.tick(now)
+    if rng.chance(0.05) {
+      product = if rng.chance(0.5) { skim } else { hardy }
+      prompt.choose(product)
+      late.choose(product)
+    }
+
+    if rng.chance(0.005) {
+      prompt.reset_tally()
+      late.reset_tally()
+    }
+
+    if buffers.all(buffer => buffer.is_empty()) { expect late.tally == prompt.tally }
+  }
+
+  expect late.tally == prompt.tally and late.status() == prompt.status()
+}
+
+// A slow watch, written from the ticket's words. It keeps every line and every second, and judges
+// all the seconds that are in reach again whenever it looks at the log.
+data Model {
+  now: Moment = eight,
+  product: Product? = none,
+  lines: List<UsedLine> = [],
+  seconds: List<Second> = [],
+}
+
+data UsedLine { reading: Reading, from: Moment }
+data Second { start: Moment, product: Product?, counts_as: Tally, is_final: Bool = false }
+
+fn Model.look(edit self, readings: [Reading], now: Moment) {
+  // If the clock was set back, the seconds that it repeats are over, and their lines have been
+  // read.
+  for edit second in @seconds {
+    if second.start >= now or second.start < now - gap { second.is_final = true }
+  }
+
+  for edit line in @lines { line.from = min(line.from, now) }
+  for new in readings {
+    if new.time - now > gap { continue }
+    var from = min(new.time, now)
+    if @lines.last_where(line => line.reading.sensor == new.sensor) is some(held) {
+      if new.time < held.reading.time and held.reading.time - now <= gap { continue }
+      from = max(from, held.from)
+    }
+
+    @lines.push(UsedLine { reading: new, from })
+  }
+
+  while @now < now {
+    @seconds.push(Second { start: @now, product: @product, counts_as: Tally {} })
+    @now += 1s
+  }
+
+  @now = now
+  for edit second in @seconds {
+    if second.is_final { continue }
+    second.counts_as = judge(second, @lines)
+    second.is_final = second.start < now - gap
+  }
+}
+
+fn judge(second: Second, lines: [UsedLine]) -> Tally {
+  unknown = Tally { unknown: 1s }
+  var values = List<Number>(), times: List<Moment> = [second.start, second.start + 1s]
+  for sensor in Sensor.all {
+    line = lines.last_where(line => line.reading.sensor == sensor and line.from <= second.start)
+      else return unknown
+    values.push(line.reading.value else return unknown)
+    times.push(line.reading.time)
+  }
+
+  if times.any(first => times.any(other => other - first > gap)) { return unknown }
+  conditions = Conditions {
+    feed: FeedRate(values[0]),
+    solids: Solids(values[1]),
+    airflow: AirRate(values[2]),
+    outlet_temperature: Celsius(values[3]),
+    weather_temperature: WeatherCelsius(values[4]),
+    weather_humidity: Percent(values[5]),
+    pressure: Hectopascals(values[6]),
+  }
+
+  product = second.product else return unknown
+  points = margin.assess(conditions, product).margin() else return unknown
+  if points < 0 { Tally { over: 1s } } else { Tally { under: 1s } }
+}
+
+fn Model.tally(self) -> Tally {
+  Tally {
+    under: 1s * @seconds.count(second => second.counts_as.under > 0s),
+    over: 1s * @seconds.count(second => second.counts_as.over > 0s),
+    unknown: 1s * @seconds.count(second => second.counts_as.unknown > 0s),
+  }
+}
+
+// Most lines are a little late. Some are later than the gap, and some are ahead of the clock.
+fn draw_batch(edit rng: random.Rng, now: Moment) -> List<Reading> {
+  var batch = List<Reading>()
+  for _ in 0..rng.below(30) {
+    age = if rng.chance(0.95) { rng.below(gap_seconds) } else { rng.below(24) - 8 }
+    batch.push(draw_reading(edit rng, Sensor.all[rng.below(7)], now - 1s * age))
+  }
+
+  if rng.chance(0.7) { batch.sort_by(new => (Int(new.sensor), new.time)) }
+  batch
+}
+
+test "the times agree with a slow model, whenever the lines come and whatever the clock does" (
+  seed: Int,
+) {
+  var rng = random.new(seed), watch = Watch.new(gap, eight), model = Model {}
+  for _ in 0..40 {
+    now = watch.now
+      + 1s * match rng.below(20) {
+        0 => -rng.below(10)  // The clock is set back.
+        1 => rng.below(15)   // The program is suspended.
+        else => rng.below(3)
+      }
+
+    batch = if rng.chance(0.5) { draw_batch(edit rng, now) } else { [] }
+    for new in batch {
+      watch.add(new, now) catch :from_the_future {}
+    }
+
+    watch.tick(now)
+    model.look(batch, now)
+    expect watch.tally == model.tally()
+
+    if rng.chance(0.2) {
+      product = if rng.chance(0.5) { skim } else { hardy }
+      watch.choose(product)
+      model.product = product
+    }
+
+    if rng.chance(0.03) {
+      watch.reset_tally()
+      model.seconds.clear()
+    }
+  }
 }
