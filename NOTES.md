@@ -14,6 +14,9 @@ None. The owner has settled these assumptions:
 3. Outside the curve's range, the margin and the feed rate are unknown. The curve is never extended.
 4. All the water that enters the dryer leaves it, in the powder or in the outlet air.
 5. Time over the line is neither lost nor made up. Time with no margin is counted as unknown, and never as safe.
+6. If every line is read within the gap of its own time, the times come out, once those lines are in, as if none had been late.
+7. Over, under and unknown always add up to the time counted since the start or the last reset.
+8. A corrected moment never combines readings that were too far apart, or uses a reading before it was taken or read, whichever came first.
 
 ## Other rules
 - Readings are rounded to the nearest hundredth. After that, the outlet humidity is rounded up and the limit down, so the margin errs by a few hundredths of a point on the safe side.
@@ -21,11 +24,12 @@ None. The owner has settled these assumptions:
 - With several products and no `--product`, the screen asks for one, and is unknown until it's chosen.
 - A value that's unreadable or out of range makes the margin unknown until that sensor gives a good one. A stopped fan is such a case.
 - A line that's malformed, names another sensor or is dated more than the gap ahead of the clock is skipped, and counted at the foot of the screen. Blank lines and a `time,sensor,value` header aren't counted.
-- A line that's older than its sensor's latest reading is ignored. Of two with the same time, the later line wins.
+- A line that's older than its sensor's latest reading is ignored, and corrects nothing. Of two with the same time, the later line wins.
 - A line isn't read until its line break is written. A log that's missing is reported and waited for, and one that's replaced or emptied is read from its start.
 - If more than 4 MiB of the log is unread, only the last 4 MiB is read.
 - The times count from the start of the program or the last reset, and aren't saved. They carry on through a change of product. Time over the line is shown rounded up to a second, and the others down.
-- Time that has been counted isn't counted again when a line arrives late. Lines that piled up while the program was suspended are counted by their own times.
-- The times follow the computer's clock, so setting it forward adds time, which is unknown once the readings are too old.
+- A line that's dated ahead of the clock, by no more than the gap, counts from when it's read.
+- Lines that piled up while the program was suspended are counted by their own times, however long ago that was and however the sensors are interleaved.
+- The times follow the computer's clock, so setting it forward adds time, which is unknown once the readings are too old. If it's set back, the stretch that it repeats is counted a second time, and late lines correct only that second pass.
 - The trail is the last ten minutes, and starts again when the product changes. A point that's off the chart is an arrow at its edge.
 - The plant's file is read once, at the start. A setting that's unknown or invalid stops the program with exit code 2.

@@ -56,6 +56,10 @@ With the last command above running, this gives a margin of +1.10 %RH for 30 sec
       weather_temperature,20 weather_humidity,50 pressure,1013.25
     do echo "$now,$reading"; done >> readings.csv
 
+**The logger may write in batches.** Until the next lines come, the latest readings count. When a line is read after its own time, the times over, under and unknown are corrected at once, as if it had been read on time, so any of them may go down. Each moment is still judged against the product that was chosen then, and nothing before the start or the last reset is counted.
+
+Correction reaches back `max_gap_seconds` from the clock, and no further: earlier moments stay as they were counted. So have the logger write at least that often, with each sensor's own lines in order of time, and no more than 4 MiB (about 100,000 lines) at once.
+
 [NOTES.md](NOTES.md) has the assumptions that a plant should check, and the smaller rules.
 
 ## What's proved

@@ -1,7 +1,7 @@
 // A logger that writes in batches. Set N is a line from each sensor, dated second N.
 import ./balance { Conditions }
+import ./ledger { Tally }
 import ./samples { eight, log_of, ordinary, plant_json }
-import ./watch { Tally }
 
 const sticky = Conditions { ..ordinary, feed: 12_000 }
 const whole_milk = 1

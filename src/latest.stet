@@ -24,7 +24,8 @@ pub fn Latest.new(max_gap: Gap) -> Latest { Latest { max_gap, by_sensor: Map() }
 pub fn Latest.is_too_far_ahead(self, time: Moment, now: Moment) -> Bool { time - now > @max_gap }
 
 // Keeps the reading unless its sensor has a later one. Of two with the same time, the second wins.
-pub fn Latest.add(edit self, new: Reading, now: Moment) {
+// Returns whether it was kept.
+pub fn Latest.add(edit self, new: Reading, now: Moment) -> ignorable Bool {
   claim fails == (new.time - now > @max_gap)
   claim @max_gap == old @max_gap
 
@@ -35,11 +36,15 @@ pub fn Latest.add(edit self, new: Reading, now: Moment) {
   if @by_sensor.get(new.sensor) is some(held)
       and new.time < held.time
       and not @is_too_far_ahead(held.time, now) {
-    return
+    return false
   }
 
-  @by_sensor[new.sensor] = new
+  @hold(new)
+  true
 }
+
+// Takes a reading that `add` has kept before, to go over the past again.
+pub fn Latest.hold(edit self, kept: Reading) { @by_sensor[kept.sensor] = kept }
 
 // Returns what's wrong with one sensor's reading at `now`, if anything.
 pub fn Latest.fault(self, sensor: Sensor, now: Moment) -> Unusable? {

@@ -2,8 +2,9 @@
 import extra/term_ui as ui
 import extra/tui { Style }
 import ./balance { Flow }
+import ./ledger { Tally }
 import ./reading { Sensor }
-import ./watch { Status, Tally, Watch }
+import ./watch { Status, Watch }
 
 pub const width = 39
 

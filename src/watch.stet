@@ -2,12 +2,12 @@
 // are no ports here, so the caller says what time it is.
 must only panic explicitly
 
+import ./history { History }
 import ./latest { Gap, Latest, Unusable }
+import ./ledger { Ledger, Tally }
 import ./margin { Assessment, Product }
 import ./reading { Reading }
 import ./units { Number }
-
-pub data Tally { under: Duration = 0s, over: Duration = 0s, unknown: Duration = 0s }
 
 pub type Status = no_product | unusable(Unusable) | assessed(Assessment, expires: Moment)
 
@@ -22,80 +22,141 @@ pub type Watch {
   pub readonly latest: Latest,
   pub readonly product: Product? = none,
   pub readonly tally: Tally = Tally {},
+  ledger: Ledger,
+  history: History = History.new(),
+  changed_from: Moment? = none,  // When the first reading since the last tick takes effect.
+}
+  claim @now == @ledger.end and @tally == @ledger.tally()
+
+pub fn Watch.new(max_gap: Gap, now: Moment) -> Watch {
+  Watch { now, latest: Latest.new(max_gap), ledger: Ledger.new(now) }
 }
 
-pub fn Watch.new(max_gap: Gap, now: Moment) -> Watch { Watch { now, latest: Latest.new(max_gap) } }
+pub fn Watch.status(self) -> Status { status_at(@now, @latest, @product) }
 
-pub fn Watch.status(self) -> Status {
+// Both the present margin and each moment of the tally come from here.
+fn status_at(time: Moment, readings: Latest, chosen: Product?) -> Status {
   // There's a margin just when the readings are close in time and inside the product's curve.
   claim (result.margin() is not none)
-    == (@latest.is_combinable(@now)
-      and @product is some(product)
-      and @latest.by_sensor[:outlet_temperature].value is some(temperature)
+    == (readings.is_combinable(time)
+      and chosen is some(product)
+      and readings.by_sensor[:outlet_temperature].value is some(temperature)
       and product.curve[0].temperature
         <= temperature
         <= product.curve[product.curve.size - 1].temperature)
   claim if result is :assessed(assessment, expires) {
-    @product is some(product)
-      and assessment == margin.assess(@latest.combine(@now).conditions, product)
-      and expires == @latest.combine(@now).expires
+    chosen is some(product)
+      and assessment == margin.assess(readings.combine(time).conditions, product)
+      and expires == readings.combine(time).expires
   }
 
-  product = @product else return :no_product
-  combined = @latest.combine(@now) catch fault { return :unusable(fault) }
+  product = chosen else return :no_product
+  combined = readings.combine(time) catch fault { return :unusable(fault) }
   :assessed(margin.assess(combined.conditions, product), combined.expires)
 }
 
-// Whether `after` is this watch's tally with each moment up to `end` counted once: as over or under
-// while there's a margin that says so, and as unknown for the rest.
-spec fn Watch.is_counted(self, end: Moment, after: Tally) -> Bool {
-  span = max(end - @now, 0s)
-  (over, under) = match @status() {
+// Whether `after` is `before` with each moment from `start` to `end` counted once: as over or under
+// while `status` has a margin that says so, and as unknown for the rest.
+spec fn is_counted(
+  status: Status,
+  start: Moment,
+  end: Moment,
+  before: Tally,
+  after: Tally,
+) -> Bool {
+  span = max(end - start, 0s)
+  (over, under) = match status {
     :assessed(assessment, expires) if assessment.margin() is some(points) => if points < 0 {
-      (min(span, expires - @now), 0s)
+      (min(span, expires - start), 0s)
     } else {
-      (0s, min(span, expires - @now))
+      (0s, min(span, expires - start))
     }
     else => (0s, 0s)
   }
 
   over >= 0s
     and under >= 0s
-    and after.over == @tally.over + over
-    and after.under == @tally.under + under
-    and after.unknown == @tally.unknown + (span - over - under)
+    and after.over == before.over + over
+    and after.under == before.under + under
+    and after.unknown == before.unknown + (span - over - under)
 }
 
-// Moves on to `now`. If the clock was set back, counting goes on from there.
+// Moves on to `now`, and counts the readings that were added since the last tick by their own
+// times. If the clock was set back, counting goes on from there.
 pub fn Watch.tick(edit self, now: Moment) {
-  claim (old self).is_counted(now, @tally) and @now == now
+  claim @now == now
 
-  @count_until(now)
-  @now = now
-}
-
-// The time before a reading was taken is counted first, so a backlog is judged as it happened.
-pub fn Watch.add(edit self, new: Reading, now: Moment) {
-  claim (old self).is_counted(@now, @tally)
-  claim @now == if fails { old @now } else { max(old @now, min(new.time, now)) }
-
-  if not @latest.is_too_far_ahead(new.time, now) { @count_until(min(new.time, now)) }
-  @latest.add(new, now)
-}
-
-// The tally carries on, since each moment in it was judged against the product of that moment.
-pub fn Watch.choose(edit self, product: Product) { @product = product }
-
-pub fn Watch.reset_tally(edit self) { @tally = Tally {} }
-
-fn Watch.count_until(edit self, end: Moment) {
-  if end <= @now { return }
-  var known_until = @now
-  if @status() is :assessed(assessment, expires) and assessment.margin() is some(points) {
-    known_until = min(end, expires)
-    if points < 0 { @tally.over += known_until - @now } else { @tally.under += known_until - @now }
+  // With no new readings, the latest ones count.
+  claim if old @changed_from is none {
+    is_counted((old self).status(), old @now, now, old @tally, @tally)
   }
 
-  @tally.unknown += end - known_until
-  @now = end
+  @ledger.set_back(now)
+  @history.set_back(now)
+
+  // What was counted longer ago than the gap stays as it was.
+  reach = now - @latest.max_gap
+  @ledger.settle(reach)
+  if @changed_from.take() is some(from) {
+    @ledger.take_back(from)
+    replay(edit @ledger, now, @history, @latest.max_gap)
+  } else {
+    count_until(edit @ledger, now, @latest, @product)
+  }
+
+  // Only what a late line could still change is kept.
+  @ledger.settle(max(reach, @history.complete_until() else reach))
+  @history.forget_before(@ledger.open_from)
+  (@now, @tally) = (now, @ledger.tally())
+}
+
+// The reading is counted at the next tick, so the order of the sensors in a batch doesn't matter.
+pub fn Watch.add(edit self, new: Reading, now: Moment) {
+  claim @tally == old @tally and @now == old @now
+
+  if not @latest.add(new, now) { return }
+  from = @history.add(new, now)
+  @changed_from = min(from, @changed_from else from)
+}
+
+// The tally carries on, since each moment in it is judged against the product of that moment.
+pub fn Watch.choose(edit self, product: Product) {
+  @product = product
+  @history.choose(product, @now)
+}
+
+pub fn Watch.reset_tally(edit self) { (@ledger, @tally) = (Ledger.new(@now), Tally {}) }
+
+// Counts from the ledger's end up to `end`, each moment with the readings and the product it had.
+fn replay(edit times: Ledger, end: Moment, past: History, max_gap: Gap) {
+  var readings = Latest.new(max_gap), product: Product? = none
+  for change in past.since(times.end) {
+    if change.from >= end { break }
+    count_until(edit times, change.from, readings, product)
+    match change.event {
+      :read(kept) => readings.hold(kept)
+      :chosen(chosen) => product = chosen.value
+    }
+  }
+
+  count_until(edit times, end, readings, product)
+}
+
+// Counts from the ledger's end up to `end`, with readings and a product that hold all that while.
+fn count_until(edit times: Ledger, end: Moment, readings: Latest, product: Product?) {
+  claim is_counted(
+    status_at(old times.end, readings, product),
+    old times.end,
+    end,
+    (old times).tally(),
+    times.tally(),
+  )
+
+  if end <= times.end { return }
+  if status_at(times.end, readings, product) is :assessed(assessment, expires)
+      and assessment.margin() is some(points) {
+    times.count_until(min(end, expires), if points < 0 { :over } else { :under })
+  }
+
+  times.count_until(end, :unknown)
 }

@@ -86,6 +86,50 @@ test "the tally outlasts a change of product, but not a reset" {
   expect watch.tally == Tally {}
 }
 
+fn feed(value: Number, time: Moment) -> Reading { Reading { sensor: :feed, time, value } }
+
+test "a line that's older than its sensor's latest corrects nothing" {
+  var watch = watching_skim()
+  watch.add_all(ordinary, eight, eight)
+  watch.add(feed(10_000, eight + 10s), eight + 10s)
+  watch.tick(eight + 10s)
+  watch.add(feed(12_000, eight + 5s), eight + 20s)
+  watch.tick(eight + 20s)
+  expect watch.tally == Tally { under: 20s }
+}
+
+test "a line that's ahead of the clock counts from when it was read, even in a correction" {
+  var watch = watching_skim()
+  watch.add_all(ordinary, eight, eight)
+  watch.add(feed(12_000, eight + 25s), eight + 10s)
+  watch.tick(eight + 20s)
+  watch.add(Reading { sensor: :solids, time: eight + 1s, value: 48 }, eight + 30s)
+  watch.tick(eight + 30s)
+  expect watch.tally == Tally { under: 10s, over: 20s }
+}
+
+test "a late line isn't combined with a reading that was too far from it" {
+  var watch = watching_skim()
+  watch.add_all(ordinary, eight, eight)
+  watch.add(feed(12_000, eight + 70s), eight + 10s)
+  watch.tick(eight + 30s)
+  watch.add_all(ordinary, eight + 5s, eight + 40s)
+  watch.add_all(ordinary, eight + 25s, eight + 40s)
+  watch.tick(eight + 40s)
+  expect watch.tally == Tally { under: 10s, unknown: 15s, over: 15s }
+}
+
+test "a batch still corrects the time before a small step back of the clock" {
+  var watch = watching_skim()
+  watch.add_all(ordinary, eight, eight)
+  watch.tick(eight + 30s)
+  watch.tick(eight + 29s)
+  watch.add(feed(12_000, eight + 10s), eight + 40s)
+  watch.add(feed(10_000, eight + 25s), eight + 40s)
+  watch.tick(eight + 40s)
+  expect watch.tally == Tally { under: 26s, over: 15s }
+}
+
 type Seconds = Int where 0 <= it <= 70
 type Scene = calm | damp | cold
 type Step = wait(Seconds) | read_all(Scene) | refresh(Sensor) | break_down(Sensor)
@@ -226,7 +270,14 @@ data Model {
 }
 
 data UsedLine { reading: Reading, from: Moment }
-data Second { start: Moment, product: Product?, counts_as: Tally, is_final: Bool = false }
+
+data Second {
+  start: Moment,
+  last_look: Moment,
+  product: Product?,
+  counts_as: Tally = Tally {},
+  is_final: Bool = false,
+}
 
 fn Model.look(edit self, readings: [Reading], now: Moment) {
   // If the clock was set back, the seconds that it repeats are over, and their lines have been
@@ -247,8 +298,9 @@ fn Model.look(edit self, readings: [Reading], now: Moment) {
     @lines.push(UsedLine { reading: new, from })
   }
 
+  last_look = @now
   while @now < now {
-    @seconds.push(Second { start: @now, product: @product, counts_as: Tally {} })
+    @seconds.push(Second { start: @now, last_look, product: @product })
     @now += 1s
   }
 
@@ -262,14 +314,18 @@ fn Model.look(edit self, readings: [Reading], now: Moment) {
 
 fn judge(second: Second, lines: [UsedLine]) -> Tally {
   unknown = Tally { unknown: 1s }
-  var values = List<Number>(), times: List<Moment> = [second.start, second.start + 1s]
+  var values = List<Number>(), times = List<Moment>(), since = second.last_look
   for sensor in Sensor.all {
     line = lines.last_where(line => line.reading.sensor == sensor and line.from <= second.start)
       else return unknown
     values.push(line.reading.value else return unknown)
     times.push(line.reading.time)
+    since = max(since, line.from)
   }
 
+  // A reading that was too far ahead of a clock that was set back waits for the next look or line.
+  if times.any(time => time - since > gap) { return unknown }
+  times.push(second.start + 1s)
   if times.any(first => times.any(other => other - first > gap)) { return unknown }
   conditions = Conditions {
     feed: FeedRate(values[0]),
