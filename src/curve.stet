@@ -42,14 +42,11 @@ pub fn limit_at(curve: Curve, temperature: Celsius) -> Percent? {
     }
   }
 
-  if temperature < coolest(curve) { return none }
-  for at in 1..curve.size {
-    if temperature <= curve[at].temperature {
-      return interpolate(curve[at - 1], curve[at], temperature)
-    }
-  }
+  if temperature < coolest(curve) or temperature > warmest(curve) { return none }
 
-  none
+  // A late line may have a whole day counted again, so this is a binary search.
+  at = max(curve.partition_point(point => point.temperature < temperature), 1)
+  interpolate(curve[at - 1], curve[at], temperature)
 }
 
 fn interpolate(cool: Point, warm: Point, temperature: Celsius) -> Percent {

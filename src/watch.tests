@@ -130,6 +130,34 @@ test "a batch still corrects the time before a small step back of the clock" {
   expect watch.tally == Tally { under: 26s, over: 15s }
 }
 
+test "with the longest gap, one line corrects a whole day" {
+  set_time_limit(120s)
+  var watch = Watch.new(24h, eight)
+  watch.choose(skim)
+  watch.add_all(ordinary, eight, eight)
+  for second in 1..=86_400 {
+    now = eight + 1s * second
+    watch.add(feed(if second % 3600 < 900 { 10_900 } else { 10_000 }, now), now)
+    watch.tick(now)
+  }
+
+  expect watch.tally == Tally { under: 24h }
+  watch.add(Reading { sensor: :solids, time: eight + 1h, value: 46 }, eight + 24h)
+  watch.tick(eight + 24h)
+  expect watch.tally == Tally { over: 15m * 23, under: 24h - 15m * 23 }
+}
+
+test "while every sensor is up to date, only the present is kept" {
+  var watch = Watch.new(24h, eight)
+  for second in 0..1000 {
+    now = eight + 1s * second
+    watch.add_all(ordinary, now, now)
+    watch.tick(now)
+  }
+
+  expect watch.history.since(eight).size == 7
+}
+
 type Seconds = Int where 0 <= it <= 70
 type Scene = calm | damp | cold
 type Step = wait(Seconds) | read_all(Scene) | refresh(Sensor) | break_down(Sensor)

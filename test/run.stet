@@ -10,7 +10,7 @@ import extra/tui
 // `points` is the curve, as JSON objects.
 fn save_plant(points: [Text]) {
   product = `{"name":"Skim milk","powder_moisture":4,"curve":[` + points.join(",") + "]}"
-  io.save("plant.json", `{"dryer":"Test","max_gap_seconds":600,"products":[` + product + "]}")
+  io.save("plant.json", `{"dryer":"Test","max_gap_seconds":86400,"products":[` + product + "]}")
 }
 
 fn point(temperature: F64, humidity: Int) -> Text {
@@ -18,7 +18,9 @@ fn point(temperature: F64, humidity: Int) -> Text {
 }
 
 // Returns a line from each sensor.
-fn readings(feed: Int) -> Text {
+fn readings(feed: Int) -> Text { lines_at(Clock.now(), feed).join("") }
+
+fn lines_at(time: Moment, feed: Int) -> List<Text> {
   values = [
     "feed,{feed}",
     "solids,48",
@@ -28,8 +30,7 @@ fn readings(feed: Int) -> Text {
     "weather_humidity,50",
     "pressure,1013.25",
   ]
-  now = Clock.now()
-  values.map(value => "{now},{value}\n").join("")
+  values.map(value => "{time},{value}\n")
 }
 
 // Plays the program's output on `screen`, which is a terminal emulator, until that shows `text`.
@@ -81,9 +82,14 @@ fn follow_a_log_that_appears_and_is_rotated() {
   })
 }
 
-// The curve has a point at every temperature that can be read, and the log has 60 MB.
+// It has a point at every temperature that can be read.
+fn largest_curve() -> List<Text> {
+  List.filled_by(25_001, at => point(F64(at - 5000) / 100.0, 15))
+}
+
+// The log has 60 MB.
 fn follow_a_long_log_with_the_largest_curve() {
-  save_plant(List.filled_by(25_001, at => point(F64(at - 5000) / 100.0, 15)))
+  save_plant(largest_curve())
   io.save("log.csv", readings(feed: 12_000).repeat(200_000) + readings(feed: 10_000))
   while_running((terminal, edit screen) => {
     wait_for(terminal, edit screen, "UNDER THE LINE   Margin +1.10 %RH")
@@ -94,7 +100,30 @@ fn follow_a_long_log_with_the_largest_curve() {
   })
 }
 
+// The batch has nearly 4 MiB, a sensor at a time. It's over the line for 1.5 s, which rounds up.
+fn correct_the_times_from_the_largest_batch() {
+  save_plant(largest_curve())
+  io.save("log.csv", readings(feed: 10_000))
+  while_running((terminal, edit screen) => {
+    wait_for(terminal, edit screen, "UNDER THE LINE")
+    start = Clock.now()
+    _ = tasks.sleep(2s)
+    sets = List.filled_by(
+      12_001,
+      at => lines_at(start + 125us * at, if at < 12_000 { 12_000 } else { 10_000 }),
+    )
+    var batch = ""
+    for sensor in 0..7 {
+      for set in sets { batch.add(set[sensor]) }
+    }
+
+    io.append_lines("log.csv", batch)
+    wait_for(terminal, edit screen, "Over the line      0:00:02")
+  })
+}
+
 fn main() {
   follow_a_log_that_appears_and_is_rotated()
   follow_a_long_log_with_the_largest_curve()
+  correct_the_times_from_the_largest_batch()
 }
