@@ -29,6 +29,8 @@ pub type Watch {
   claim @now == @ledger.end and @tally == @ledger.tally()
 
 pub fn Watch.new(max_gap: Gap, now: Moment) -> Watch {
+  claim result.tally == Tally {} and result.now == now
+
   Watch { now, latest: Latest.new(max_gap), ledger: Ledger.new(now) }
 }
 
@@ -86,6 +88,9 @@ spec fn is_counted(
 pub fn Watch.tick(edit self, now: Moment) {
   claim @now == now
 
+  // However the times are corrected, they add up to the time that has been counted.
+  claim @tally.total() == (old @tally).total() + max(now - old @now, 0s)
+
   // With no new readings, the latest ones count.
   claim if old @changed_from is none {
     is_counted((old self).status(), old @now, now, old @tally, @tally)
@@ -121,16 +126,28 @@ pub fn Watch.add(edit self, new: Reading, now: Moment) {
 
 // The tally carries on, since each moment in it is judged against the product of that moment.
 pub fn Watch.choose(edit self, product: Product) {
+  claim @tally == old @tally and @now == old @now
+
   @product = product
   @history.choose(product, @now)
 }
 
-pub fn Watch.reset_tally(edit self) { (@ledger, @tally) = (Ledger.new(@now), Tally {}) }
+pub fn Watch.reset_tally(edit self) {
+  claim @tally == Tally {} and @now == old @now
+
+  (@ledger, @tally) = (Ledger.new(@now), Tally {})
+}
 
 // Counts from the ledger's end up to `end`, each moment with the readings and the product it had.
 fn replay(edit times: Ledger, end: Moment, past: History, max_gap: Gap) {
+  claim times.end == max(old times.end, end)
+  claim times.tally().total() == (old times).tally().total() + (times.end - old times.end)
+
   var readings = Latest.new(max_gap), product: Product? = none
   for change in past.since(times.end) {
+    invariant old times.end <= times.end <= max(old times.end, end)
+    invariant times.tally().total() == (old times).tally().total() + (times.end - old times.end)
+
     if change.from >= end { break }
     count_until(edit times, change.from, readings, product)
     match change.event {
@@ -144,6 +161,7 @@ fn replay(edit times: Ledger, end: Moment, past: History, max_gap: Gap) {
 
 // Counts from the ledger's end up to `end`, with readings and a product that hold all that while.
 fn count_until(edit times: Ledger, end: Moment, readings: Latest, product: Product?) {
+  claim times.end == max(old times.end, end)
   claim is_counted(
     status_at(old times.end, readings, product),
     old times.end,
