@@ -21,7 +21,7 @@ pub data Combined {
 
 pub fn Latest.new(max_gap: Gap) -> Latest { Latest { max_gap, by_sensor: Map() } }
 
-pub fn Latest.is_too_far_ahead(self, time: Moment, now: Moment) -> Bool { time - now > @max_gap }
+fn Latest.is_too_far_ahead(self, time: Moment, now: Moment) -> Bool { time - now > @max_gap }
 
 // Keeps the reading unless its sensor has a later one. Of two with the same time, the second wins.
 // Returns whether it was kept.

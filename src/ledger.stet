@@ -7,9 +7,9 @@ type Length = Duration where it >= 0s
 
 pub data Tally { under: Length = 0s, over: Length = 0s, unknown: Length = 0s }
 
-pub fn Tally.total(self) -> Duration { @under + @over + @unknown }
+pub spec fn Tally.total(self) -> Duration { @under + @over + @unknown }
 
-pub fn Tally.plus(self, verdict: Verdict, length: Length) -> Tally {
+fn Tally.plus(self, verdict: Verdict, length: Length) -> Tally {
   match verdict {
     :under => Tally { ..self, under: @under + length }
     :over => Tally { ..self, over: @over + length }
@@ -45,12 +45,7 @@ fn Tally.plus_all(self, runs: [Run]) -> Tally {
   claim adds_up(result, self, runs)
 
   var sum = self
-  for at, run in runs {
-    invariant adds_up(sum, self, runs[..at])
-
-    sum = sum.plus(run.verdict, run.length)
-  }
-
+  for run in runs { sum = sum.plus(run.verdict, run.length) }
   sum
 }
 
@@ -119,8 +114,6 @@ fn Ledger.cut(edit self, time: Moment) -> List<Run> {
 
   var removed = List<Run>()
   while @end > time and @runs.pop() is some(last) {
-    invariant micros_in(@runs) == @end.micros() - @open_from.micros()
-    invariant min(time, old @end) <= @end <= old @end
     invariant every verdict: Verdict {
       micros_of(@runs, verdict) + micros_of(removed, verdict) == micros_of(old @runs, verdict)
     }

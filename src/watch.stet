@@ -34,18 +34,30 @@ pub fn Watch.new(max_gap: Gap, now: Moment) -> Watch {
   Watch { now, latest: Latest.new(max_gap), ledger: Ledger.new(now) }
 }
 
-pub fn Watch.status(self) -> Status { status_at(@now, @latest, @product) }
+// There's a margin just when the readings are close in time and inside the product's curve.
+spec fn has_margin(time: Moment, readings: Latest, chosen: Product?) -> Bool {
+  readings.is_combinable(time)
+    and chosen is some(product)
+    and readings.by_sensor[:outlet_temperature].value is some(temperature)
+    and product.curve[0].temperature
+      <= temperature
+      <= product.curve[product.curve.size - 1].temperature
+}
+
+pub fn Watch.status(self) -> Status {
+  claim (result.margin() is not none) == has_margin(@now, @latest, @product)
+  claim if result is :assessed(assessment, expires) {
+    @product is some(product)
+      and assessment == margin.assess(@latest.combine(@now).conditions, product)
+      and expires == @latest.combine(@now).expires
+  }
+
+  status_at(@now, @latest, @product)
+}
 
 // Both the present margin and each moment of the tally come from here.
 fn status_at(time: Moment, readings: Latest, chosen: Product?) -> Status {
-  // There's a margin just when the readings are close in time and inside the product's curve.
-  claim (result.margin() is not none)
-    == (readings.is_combinable(time)
-      and chosen is some(product)
-      and readings.by_sensor[:outlet_temperature].value is some(temperature)
-      and product.curve[0].temperature
-        <= temperature
-        <= product.curve[product.curve.size - 1].temperature)
+  claim (result.margin() is not none) == has_margin(time, readings, chosen)
   claim if result is :assessed(assessment, expires) {
     chosen is some(product)
       and assessment == margin.assess(readings.combine(time).conditions, product)
