@@ -1,7 +1,9 @@
 # Notes
 
 ## Open questions about the spec
-None. The owner has settled these assumptions:
+**Should a batch of more than 4 MiB be read whole?** Only its last 4 MiB is read, as with any backlog, so its earlier lines correct nothing. That's about four hours of lines at a set a second, so it only matters with a longer gap than that.
+
+The owner has settled these assumptions:
 1. **The plant holds its outlet temperature when the feed changes.** The highest feed rate changes the feed and keeps every other present reading. If the outlet is left to cool as the feed rises, its relative humidity climbs faster and the line is reached sooner. The screen says which temperature the figure is for.
 2. **The curve is the highest relative humidity of the outlet air at each outlet temperature,** with straight lines between the plant's points. The margin is that limit less the outlet humidity, in points of %RH.
 3. **The curve's range is its span of temperatures,** ends included. Inside that span, air that's damper than every point of the curve is over the line, and not unknown.
@@ -14,7 +16,7 @@ None. The owner has settled these assumptions:
 3. Outside the curve's range, the margin and the feed rate are unknown. The curve is never extended.
 4. All the water that enters the dryer leaves it, in the powder or in the outlet air.
 5. Time over the line is neither lost nor made up. Time with no margin is counted as unknown, and never as safe.
-6. If every line is read within the gap of its own time, the times come out, once those lines are in, as if none had been late.
+6. If every line is read within the gap of its own time, the times come out, once those lines are in, as if none had been late. A line that comes after a newer one from its sensor is still ignored.
 7. Over, under and unknown always add up to the time counted since the start or the last reset.
 8. A corrected moment never combines readings that were too far apart, or uses a reading before it was taken or read, whichever came first.
 

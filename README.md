@@ -67,11 +67,13 @@ Correction reaches back `max_gap_seconds` from the clock, and no further: earlie
 - The limit is on the straight line between the curve's two nearest points, rounded down. Air that's damper than the limit never has a safe margin.
 - At the suggested feed rate, and at every lower one, the calculated humidity is within the limit. One more kg/h is over it, unless the suggestion is the top of the feed's range. No rate is suggested just when the air is over the limit with no feed.
 - The water that leaves in the powder and the air equals the water that enters.
-- As time moves on, each moment is counted once: as over or under the line while a margin says so, and otherwise as unknown.
+- Over, under and unknown add up to the time counted since the start or the last reset, however they're corrected.
+- Each stretch of time, corrected or not, is counted as over or under the line while its readings give a margin that says so, and otherwise as unknown. Readings that are too far apart give none. With no new lines, the latest readings and the present product count.
 
 ## What's only tested
 - That the humidity is physically right. The vapor pressure is compared with steam tables, and the balance with a textbook version and a case worked by hand. It hasn't been compared with a real dryer.
 - Reading the plant's file, following and parsing the log, and choosing each sensor's latest reading.
+- Which readings and which product each moment gets when new lines come in, and how far back a correction reaches. Drawn cases are compared with a slow model, and with the same lines read on time.
 - The screen, including that it shows the proved figures and keeps them up to date, and the chart and the keys.
 
 The ranges of the readings and the order of a curve's points are checked at run time, as they're read.
