@@ -34,8 +34,26 @@ pub data Dryer {
   outlet_saturation: Millipascals,
 } where dry_air > 0 and air_water <= 5_000_000_000_000
 
+// Whether `whole` is the least whole number that isn't below `numerator / denominator`.
+spec fn is_rounded_up(whole: Int, numerator: Int, denominator: Int) -> Bool {
+  (whole - 1) * denominator < numerator <= whole * denominator
+}
+
 pub fn Dryer.new(conditions: Conditions, powder_moisture: PowderMoisture) -> Dryer {
   claim result.dry_air + result.air_water == conditions.airflow.units * 10_000
+
+  // The air brings in the weather's share of water, rounded up.
+  claim is_rounded_up(
+    result.air_water,
+    conditions.airflow.units * air.water_share(
+      conditions.weather_temperature, conditions.weather_humidity, conditions.pressure,
+    ),
+    100,
+  )
+
+  claim result.solids == conditions.solids and result.powder_moisture == powder_moisture
+  claim result.pressure == conditions.pressure
+  claim result.outlet_saturation == air.saturation_pressure(conditions.outlet_temperature)
 
   share = air.water_share(
     conditions.weather_temperature, conditions.weather_humidity, conditions.pressure,
@@ -54,6 +72,15 @@ pub fn Dryer.new(conditions: Conditions, powder_moisture: PowderMoisture) -> Dry
 pub fn Dryer.water(self, feed: FeedRate) -> Water {
   // All the water that enters the dryer leaves it.
   claim result.in_feed + result.in_air == result.out_powder + result.out_air
+
+  // It enters as all of the feed that isn't solids, and with the air.
+  claim result.in_feed == feed.units * (10_000 - @solids.units) and result.in_air == @air_water
+
+  // The powder is all the solids, with the most water that keeps it within its moisture.
+  claim every held: Flow {
+    (held <= result.out_powder)
+      == (held * 10_000 <= (feed.units * @solids.units + held) * @powder_moisture.units)
+  }
 
   // Drying never takes water out of the air.
   claim result.out_air >= result.in_air
@@ -74,6 +101,14 @@ pub fn Dryer.water(self, feed: FeedRate) -> Water {
 // Returns the relative humidity of the outlet air, in percent. It's over 100 if that air couldn't
 // carry the water.
 pub fn Dryer.outlet_humidity(self, feed: FeedRate) -> OutletHumidity {
+  // It's the vapor's pressure over the saturation pressure, rounded up to a hundredth of a percent.
+  // A hundredth of a hectopascal is 1,000 millipascals, and water weighs 0.622 of what air does.
+  claim is_rounded_up(
+    result.units,
+    10_000 * (@pressure.units * 1000) * (@water(feed).out_air * 1000),
+    @outlet_saturation * (@water(feed).out_air * 1000 + @dry_air * 622),
+  )
+
   // The vapor's share of the pressure is its share of the molecules.
   vapor = i128(@water(feed).out_air) * 1000
   molecules = vapor + i128(@dry_air) * water_to_air_mass
