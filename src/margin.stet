@@ -22,9 +22,12 @@ pub data Assessment {
 
 pub type WholeFeedRate = Int where 0 <= it <= max_feed
 
+pub type Suggestion = unknown | no_feed_will_do | up_to(WholeFeedRate)
+
 pub fn assess(conditions: Conditions, product: Product) -> Assessment {
   claim result.dryer == Dryer.new(conditions, product.powder_moisture)
   claim result.feed == conditions.feed
+  claim result.position.temperature == conditions.outlet_temperature
   claim result.position.humidity == result.dryer.outlet_humidity(conditions.feed)
   claim result.limit == curve.limit_at(product.curve, conditions.outlet_temperature)
 
@@ -40,6 +43,11 @@ pub fn assess(conditions: Conditions, product: Product) -> Assessment {
 
 // Returns the points of relative humidity that are left. It's negative over the line.
 pub fn Assessment.margin(self) -> Number? {
+  claim match @limit {
+    some(limit) => result is some(points) and points.units == limit.units - @position.humidity.units
+    none => result is none
+  }
+
   // Air that's damper than the limit is never shown as safe.
   claim (result is some(points) and points >= 0)
     == (@limit is some(limit) and @position.humidity <= limit)
@@ -50,7 +58,7 @@ pub fn Assessment.margin(self) -> Number? {
 // Returns the highest whole feed rate whose outlet humidity is within `limit`, or none if the air
 // is over it with no feed at all. This searches with the function that gives the margin, so the two
 // can't disagree by a rounding.
-pub fn highest_feed(dryer: Dryer, limit: Percent) -> WholeFeedRate? {
+fn highest_feed(dryer: Dryer, limit: Percent) -> WholeFeedRate? {
   claim (result is none) == (dryer.outlet_humidity(0) > limit)
   claim if result is some(rate) {
     dryer.outlet_humidity(FeedRate(rate)) <= limit
@@ -71,17 +79,43 @@ pub fn highest_feed(dryer: Dryer, limit: Percent) -> WholeFeedRate? {
   within
 }
 
+pub fn Assessment.suggestion(self) -> Suggestion {
+  claim (result is :unknown) == (@limit is none)
+  claim if @limit is some(limit) {
+    (result is :no_feed_will_do) == (@dryer.outlet_humidity(0) > limit)
+  }
+
+  claim if result is :up_to(rate) {
+    @limit is some(limit) and highest_feed(@dryer, limit) == rate
+  }
+
+  limit = @limit else return :unknown
+  if highest_feed(@dryer, limit) is some(rate) { :up_to(rate) } else { :no_feed_will_do }
+}
+
 // An operator who runs the suggested rate, or any lower one, isn't shown as over the line.
 pub proof fn following_the_suggestion_is_safe(now: Conditions, product: Product, feed: FeedRate) {
-  claim if assess(now, product).limit is some(limit)
-      and highest_feed(assess(now, product).dryer, limit) is some(rate)
+  claim if assess(now, product) returns known
+      and known.suggestion() is :up_to(rate)
       and feed <= FeedRate(rate) {
     assess(Conditions { ..now, feed }, product).margin() is some(margin) and margin >= 0
   }
 
-  if assess(now, product).limit is some(limit)
-      and highest_feed(assess(now, product).dryer, limit) is some(rate)
-      and feed <= FeedRate(rate) {
+  if assess(now, product).suggestion() is :up_to(rate) and feed <= FeedRate(rate) {
     balance.more_feed_is_never_drier(assess(now, product).dryer, feed, FeedRate(rate))
+  }
+}
+
+// Nor is an operator held back from a whole rate that would have been safe.
+pub proof fn no_safe_rate_is_withheld(now: Conditions, product: Product, feed: WholeFeedRate) {
+  claim if assess(Conditions { ..now, feed: FeedRate(feed) }, product).margin() is some(margin)
+      and margin >= 0 {
+    assess(now, product).suggestion() is :up_to(rate) and rate >= feed
+  }
+
+  spec running = assess(Conditions { ..now, feed: FeedRate(feed) }, product)
+  balance.more_feed_is_never_drier(running.dryer, 0, FeedRate(feed))
+  if running.suggestion() is :up_to(rate) and rate < feed {
+    balance.more_feed_is_never_drier(running.dryer, FeedRate(rate + 1), FeedRate(feed))
   }
 }

@@ -4,7 +4,6 @@ import extra/tui { Style }
 import ./app { App }
 import ./curve
 import ./latest { Unusable }
-import ./margin { Assessment }
 import ./panels
 import ./plot
 import ./units { Number }
@@ -20,11 +19,20 @@ table Standing | words: Str          | color: tui.Color {
 
 // This runs again after every key or timer, so change the state only inside a handler.
 pub fn show(edit app: App) {
+  // The margin and the suggested feed that are drawn are the watch's own.
+  claim any ui.label(content: line) returned _ {
+    line == " {headline(old app, (old app).watch.status())}"
+  }
+
+  claim any ui.label(content: line) returned _ {
+    line == " Highest feed: {feed_advice((old app).watch.status())}"
+  }
+
   status = app.watch.status()
   product: Str = if app.watch.product is some(chosen) { chosen.name } else { "no product" }
   ui.label(" {app.plant.dryer} · {product}", style: Style { bold: true })
   verdict(app, status)
-  feed_advice(status)
+  ui.label(" Highest feed: {feed_advice(status)}", style: Style { bold: true })
   ui.row(height: :fill, () => {
     ui.column(width: :fill, () => {
       chart(app, status)
@@ -83,20 +91,35 @@ fn dialog_keys(edit app: App) {
 }
 
 fn standing(app: App, status: Status) -> Standing {
+  claim (result is :unknown) == (status.margin() is none)
+  claim (result is :over) == (status.margin() is some(points) and points < 0)
+  claim (result is :under)
+    == (status.margin() is some(points) and points > 0 and points >= app.plant.warning_margin)
+
   points = status.margin() else return :unknown
   if points < 0 { return :over }
   if points == 0 or points < app.plant.warning_margin { :close } else { :under }
 }
 
-fn verdict(app: App, status: Status) {
+fn headline(app: App, status: Status) -> Text {
+  claim match status.margin() {
+    some(points) if points < 0 => result == "OVER THE LINE   Margin {points} %RH"
+    some(points) => result == "UNDER THE LINE   Margin +{points} %RH"
+      or result == "CLOSE TO THE LINE   Margin +{points} %RH"
+    none => result.starts_with("UNKNOWN")
+  }
+
   detail = match status.margin() {
     some(points) => "Margin {if points < 0 { "" } else { "+" }}{points} %RH"
     none => why_unknown(app, status)
   }
 
-  now = standing(app, status)
-  bar = Style { color: now.color, reverse: true, bold: true }
-  ui.row(style: bar, () => ui.label(" {now.words}   {detail}"))
+  "{standing(app, status).words}   {detail}"
+}
+
+fn verdict(app: App, status: Status) {
+  bar = Style { color: standing(app, status).color, reverse: true, bold: true }
+  ui.row(style: bar, () => ui.label(" {headline(app, status)}"))
 }
 
 fn chart(app: App, status: Status) {
@@ -131,21 +154,21 @@ fn describe(fault: Unusable) -> Text {
   }
 }
 
-fn feed_advice(status: Status) {
-  advice = if status is :assessed(assessment, _) {
-    highest_feed_text(assessment)
-  } else {
-    "unknown"
+fn feed_advice(status: Status) -> Text {
+  claim match status.assessment() {
+    some(known) if known.suggestion() is :up_to(rate) =>
+      result.starts_with("{rate.with_commas()} kg/h")
+    some(known) if known.suggestion() is :no_feed_will_do => result.starts_with("none")
+    else => result == "unknown"
   }
 
-  ui.label(" Highest feed: {advice}", style: Style { bold: true })
-}
-
-fn highest_feed_text(assessment: Assessment) -> Text {
-  limit = assessment.limit else return "unknown"
-  rate = margin.highest_feed(assessment.dryer, limit)
-    else return "none. The air is over the line even with no feed"
-  "{rate.with_commas()} kg/h, with the outlet held at {assessment.position.temperature} °C"
+  known = status.assessment() else return "unknown"
+  match known.suggestion() {
+    :unknown => "unknown"
+    :no_feed_will_do => "none. The air is over the line even with no feed"
+    :up_to(rate) =>
+      "{rate.with_commas()} kg/h, with the outlet held at {known.position.temperature} °C"
+  }
 }
 
 fn log_notice(app: App) {

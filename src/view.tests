@@ -1,7 +1,10 @@
 // A Session runs the view with no terminal.
+import random
 import ./balance { Conditions }
 import ./plant
 import ./samples { eight, log_of, ordinary, plant_json }
+import ./units { AirRate, Celsius, FeedRate, Hectopascals, Percent, Solids, WeatherCelsius }
+import ./margin
 
 // Skim milk is being dried, and these readings have just come in.
 fn drying(conditions: Conditions) -> App {
@@ -24,7 +27,7 @@ fn screen(take app: App) -> Text { screen_after(edit app, "") }
 fn headlines(app: App) -> List<Text> { screen(app).lines()[1..3].map(line => Text(line.trim())) }
 
 test "the margin is under the line, close to it or over it" {
-  (feed, expected): (units.FeedRate, Str) = each(
+  (feed, expected): (FeedRate, Str) = each(
     (10_000, "UNDER THE LINE   Margin +1.10 %RH"),
     (10_500, "CLOSE TO THE LINE   Margin +0.57 %RH"),
     (11_032, "CLOSE TO THE LINE   Margin +0.00 %RH"),
@@ -56,6 +59,26 @@ test "it says so if no feed rate would do" {
   steam = Conditions { ..ordinary, weather_temperature: 45, weather_humidity: 100 }
   expect headlines(drying(steam))[1]
     == "Highest feed: none. The air is over the line even with no feed"
+}
+
+test "running the feed that's on the screen isn't over the line, and one more kg/h is" (seed: Int) {
+  var rng = random.new(seed)
+  conditions = Conditions {
+    feed: FeedRate(rng.below(30_000)),
+    solids: Solids.units(rng.below(8001)),
+    airflow: AirRate(1000 + rng.below(300_000)),
+    outlet_temperature: Celsius.units(6000 + rng.below(3501)),
+    weather_temperature: WeatherCelsius.units(rng.below(5000) - 2000),
+    weather_humidity: Percent.units(rng.below(10_001)),
+    pressure: Hectopascals(900 + rng.below(150)),
+  }
+
+  figure = headlines(drying(conditions))[1].words().get(2) else panic("it has a figure")
+  rate = figure.replace(",", "").to_int() else panic("this weather leaves room for some feed")
+  expect headlines(drying(Conditions { ..conditions, feed: FeedRate(rate) }))[0]
+    .contains("Margin +")
+  expect headlines(drying(Conditions { ..conditions, feed: FeedRate(rate + 1) }))[0]
+    .starts_with("OVER THE LINE")
 }
 
 test "lines that are skipped are counted, and the rest are used" {
