@@ -1,6 +1,7 @@
 // The state behind the screen. This module knows nothing about drawing or files.
 import ./plant { Plant }
-import ./reading { Problem }
+import ./ledger { Tally }
+import ./reading { Problem, Reading, Sensor }
 import ./trail { Trail }
 import ./watch { Watch }
 
@@ -21,6 +22,10 @@ pub data App {
 
 // `product` is a position in the plant's list. If there's none, the operator is asked first.
 pub fn App.new(plant: Plant, product: Size?, now: Moment) -> App {
+  claim result.watch.tally == Tally {} and result.watch.now == now
+  claim result.watch.latest.max_gap.micros() == plant.max_gap_seconds * 1_000_000
+  claim (result.watch.product is none) == (product is none)
+
   var app = App { plant: Frozen.of(plant), watch: Watch.new(plant.max_gap(), now) }
   if product is some(chosen) { app.choose_product(chosen) } else { app.open_products() }
   app
@@ -32,6 +37,9 @@ pub fn App.open_products(edit self) {
 }
 
 pub fn App.choose_product(edit self, position: Size) {
+  claim @watch.product == @plant.products[position]
+  claim @watch.tally == old @watch.tally and @watch.now == old @watch.now
+
   product = @plant.products[position]
   if product.name != @watch.product?.name { @trail = Trail.new() }
   @watch.choose(product)
@@ -39,13 +47,58 @@ pub fn App.choose_product(edit self, position: Size) {
 }
 
 pub fn App.reset_tally(edit self) {
+  claim @watch.tally == Tally {} and @watch.now == old @watch.now
+
   @watch.reset_tally()
   @dialog = none
 }
 
+// Whether the sensor's held reading is as new as this one, unless this is too far ahead to be kept.
+spec fn is_up_to_date(watch: Watch, given: Reading, now: Moment) -> Bool {
+  given.time > now + watch.latest.max_gap
+    or (watch.latest.by_sensor.get(given.sensor) is some(held)
+      and given.time <= held.time <= now + watch.latest.max_gap)
+}
+
 // Takes in the log's new lines, and then moves on to `now`.
 pub fn App.update(edit self, lines: [u8], now: Moment) {
+  claim @watch.now == now and @watch.product == old @watch.product
+  claim @watch.latest.max_gap == old @watch.latest.max_gap
+
+  // Whatever the lines say, the times grow by just the time that has passed.
+  claim @watch.tally.total() == (old @watch.tally).total() + max(now - old @watch.now, 0s)
+
+  // No sensor is left with an older reading than one of these lines gave it.
+  claim every line in lines.parts('\n') {
+    if reading.parse(line) returns some(new) { is_up_to_date(@watch, new, now) }
+  }
+
+  // No reading is made up.
+  claim every sensor: Sensor {
+    @watch.latest.by_sensor.get(sensor) == (old @watch.latest).by_sensor.get(sensor)
+      or any line in lines.parts('\n') {
+        reading.parse(line) returns some(new) and @watch.latest.by_sensor.get(sensor) == new
+      }
+  }
+
+  spec all = lines.parts('\n')
   for line in lines.split('\n') {
+    invariant @watch.now == old @watch.now and @watch.product == old @watch.product
+    invariant @watch.tally == old @watch.tally
+      and @watch.latest.max_gap == old @watch.latest.max_gap
+    invariant _rest.remaining().size <= all.size
+      and _rest.remaining() == all[all.size - _rest.remaining().size..]
+    invariant every done in all[..all.size - _rest.remaining().size] {
+      if reading.parse(done) returns some(new) { is_up_to_date(@watch, new, now) }
+    }
+
+    invariant every sensor: Sensor {
+      @watch.latest.by_sensor.get(sensor) == (old @watch.latest).by_sensor.get(sensor)
+        or any done in all {
+          reading.parse(done) returns some(new) and @watch.latest.by_sensor.get(sensor) == new
+        }
+    }
+
     @add_line(line, now) catch problem {
       @skipped = Skipped { count: (@skipped?.count else 0) + 1, last_reason: problem }
     }

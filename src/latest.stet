@@ -23,11 +23,27 @@ pub fn Latest.new(max_gap: Gap) -> Latest { Latest { max_gap, by_sensor: Map() }
 
 fn Latest.is_too_far_ahead(self, time: Moment, now: Moment) -> Bool { time - now > @max_gap }
 
+// A reading is kept unless it's too far ahead of the clock, or its sensor has a later one that
+// isn't.
+pub spec fn Latest.would_keep(self, new: Reading, now: Moment) -> Bool {
+  new.time <= now + @max_gap
+    and not (@by_sensor.get(new.sensor) is some(held) and new.time < held.time <= now + @max_gap)
+}
+
 // Keeps the reading unless its sensor has a later one. Of two with the same time, the second wins.
 // Returns whether it was kept.
 pub fn Latest.add(edit self, new: Reading, now: Moment) -> ignorable Bool {
   claim fails == (new.time - now > @max_gap)
   claim @max_gap == old @max_gap
+  claim (succeeds and result) == (old self).would_keep(new, now)
+  claim every sensor: Sensor {
+    @by_sensor.get(sensor)
+      == if sensor == new.sensor and succeeds and result {
+        new
+      } else {
+        (old @by_sensor).get(sensor)
+      }
+  }
 
   // If this were kept, it would shut out the sensor's true readings.
   if @is_too_far_ahead(new.time, now) { fail Problem.from_the_future }

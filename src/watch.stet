@@ -6,7 +6,7 @@ import ./history { History }
 import ./latest { Gap, Latest, Unusable }
 import ./ledger { Ledger, Tally }
 import ./margin { Assessment, Product }
-import ./reading { Reading }
+import ./reading { Reading, Sensor }
 import ./units { Number }
 
 pub type Status = no_product | unusable(Unusable) | assessed(Assessment, expires: Moment)
@@ -30,6 +30,8 @@ pub type Watch {
 
 pub fn Watch.new(max_gap: Gap, now: Moment) -> Watch {
   claim result.tally == Tally {} and result.now == now
+  claim result.latest.max_gap == max_gap and result.latest.by_sensor.is_empty()
+  claim result.product is none
 
   Watch { now, latest: Latest.new(max_gap), ledger: Ledger.new(now) }
 }
@@ -99,6 +101,7 @@ spec fn is_counted(
 // times. If the clock was set back, counting goes on from there.
 pub fn Watch.tick(edit self, now: Moment) {
   claim @now == now
+  claim identical(@latest, old @latest) and @product == old @product
 
   // However the times are corrected, they add up to the time that has been counted.
   claim @tally.total() == (old @tally).total() + max(now - old @now, 0s)
@@ -130,6 +133,16 @@ pub fn Watch.tick(edit self, now: Moment) {
 // The reading is counted at the next tick, so the order of the sensors in a batch doesn't matter.
 pub fn Watch.add(edit self, new: Reading, now: Moment) {
   claim @tally == old @tally and @now == old @now
+  claim @product == old @product and @latest.max_gap == old @latest.max_gap
+  claim fails == (new.time - now > @latest.max_gap)
+  claim every sensor: Sensor {
+    @latest.by_sensor.get(sensor)
+      == if sensor == new.sensor and (old @latest).would_keep(new, now) {
+        new
+      } else {
+        (old @latest).by_sensor.get(sensor)
+      }
+  }
 
   if not @latest.add(new, now) { return }
   from = @history.add(new, now)
@@ -138,6 +151,7 @@ pub fn Watch.add(edit self, new: Reading, now: Moment) {
 
 // The tally carries on, since each moment in it is judged against the product of that moment.
 pub fn Watch.choose(edit self, product: Product) {
+  claim @product == product and identical(@latest, old @latest)
   claim @tally == old @tally and @now == old @now
 
   @product = product
@@ -146,6 +160,7 @@ pub fn Watch.choose(edit self, product: Product) {
 
 pub fn Watch.reset_tally(edit self) {
   claim @tally == Tally {} and @now == old @now
+  claim identical(@latest, old @latest) and @product == old @product
 
   (@ledger, @tally) = (Ledger.new(@now), Tally {})
 }
