@@ -129,6 +129,21 @@ pub fn Latest.combine(self, now: Moment) -> Combined {
   Combined { conditions, expires: oldest + @max_gap }
 }
 
+// Before this time, a reading is too far ahead of the clock. It's none if there are no readings.
+pub fn Latest.usable_from(self) -> Moment? {
+  claim every time: Moment {
+    (result is some(from) and time < from)
+      == any _, held in @by_sensor { held.time - time > @max_gap }
+  }
+
+  var newest: Moment? = none
+  for _, held in @by_sensor { newest = max(held.time, newest else held.time) }
+  (try newest) - @max_gap
+}
+
+// Each sensor's reading, in the order of `Sensor.all`.
+pub spec fn Latest.held(self) -> [Reading?] { Sensor.all.map(sensor => @by_sensor.get(sensor)) }
+
 fn Latest.value(self, sensor: Sensor) -> Number {
   @by_sensor.get(sensor)?.value else panic("a sensor with no fault has a value")
 }

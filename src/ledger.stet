@@ -89,6 +89,13 @@ pub spec fn Ledger.open(self) -> [Verdict] {
   timeline(@runs)
 }
 
+// This is none unless `time` is open.
+pub spec fn Ledger.verdict_at(self, time: Moment) -> Verdict? {
+  opaque
+
+  if @open_from <= time < @end { @open()[time.micros() - @open_from.micros()] } else { none }
+}
+
 // How many of the open microseconds come before `time`.
 pub spec fn Ledger.open_before(self, time: Moment) -> Int {
   min(max(time, @open_from), @end).micros() - @open_from.micros()
@@ -107,6 +114,11 @@ pub fn Ledger.count_until(edit self, time: Moment, verdict: Verdict) {
   claim @end == max(old @end, time)
   claim @tally() == (old self).tally().plus(verdict, @end - old @end)
   claim @open() == (old self).open() + repeated(verdict, @end.micros() - (old @end).micros())
+  claim every moment: Moment {
+    @verdict_at(moment)
+      == if old @end <= moment < time { verdict } else { (old self).verdict_at(moment) }
+  }
+
   claim @open_from == old @open_from and @settled == old @settled
 
   if time <= @end { return }

@@ -2,10 +2,13 @@
 // are no ports here, so the caller says what time it is.
 must only panic explicitly
 
+part proofs/watch
+
 import ./history { History }
 import ./latest { Gap, Latest, Unusable }
-import ./ledger { Ledger, Tally }
+import ./ledger { Ledger, Tally, Verdict, adds_up }
 import ./margin { Assessment, Product }
+import ./moments
 import ./reading { Reading, Sensor }
 import ./units { Number }
 
@@ -71,30 +74,13 @@ fn status_at(time: Moment, readings: Latest, chosen: Product?) -> Status {
   :assessed(margin.assess(combined.conditions, product), combined.expires)
 }
 
-// Whether `after` is `before` with each moment from `start` to `end` counted once: as over or under
-// while `status` has a margin that says so, and as unknown for the rest.
-spec fn is_counted(
-  status: Status,
-  start: Moment,
-  end: Moment,
-  before: Tally,
-  after: Tally,
-) -> Bool {
-  span = max(end - start, 0s)
-  (over, under) = match status {
-    :assessed(assessment, expires) if assessment.margin() is some(points) => if points < 0 {
-      (min(span, expires - start), 0s)
-    } else {
-      (0s, min(span, expires - start))
-    }
-    else => (0s, 0s)
-  }
+spec fn verdict_from(readings: Latest, product: Product?, time: Moment) -> Verdict {
+  moments.verdict(time, readings.max_gap, readings.held(), product)
+}
 
-  over >= 0s
-    and under >= 0s
-    and after.over == before.over + over
-    and after.under == before.under + under
-    and after.unknown == before.unknown + (span - over - under)
+// The verdict of each microsecond from `start` to `end`, if these readings and this product hold.
+spec fn steady(start: Moment, end: Moment, readings: Latest, product: Product?) -> [Verdict] {
+  moments.between(start, end).map(time => verdict_from(readings, product, time))
 }
 
 // Moves on to `now`, and counts the readings that were added since the last tick by their own
@@ -108,7 +94,7 @@ pub fn Watch.tick(edit self, now: Moment) {
 
   // With no new readings, the latest ones count.
   claim if old @changed_from is none {
-    is_counted((old self).status(), old @now, now, old @tally, @tally)
+    adds_up(@tally, old @tally, steady(old @now, now, @latest, @product))
   }
 
   @ledger.set_back(now)
@@ -121,7 +107,11 @@ pub fn Watch.tick(edit self, now: Moment) {
     @ledger.take_back(from)
     replay(edit @ledger, now, @history, @latest.max_gap)
   } else {
+    spec before = @ledger
     count_until(edit @ledger, now, @latest, @product)
+    proof open_by_moment(before)
+    proof open_by_moment(@ledger)
+    prove @ledger.open() == before.open() + steady(old @now, now, @latest, @product)
   }
 
   // Only what a late line could still change is kept.
@@ -189,18 +179,43 @@ fn replay(edit times: Ledger, end: Moment, past: History, max_gap: Gap) {
 // Counts from the ledger's end up to `end`, with readings and a product that hold all that while.
 fn count_until(edit times: Ledger, end: Moment, readings: Latest, product: Product?) {
   claim times.end == max(old times.end, end)
-  claim is_counted(
-    status_at(old times.end, readings, product),
-    old times.end,
-    end,
-    (old times).tally(),
-    times.tally(),
-  )
+  claim every time: Moment {
+    times.verdict_at(time)
+      == if old times.end <= time < end {
+        verdict_from(readings, product, time)
+      } else {
+        (old times).verdict_at(time)
+      }
+  }
+
+  claim times.open_from == old times.open_from and times.settled == old times.settled
+  claim times.tally().total() == (old times).tally().total() + (times.end - old times.end)
 
   if end <= times.end { return }
+
+  // After the clock is set back, it may have to catch up with the readings.
+  if readings.usable_from() is some(from) { times.count_until(min(end, from), :unknown) }
+  spec first = times.end
+  proof unknown_unless_combinable(readings, product)
+  prove every time: Moment {
+    if old times.end <= time < first { not readings.is_combinable(time) }
+  }
+
   if status_at(times.end, readings, product) is :assessed(assessment, expires)
       and assessment.margin() is some(points) {
+    proof judged_by_margin(readings, product, first)
     times.count_until(min(end, expires), if points < 0 { :over } else { :under })
+    prove every time: Moment {
+      if times.end <= time < end { not readings.is_combinable(time + 1us) }
+    }
+  } else {
+    prove every time: Moment {
+      if first <= time < end { not has_margin(time, readings, product) }
+    }
+  }
+
+  prove every time: Moment {
+    if times.end <= time < end { verdict_from(readings, product, time) == :unknown }
   }
 
   times.count_until(end, :unknown)

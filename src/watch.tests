@@ -76,6 +76,15 @@ test "counting goes on after the clock is set back" {
   expect watch.tally == Tally { over: 15s }
 }
 
+test "readings that the clock was set back from count once it's near them, with no look needed" {
+  var watch = watching_skim()
+  watch.add_all(sticky, eight, eight)
+  watch.tick(eight - 70s)
+  for _ in 0..each(0, 1, 139) { watch.tick(watch.now + 1s) }
+  watch.tick(eight + 70s)
+  expect watch.tally == Tally { over: 2m, unknown: 20s }
+}
+
 test "the tally outlasts a change of product, but not a reset" {
   var watch = watching_skim()
   watch.add_all(sticky, eight, eight)
@@ -301,7 +310,6 @@ data UsedLine { reading: Reading, from: Moment }
 
 data Second {
   start: Moment,
-  last_look: Moment,
   product: Product?,
   counts_as: Tally = Tally {},
   is_final: Bool = false,
@@ -326,9 +334,8 @@ fn Model.look(edit self, readings: [Reading], now: Moment) {
     @lines.push(UsedLine { reading: new, from })
   }
 
-  last_look = @now
   while @now < now {
-    @seconds.push(Second { start: @now, last_look, product: @product })
+    @seconds.push(Second { start: @now, product: @product })
     @now += 1s
   }
 
@@ -342,18 +349,15 @@ fn Model.look(edit self, readings: [Reading], now: Moment) {
 
 fn judge(second: Second, lines: [UsedLine]) -> Tally {
   unknown = Tally { unknown: 1s }
-  var values = List<Number>(), times = List<Moment>(), since = second.last_look
+  var values = List<Number>(), times = List<Moment>()
   for sensor in Sensor.all {
     line = lines.last_where(line => line.reading.sensor == sensor and line.from <= second.start)
       else return unknown
     values.push(line.reading.value else return unknown)
     times.push(line.reading.time)
-    since = max(since, line.from)
   }
 
-  // A reading that was too far ahead of a clock that was set back waits for the next look or line.
-  if times.any(time => time - since > gap) { return unknown }
-  times.push(second.start + 1s)
+  times.append([second.start, second.start + 1s])
   if times.any(first => times.any(other => other - first > gap)) { return unknown }
   conditions = Conditions {
     feed: FeedRate(values[0]),
