@@ -33,7 +33,11 @@ pub spec fn value_in<T: Copy + Owned>(entries: [Entry<T>], time: Moment) -> T? {
 
 spec fn Track.entries(self) -> [Entry<T>] { joined(@blocks) + @recent }
 
-pub spec fn Track.value_at(self, time: Moment) -> T? { value_in(@entries(), time) }
+pub spec fn Track.value_at(self, time: Moment) -> T? {
+  opaque
+
+  value_in(@entries(), time)
+}
 
 pub fn Track.new<T: Copy + Owned>() -> Track<T> { Track {} }
 

@@ -26,17 +26,18 @@ pub type Watch {
   pub readonly product: Product? = none,
   pub readonly tally: Tally = Tally {},
   ledger: Ledger,
-  history: History = History.new(),
+  history: History,
   changed_from: Moment? = none,  // When the first reading since the last tick takes effect.
 }
   claim @now == @ledger.end and @tally == @ledger.tally()
+  claim @history.kept_from <= @ledger.open_from
 
 pub fn Watch.new(max_gap: Gap, now: Moment) -> Watch {
   claim result.tally == Tally {} and result.now == now
   claim result.latest.max_gap == max_gap and result.latest.by_sensor.is_empty()
   claim result.product is none
 
-  Watch { now, latest: Latest.new(max_gap), ledger: Ledger.new(now) }
+  Watch { now, latest: Latest.new(max_gap), ledger: Ledger.new(now), history: History.new(now) }
 }
 
 // There's a margin just when the readings are close in time and inside the product's curve.
@@ -157,6 +158,9 @@ pub fn Watch.reset_tally(edit self) {
 
 // Counts from the ledger's end up to `end`, each moment with the readings and the product it had.
 fn replay(edit times: Ledger, end: Moment, past: History, max_gap: Gap) {
+  proved require times.end >= past.kept_from
+
+  claim times.open_from == old times.open_from and times.settled == old times.settled
   claim times.end == max(old times.end, end)
   claim times.tally().total() == (old times).tally().total() + (times.end - old times.end)
 
