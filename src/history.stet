@@ -58,6 +58,11 @@ pub spec fn History.reading_at(self, sensor: Sensor, time: Moment) -> Reading? {
 
 pub spec fn History.product_at(self, time: Moment) -> Product? { product_in(@log, time) }
 
+// Each sensor's reading at `time`, in the order of `Sensor.all`.
+pub spec fn History.held_at(self, time: Moment) -> [Reading?] {
+  Sensor.all.map(sensor => @reading_at(sensor, time))
+}
+
 // When the sensor's last reading took effect.
 pub spec fn History.last_read(self, sensor: Sensor) -> Moment? {
   (try @readings.get(sensor)).last_change()

@@ -4,12 +4,13 @@ must only panic explicitly
 
 part proofs/watch
 
-import ./history { History }
+import ./history { Change, History }
 import ./latest { Gap, Latest, Unusable }
 import ./ledger { Ledger, Tally, Verdict, adds_up }
 import ./margin { Assessment, Product }
 import ./moments
 import ./reading { Reading, Sensor }
+import ./track { end_of_time }
 import ./units { Number }
 
 pub type Status = no_product | unusable(Unusable) | assessed(Assessment, expires: Moment)
@@ -77,6 +78,13 @@ fn status_at(time: Moment, readings: Latest, chosen: Product?) -> Status {
 
 spec fn verdict_from(readings: Latest, product: Product?, time: Moment) -> Verdict {
   moments.verdict(time, readings.max_gap, readings.held(), product)
+}
+
+// What the microsecond from `time` counts as, with the readings and the product that it had.
+spec fn verdict_in(past: History, max_gap: Gap, time: Moment) -> Verdict {
+  opaque
+
+  moments.verdict(time, max_gap, past.held_at(time), past.product_at(time))
 }
 
 // The verdict of each microsecond from `start` to `end`, if these readings and this product hold.
@@ -156,6 +164,18 @@ pub fn Watch.reset_tally(edit self) {
   (@ledger, @tally) = (Ledger.new(@now), Tally {})
 }
 
+// Whether `after` has the open time of `before`, and then each moment's verdict from the history.
+spec fn is_extended(after: Ledger, before: Ledger, past: History, max_gap: Gap) -> Bool {
+  every time: Moment {
+    after.verdict_at(time)
+      == if before.end <= time < after.end {
+        verdict_in(past, max_gap, time)
+      } else {
+        before.verdict_at(time)
+      }
+  }
+}
+
 // Counts from the ledger's end up to `end`, each moment with the readings and the product it had.
 fn replay(edit times: Ledger, end: Moment, past: History, max_gap: Gap) {
   proved require times.end >= past.kept_from
@@ -163,11 +183,22 @@ fn replay(edit times: Ledger, end: Moment, past: History, max_gap: Gap) {
   claim times.open_from == old times.open_from and times.settled == old times.settled
   claim times.end == max(old times.end, end)
   claim times.tally().total() == (old times).tally().total() + (times.end - old times.end)
+  claim is_extended(times, old times, past, max_gap)
 
   var readings = Latest.new(max_gap), product: Product? = none
-  for change in past.since(times.end) {
+  changes = past.since(times.end)
+  proof holds_until_the_next(past, changes, 0, times.end, readings, product)
+  for at, change in changes {
     invariant old times.end <= times.end <= max(old times.end, end)
     invariant times.tally().total() == (old times).tally().total() + (times.end - old times.end)
+    invariant is_extended(times, old times, past, max_gap)
+    invariant readings.max_gap == max_gap and is_after(changes[..at], readings, product)
+    invariant every done in changes[..at] { done.from <= times.end }
+    invariant every time: Moment {
+      if time >= times.end and (at == changes.size or time < changes[at].from) {
+        verdict_in(past, max_gap, time) == verdict_from(readings, product, time)
+      }
+    }
 
     if change.from >= end { break }
     count_until(edit times, change.from, readings, product)
@@ -175,6 +206,8 @@ fn replay(edit times: Ledger, end: Moment, past: History, max_gap: Gap) {
       :read(kept) => readings.hold(kept)
       :chosen(chosen) => product = chosen.value
     }
+
+    proof holds_until_the_next(past, changes, at + 1, times.end, readings, product)
   }
 
   count_until(edit times, end, readings, product)

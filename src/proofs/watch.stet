@@ -27,3 +27,44 @@ proof fn open_by_moment(times: Ledger) {
     times.verdict_at(time) == times.open()[at]
   }
 }
+
+// Whether these are the readings and the product once all the changes have been made.
+spec fn is_after(changes: [Change], readings: Latest, product: Product?) -> Bool {
+  product == history.product_in(changes, end_of_time) and every sensor: Sensor {
+    readings.by_sensor.get(sensor) == history.reading_in(changes, sensor, end_of_time)
+  }
+}
+
+proof fn holds_until_the_next(
+  past: History,
+  changes: [Change],
+  next: Int,
+  start: Moment,
+  readings: Latest,
+  product: Product?,
+) {
+  require 0 <= next <= changes.size and every done in changes[..next] { done.from <= start }
+  require changes.sorted((first, second) => first.from.micros() < second.from.micros())
+  require is_after(changes[..next], readings, product)
+  require every time: Moment {
+    if time >= start {
+      history.product_in(changes, time) == past.product_at(time) and every sensor: Sensor {
+        history.reading_in(changes, sensor, time) == past.reading_at(sensor, time)
+      }
+    }
+  }
+
+  claim every time: Moment {
+    if time >= start and (next == changes.size or time < changes[next].from) {
+      verdict_in(past, readings.max_gap, time) == verdict_from(readings, product, time)
+    }
+  } by {
+    prove every later in next..changes.size { changes[later].from > time }
+    prove past.product_at(time) == product
+    prove every sensor: Sensor {
+      past.reading_at(sensor, time) == readings.by_sensor.get(sensor)
+    }
+
+    prove past.held_at(time) == readings.held()
+  }
+}
