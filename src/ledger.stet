@@ -101,6 +101,18 @@ pub spec fn Ledger.open_before(self, time: Moment) -> Int {
   min(max(time, @open_from), @end).micros() - @open_from.micros()
 }
 
+// The open microseconds, without those from `start` to `end`.
+pub spec fn Ledger.open_outside(self, start: Moment, end: Moment) -> [Verdict] {
+  @open()[..@open_before(start)] + @open()[@open_before(end)..]
+}
+
+// Whether each moment that's open in `part` has the same verdict in `whole`.
+pub spec fn is_part_of(part: Ledger, whole: Ledger) -> Bool {
+  every time: Moment {
+    if part.open_from <= time < part.end { part.verdict_at(time) == whole.verdict_at(time) }
+  }
+}
+
 pub fn Ledger.new(start: Moment) -> Ledger { Ledger { open_from: start, end: start } }
 
 pub fn Ledger.tally(self) -> Tally {
@@ -137,6 +149,7 @@ pub fn Ledger.take_back(edit self, time: Moment) {
   claim @tally().total() + (old @end - @end) == (old self).tally().total()
   claim @open() == (old self).open()[..(old self).open_before(time)]
   claim @open_from == old @open_from and @settled == old @settled
+  claim is_part_of(self, old self)
 
   _ = @cut(time)
 }
@@ -147,6 +160,7 @@ pub fn Ledger.set_back(edit self, time: Moment) {
   claim @open_from == min(old @open_from, time)
   claim @open() == (old self).open()[..(old self).open_before(time)]
   claim adds_up(@settled, old @settled, (old self).open()[(old self).open_before(time)..])
+  claim is_part_of(self, old self)
 
   first_pass = @cut(time)
   @settled = @settled.plus_all(first_pass)
@@ -159,6 +173,7 @@ pub fn Ledger.settle(edit self, time: Moment) {
   claim @open_from == min(max(time, old @open_from), @end)
   claim @open() == (old self).open()[(old self).open_before(time)..]
   claim adds_up(@settled, old @settled, (old self).open()[..(old self).open_before(time)])
+  claim is_part_of(self, old self)
 
   if time <= @open_from { return }
   end = @end

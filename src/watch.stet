@@ -31,7 +31,49 @@ pub type Watch {
   changed_from: Moment? = none,  // When the first reading since the last tick takes effect.
 }
   claim @now == @ledger.end and @tally == @ledger.tally()
-  claim @history.kept_from <= @ledger.open_from
+  claim @history.kept_from <= @ledger.open_from and (@history.last_chosen() else @now) <= @now
+
+  // Each open moment has been counted by its own verdict, unless a reading has changed it since.
+  claim is_judged(@ledger, @history, @latest.max_gap, @changed_from else end_of_time)
+
+  // The history ends with the readings and the product that the screen shows.
+  claim every time: Moment {
+    if time >= @now { @history.product_at(time) == @product }
+  }
+  claim ends_with(@history, @latest, if @changed_from is none { @now } else { end_of_time })
+
+spec fn is_judged(times: Ledger, past: History, max_gap: Gap, until: Moment) -> Bool {
+  every time: Moment {
+    if times.open_from <= time < min(times.end, until) {
+      times.verdict_at(time) == verdict_in(past, max_gap, time)
+    }
+  }
+}
+
+spec fn ends_with(past: History, readings: Latest, from: Moment) -> Bool {
+  every sensor: Sensor {
+    every time: Moment {
+      if time >= from {
+        past.reading_at(sensor, time) == readings.by_sensor.get(sensor)
+      }
+    }
+  }
+}
+
+spec fn is_same_before(past: History, other: History, end: Moment) -> Bool {
+  every time: Moment {
+    if time < end {
+      past.product_at(time) == other.product_at(time) and every sensor: Sensor {
+        past.reading_at(sensor, time) == other.reading_at(sensor, time)
+      }
+    }
+  }
+}
+
+// Whether every sensor has reported up to `time`.
+spec fn is_complete(past: History, time: Moment) -> Bool {
+  every sensor: Sensor { past.last_read(sensor) is some(last) and last >= time }
+}
 
 pub fn Watch.new(max_gap: Gap, now: Moment) -> Watch {
   claim result.tally == Tally {} and result.now == now
@@ -87,45 +129,65 @@ spec fn verdict_in(past: History, max_gap: Gap, time: Moment) -> Verdict {
   moments.verdict(time, max_gap, past.held_at(time), past.product_at(time))
 }
 
-// The verdict of each microsecond from `start` to `end`, if these readings and this product hold.
-spec fn steady(start: Moment, end: Moment, readings: Latest, product: Product?) -> [Verdict] {
-  moments.between(start, end).map(time => verdict_from(readings, product, time))
+// The verdict of each microsecond from `start` to `end`.
+spec fn verdicts(past: History, max_gap: Gap, start: Moment, end: Moment) -> [Verdict] {
+  moments.between(start, end).map(time => verdict_in(past, max_gap, time))
 }
 
 // Moves on to `now`, and counts the readings that were added since the last tick by their own
 // times. If the clock was set back, counting goes on from there.
 pub fn Watch.tick(edit self, now: Moment) {
-  claim @now == now
+  claim @now == now and @changed_from is none
   claim identical(@latest, old @latest) and @product == old @product
 
   // However the times are corrected, they add up to the time that has been counted.
   claim @tally.total() == (old @tally).total() + max(now - old @now, 0s)
 
-  // With no new readings, the latest ones count.
-  claim if old @changed_from is none {
-    adds_up(@tally, old @tally, steady(old @now, now, @latest, @product))
-  }
+  // Each microsecond that's new, or is open and within the gap, is counted once by its own verdict.
+  // The rest stay as they were counted.
+  spec gap = old @latest.max_gap
+  spec start = min(max(old @ledger.open_from, now - gap), min(old @now, now))
+  spec recounted = verdicts(old @history, gap, start, now)
+  claim adds_up(@tally, old @ledger.settled, (old @ledger).open_outside(start, now) + recounted)
+
+  // Time within the gap is closed only once every sensor has reported past it.
+  claim @ledger.open_from <= max(start, now - gap) or is_complete(@history, @ledger.open_from)
+
+  // The readings and the product of each earlier moment stay as they were.
+  claim is_same_before(@history, old @history, now)
 
   @ledger.set_back(now)
   @history.set_back(now)
+  proof same_verdicts(@history, old @history, @latest.max_gap, now)
 
   // What was counted longer ago than the gap stays as it was.
   reach = now - @latest.max_gap
   @ledger.settle(reach)
+  prove @ledger.open_from == start
+  prove adds_up(@ledger.settled, old @ledger.settled, (old @ledger).open_outside(start, now))
+  prove is_judged(@ledger, @history, @latest.max_gap, @changed_from else end_of_time)
   if @changed_from.take() is some(from) {
     @ledger.take_back(from)
+    prove is_judged(@ledger, @history, @latest.max_gap, end_of_time)
     replay(edit @ledger, now, @history, @latest.max_gap)
   } else {
-    spec before = @ledger
+    proof steady_from(@history, @latest, @product, @ledger.end)
     count_until(edit @ledger, now, @latest, @product)
-    proof open_by_moment(before)
-    proof open_by_moment(@ledger)
-    prove @ledger.open() == before.open() + steady(old @now, now, @latest, @product)
   }
+
+  prove is_judged(@ledger, @history, @latest.max_gap, end_of_time)
+  proof open_as_verdicts(@ledger, @history, @latest.max_gap)
+  prove @ledger.open() == recounted
+  prove adds_up(
+    @ledger.tally(),
+    old @ledger.settled,
+    (old @ledger).open_outside(start, now) + recounted,
+  )
 
   // Only what a late line could still change is kept.
   @ledger.settle(max(reach, @history.complete_until() else reach))
   @history.forget_before(@ledger.open_from)
+  proof same_verdicts(@history, old @history, @latest.max_gap, now)
   (@now, @tally) = (now, @ledger.tally())
 }
 
@@ -143,8 +205,27 @@ pub fn Watch.add(edit self, new: Reading, now: Moment) {
       }
   }
 
+  // A reading that's kept holds from when it was taken or read, whichever came first, but never
+  // from before its sensor's last one did. Nothing else in the history changes.
+  spec earliest = min(new.time, now)
+  spec start = max(earliest, (old @history).last_read(new.sensor) else earliest)
+  claim every sensor: Sensor {
+    every time: Moment {
+      @history.reading_at(sensor, time)
+        == if sensor == new.sensor and time >= start and (old @latest).would_keep(new, now) {
+          new
+        } else {
+          (old @history).reading_at(sensor, time)
+        }
+    }
+  }
+
+  claim every time: Moment { @history.product_at(time) == (old @history).product_at(time) }
+  claim identical(@ledger, old @ledger)
+
   if not @latest.add(new, now) { return }
   from = @history.add(new, now)
+  proof same_verdicts(@history, old @history, @latest.max_gap, from)
   @changed_from = min(from, @changed_from else from)
 }
 
@@ -152,14 +233,17 @@ pub fn Watch.add(edit self, new: Reading, now: Moment) {
 pub fn Watch.choose(edit self, product: Product) {
   claim @product == product and identical(@latest, old @latest)
   claim @tally == old @tally and @now == old @now
+  claim is_same_before(@history, old @history, @now) and identical(@ledger, old @ledger)
 
   @product = product
   @history.choose(product, @now)
+  proof same_verdicts(@history, old @history, @latest.max_gap, @now)
 }
 
 pub fn Watch.reset_tally(edit self) {
   claim @tally == Tally {} and @now == old @now
   claim identical(@latest, old @latest) and @product == old @product
+  claim identical(@history, old @history) and @ledger.open_from == @now
 
   (@ledger, @tally) = (Ledger.new(@now), Tally {})
 }

@@ -22,9 +22,40 @@ proof fn judged_by_margin(readings: Latest, product: Product?, first: Moment) {
   }
 }
 
-proof fn open_by_moment(times: Ledger) {
-  claim every at, time in moments.between(times.open_from, times.end) {
+proof fn open_as_verdicts(times: Ledger, past: History, max_gap: Gap) {
+  require is_judged(times, past, max_gap, end_of_time)
+
+  claim times.open() == verdicts(past, max_gap, times.open_from, times.end)
+
+  prove every at, time in moments.between(times.open_from, times.end) {
     times.verdict_at(time) == times.open()[at]
+  }
+}
+
+proof fn same_verdicts(past: History, other: History, max_gap: Gap, end: Moment) {
+  require is_same_before(past, other, end)
+
+  claim every time: Moment {
+    if time < end {
+      verdict_in(past, max_gap, time) == verdict_in(other, max_gap, time)
+    }
+  } by {
+    prove past.held_at(time) == other.held_at(time)
+  }
+}
+
+proof fn steady_from(past: History, readings: Latest, product: Product?, start: Moment) {
+  require ends_with(past, readings, start)
+  require every time: Moment {
+    if time >= start { past.product_at(time) == product }
+  }
+
+  claim every time: Moment {
+    if time >= start {
+      verdict_in(past, readings.max_gap, time) == verdict_from(readings, product, time)
+    }
+  } by {
+    prove past.held_at(time) == readings.held()
   }
 }
 
