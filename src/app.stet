@@ -23,6 +23,9 @@ pub data App {
 // `product` is a position in the plant's list. If there's none, the operator is asked first.
 pub fn App.new(plant: Plant, product: Size?, now: Moment) -> App {
   claim result.watch.tally == Tally {} and result.watch.now == now
+  claim result.watch.is_on_time
+    and result.watch.started == now
+    and result.watch.changed_from is none
   claim result.watch.latest.max_gap.micros() == plant.max_gap_seconds * 1_000_000
   claim (result.watch.product is none) == (product is none)
 
@@ -68,6 +71,22 @@ pub fn App.update(edit self, lines: [u8], now: Moment) {
   // Whatever the lines say, the times grow by just the time that has passed.
   claim @watch.tally.total() == (old @watch.tally).total() + max(now - old @watch.now, 0s)
 
+  // Every reading goes to the watch, and has been counted by the end.
+  claim @watch.changed_from is none and @watch.started == old @watch.started
+  claim every line in lines.parts('\n') {
+    if reading.parse(line) returns some(new) { Watch.add(_, new, now) called }
+  }
+
+  // If they're all within the gap, the times stay exact. The claims on Watch say what that means.
+  claim if old @watch.is_on_time
+      and old @watch.changed_from is none
+      and now >= old @watch.now
+      and every line in lines.parts('\n') {
+        if reading.parse(line) returns some(new) { (old @watch).is_in_reach(new.time, now) }
+      } {
+    @watch.is_on_time
+  }
+
   // No sensor is left with an older reading than one of these lines gave it.
   claim every line in lines.parts('\n') {
     if reading.parse(line) returns some(new) { is_up_to_date(@watch, new, now) }
@@ -86,10 +105,18 @@ pub fn App.update(edit self, lines: [u8], now: Moment) {
     invariant @watch.now == old @watch.now and @watch.product == old @watch.product
     invariant @watch.tally == old @watch.tally
       and @watch.latest.max_gap == old @watch.latest.max_gap
+    invariant @watch.started == old @watch.started and @watch.is_on_time == old @watch.is_on_time
+    invariant (@watch.changed_from else now) >= min(old @watch.changed_from else now, now)
+      or any done in all {
+        reading.parse(done) returns some(new) and new.time <= (@watch.changed_from else now)
+      }
+
     invariant _rest.remaining().size <= all.size
       and _rest.remaining() == all[all.size - _rest.remaining().size..]
     invariant every done in all[..all.size - _rest.remaining().size] {
-      if reading.parse(done) returns some(new) { is_up_to_date(@watch, new, now) }
+      if reading.parse(done) returns some(new) {
+        is_up_to_date(@watch, new, now) and Watch.add(_, new, now) called
+      }
     }
 
     invariant every sensor: Sensor {

@@ -28,8 +28,29 @@ pub type Watch {
   pub readonly tally: Tally = Tally {},
   ledger: Ledger,
   history: History,
-  changed_from: Moment? = none,  // When the first reading since the last tick takes effect.
+  // When the first reading since the last tick takes effect.
+  pub readonly changed_from: Moment? = none,
+  pub readonly started: ProofOnly<Moment>,  // The start, or the last reset.
+  // Since then, the clock hasn't been set back, and no line has come too late to correct the times.
+  pub readonly is_on_time: ProofOnly<Bool> = proof_only(true),
 }
+  // However late the lines were within the gap, the times are those that the history gives.
+  claim if @is_on_time and @changed_from is none {
+    is_exact(@tally, @history, @latest.max_gap, @started, @now)
+  }
+
+  // That's because the closed time is right, and only time that no such line can change is closed.
+  claim if @is_on_time {
+    @started <= @ledger.open_from
+      and (@ledger.open_from <= max(@started, @now - @latest.max_gap)
+        or (is_complete(@history, @ledger.open_from)
+          and (@changed_from else end_of_time) >= @ledger.open_from))
+  }
+
+  claim if @is_on_time and max((@changed_from else end_of_time), @started) >= @ledger.open_from {
+    is_exact(@ledger.settled, @history, @latest.max_gap, @started, @ledger.open_from)
+  }
+
   claim @now == @ledger.end and @tally == @ledger.tally()
   claim @history.kept_from <= @ledger.open_from and (@history.last_chosen() else @now) <= @now
 
@@ -41,6 +62,16 @@ pub type Watch {
     if time >= @now { @history.product_at(time) == @product }
   }
   claim ends_with(@history, @latest, if @changed_from is none { @now } else { end_of_time })
+
+// Whether a reading from `time` that's read at `now` can still correct all that it has to.
+pub spec fn Watch.is_in_reach(self, time: Moment, now: Moment) -> Bool {
+  max(time, @started) >= min(now - @latest.max_gap, @now)
+}
+
+// Whether `tally` has each microsecond from `start` to `end` once, by its own verdict.
+spec fn is_exact(tally: Tally, past: History, max_gap: Gap, start: Moment, end: Moment) -> Bool {
+  adds_up(tally, Tally {}, verdicts(past, max_gap, start, end))
+}
 
 spec fn is_judged(times: Ledger, past: History, max_gap: Gap, until: Moment) -> Bool {
   every time: Moment {
@@ -78,9 +109,16 @@ spec fn is_complete(past: History, time: Moment) -> Bool {
 pub fn Watch.new(max_gap: Gap, now: Moment) -> Watch {
   claim result.tally == Tally {} and result.now == now
   claim result.latest.max_gap == max_gap and result.latest.by_sensor.is_empty()
-  claim result.product is none
+  claim result.product is none and result.changed_from is none
+  claim result.started == now and result.is_on_time
 
-  Watch { now, latest: Latest.new(max_gap), ledger: Ledger.new(now), history: History.new(now) }
+  Watch {
+    now,
+    latest: Latest.new(max_gap),
+    ledger: Ledger.new(now),
+    history: History.new(now),
+    started: proof_only(now),
+  }
 }
 
 // There's a margin just when the readings are close in time and inside the product's curve.
@@ -150,12 +188,20 @@ pub fn Watch.tick(edit self, now: Moment) {
   spec recounted = verdicts(old @history, gap, start, now)
   claim adds_up(@tally, old @ledger.settled, (old @ledger).open_outside(start, now) + recounted)
 
+  claim @started == old @started
+  claim @is_on_time
+    == (old @is_on_time
+      and now >= old @now
+      and (old self).is_in_reach(old @changed_from else now, now))
+
   // Time within the gap is closed only once every sensor has reported past it.
   claim @ledger.open_from <= max(start, now - gap) or is_complete(@history, @ledger.open_from)
 
   // The readings and the product of each earlier moment stay as they were.
   claim is_same_before(@history, old @history, now)
 
+  @is_on_time =
+    proof_only(@is_on_time and now >= @now and @is_in_reach(@changed_from else now, now))
   @ledger.set_back(now)
   @history.set_back(now)
   proof same_verdicts(@history, old @history, @latest.max_gap, now)
@@ -184,10 +230,21 @@ pub fn Watch.tick(edit self, now: Moment) {
     (old @ledger).open_outside(start, now) + recounted,
   )
 
+  spec caught_up = @ledger
+
   // Only what a late line could still change is kept.
   @ledger.settle(max(reach, @history.complete_until() else reach))
   @history.forget_before(@ledger.open_from)
   proof same_verdicts(@history, old @history, @latest.max_gap, now)
+  prove if @is_on_time {
+    is_exact(@ledger.settled, @history, gap, @started, @ledger.open_from)
+      and is_exact(@ledger.tally(), @history, gap, @started, now)
+  } by {
+    stays_exact(old @ledger, caught_up.settled, old @history, gap, @started, start)
+    stays_exact(caught_up, @ledger.settled, @history, gap, @started, @ledger.open_from)
+    stays_exact(caught_up, @ledger.tally(), @history, gap, @started, now)
+  }
+
   (@now, @tally) = (now, @ledger.tally())
 }
 
@@ -222,6 +279,8 @@ pub fn Watch.add(edit self, new: Reading, now: Moment) {
 
   claim every time: Moment { @history.product_at(time) == (old @history).product_at(time) }
   claim identical(@ledger, old @ledger)
+  claim @started == old @started and @is_on_time == old @is_on_time
+  claim (@changed_from else end_of_time) >= min(old @changed_from else end_of_time, earliest)
 
   if not @latest.add(new, now) { return }
   from = @history.add(new, now)
@@ -234,6 +293,7 @@ pub fn Watch.choose(edit self, product: Product) {
   claim @product == product and identical(@latest, old @latest)
   claim @tally == old @tally and @now == old @now
   claim is_same_before(@history, old @history, @now) and identical(@ledger, old @ledger)
+  claim @started == old @started and @is_on_time == old @is_on_time
 
   @product = product
   @history.choose(product, @now)
@@ -244,8 +304,10 @@ pub fn Watch.reset_tally(edit self) {
   claim @tally == Tally {} and @now == old @now
   claim identical(@latest, old @latest) and @product == old @product
   claim identical(@history, old @history) and @ledger.open_from == @now
+  claim @started == @now and @is_on_time
 
   (@ledger, @tally) = (Ledger.new(@now), Tally {})
+  (@started, @is_on_time) = (proof_only(@now), proof_only(true))
 }
 
 // Whether `after` has the open time of `before`, and then each moment's verdict from the history.

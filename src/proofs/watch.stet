@@ -27,9 +27,34 @@ proof fn open_as_verdicts(times: Ledger, past: History, max_gap: Gap) {
 
   claim times.open() == verdicts(past, max_gap, times.open_from, times.end)
 
-  prove every at, time in moments.between(times.open_from, times.end) {
+  open_by_moment(times)
+}
+
+proof fn open_by_moment(times: Ledger) {
+  claim every at, time in moments.between(times.open_from, times.end) {
     times.verdict_at(time) == times.open()[at]
   }
+}
+
+// An exact count of the closed time stays exact as the open time up to `end` is added to it.
+proof fn stays_exact(
+  times: Ledger,
+  sum: Tally,
+  past: History,
+  max_gap: Gap,
+  start: Moment,
+  end: Moment,
+) {
+  require start <= times.open_from <= end <= times.end
+  require is_exact(times.settled, past, max_gap, start, times.open_from)
+  require is_judged(times, past, max_gap, end)
+  require adds_up(sum, times.settled, times.open()[..times.open_before(end)])
+
+  claim is_exact(sum, past, max_gap, start, end)
+
+  open_by_moment(times)
+  spec closed = verdicts(past, max_gap, start, times.open_from)
+  prove verdicts(past, max_gap, start, end) == closed + times.open()[..times.open_before(end)]
 }
 
 proof fn same_verdicts(past: History, other: History, max_gap: Gap, end: Moment) {
@@ -41,6 +66,14 @@ proof fn same_verdicts(past: History, other: History, max_gap: Gap, end: Moment)
     }
   } by {
     prove past.held_at(time) == other.held_at(time)
+  }
+
+  claim every from: Moment {
+    every to: Moment {
+      if to <= end {
+        verdicts(past, max_gap, from, to) == verdicts(other, max_gap, from, to)
+      }
+    }
   }
 }
 
