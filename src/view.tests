@@ -5,6 +5,7 @@ import ./plant
 import ./samples { eight, log_of, ordinary, plant_json }
 import ./units { AirRate, Celsius, FeedRate, Hectopascals, Percent, Solids, WeatherCelsius }
 import ./margin
+import ./trail
 
 // Skim milk is being dried, and these readings have just come in.
 fn drying(conditions: Conditions) -> App {
@@ -19,6 +20,14 @@ fn screen_after(edit app: App, keys: Str, size: (Int, Int) = (80, 24)) -> Text {
   session.send_keys(keys)
   frame = session.render((edit provider) => with ui.View = edit provider { show(edit app) })
   frame.text()
+}
+
+// Returns how the first text on the screen that has these words is drawn.
+fn style_of(take app: App, words: Str) -> Style {
+  var session = ui.Session.new((80, 24))
+  frame = session.render((edit provider) => with ui.View = edit provider { show(edit app) })
+  runs = frame.runs().flat_map(row => row)
+  (runs.first_where(run => run.text.contains(words)) else panic("it isn't shown")).style
 }
 
 fn screen(take app: App) -> Text { screen_after(edit app, "") }
@@ -53,6 +62,12 @@ test "a sensor's fault is named" {
   var app = drying(ordinary)
   app.update("2027-01-07T08:00:01Z,airflow,0\n", eight + 1s)
   expect headlines(app)[0] == "UNKNOWN   Airflow is unreadable or out of range"
+}
+
+test "after the clock is set back, it says that the readings are ahead of it" {
+  var app = drying(ordinary)
+  app.update("", eight - 31s)
+  expect headlines(app) == ["UNKNOWN   Feed is dated ahead of this clock", "Highest feed: unknown"]
 }
 
 test "it says so if no feed rate would do" {
@@ -117,6 +132,21 @@ test "old readings are marked, and nothing that came from them is left" {
   expect shows(text, "Over the line 0:00:30") and shows(text, "Unknown 0:01:05")
 }
 
+test "each time has its own row, and only the time over the line is rounded up" {
+  var app = drying(ordinary)
+  app.update(log_of(Conditions { ..ordinary, feed: 12_000 }, eight + 5.9s), eight + 5.9s)
+  expect shows(screen(app), "Over the line 0:00:00")
+    and style_of(app, "Over the line").color == :usual
+
+  app.update(
+    log_of(Conditions { ..ordinary, outlet_temperature: 50 }, eight + 5.901s),
+    eight + 9.8s,
+  )
+  text = screen(app)
+  expect shows(text, "Over the line 0:00:01") and style_of(app, "Over the line").color == :red
+  expect shows(text, "Under the line 0:00:05") and shows(text, "Unknown 0:00:03")
+}
+
 const down = "\x1b[B"
 const escape = "\x1b"
 
@@ -148,6 +178,47 @@ test "the times are reset only after y" {
   app.update("", eight + 10s)
   expect shows(screen_after(edit app, "rr\r{escape}y"), "Over the line 0:00:10")
   expect shows(screen_after(edit app, "ry"), "Over the line 0:00:00")
+}
+
+test "no other key changes the times" {
+  var app = drying(Conditions { ..ordinary, feed: 12_000 })
+  app.update("", eight + 10s)
+  keys = each("z", "y", "\r", "p{down}\r", "py{escape}", "rn{escape}", "+-w")
+  expect shows(screen_after(edit app, keys), "Over the line 0:00:10")
+}
+
+// The rows of the chart, without the panels beside it.
+fn chart_rows(app: App) -> List<Text> {
+  screen(app).lines()[4..17].map(row => Text(row.cut_text("││").0))
+}
+
+fn is_point_in_the_shading(app: App) -> Bool {
+  row = chart_rows(app).first_where(line => line.contains("●")) else panic("there's a point")
+  row.contains("░●")
+}
+
+test "the chart shows the present product's curve" {
+  var app = drying(Conditions { ..ordinary, feed: 12_500 })
+  app.is_zoomed = true
+  expect is_point_in_the_shading(app)
+  app.choose_product(1)
+  expect not is_point_in_the_shading(app)
+    and app.watch.status().margin() is some(points)
+    and points > 0
+}
+
+test "the chart traces where the point has been" {
+  var app = drying(Conditions { ..ordinary, feed: 2000 })
+  app.update(log_of(ordinary, eight + 1s), eight + 1s)
+  expect chart_rows(app) != chart_rows(drying(ordinary))
+  app.trail = trail.Trail.new()
+  expect chart_rows(app) == chart_rows(drying(ordinary))
+}
+
+test "the trail isn't drawn on while the readings are too old" {
+  var app = drying(ordinary)
+  app.update("", eight + 31s)
+  expect app.trail.marks.size == 1
 }
 
 test "the point is on the chart only while the readings can be combined" {
@@ -194,4 +265,14 @@ test "the verdict's words are inside its colored bar" {
   var app = drying(ordinary), session = ui.Session.new((80, 24))
   frame = session.render((edit provider) => with ui.View = edit provider { show(edit app) })
   expect frame.runs()[1].all(run => run.style.reverse and run.style.color == :green)
+}
+
+test "the bar is green only when the margin is clear of the line" {
+  (conditions, words, color): (Conditions, Str, tui.Color) = each(
+    (Conditions { ..ordinary, feed: 10_100 }, "UNDER THE LINE   Margin +1.00", :green),
+    (Conditions { ..ordinary, feed: 10_110 }, "CLOSE TO THE LINE   Margin +0.99", :yellow),
+    (Conditions { ..ordinary, feed: 11_033 }, "OVER THE LINE", :red),
+    (Conditions { ..ordinary, outlet_temperature: 50 }, "UNKNOWN", :usual),
+  )
+  expect style_of(drying(conditions), words).color == color
 }
