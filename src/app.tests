@@ -100,3 +100,9 @@ test "a batch corrects only as far back as the gap" {
   app.run_until(50, Upset { conditions: sticky, first: 10, last: 24 }.sets(1, 50))
   expect app.watch.tally == Tally { over: 5s, under: 45s }
 }
+
+test "a batch's lines are taken in order, so the later of two with one time wins" {
+  var app = started()
+  app.run_until(10, log_of(ordinary, at(4)) + log_of(sticky, at(4)))
+  expect app.watch.tally == Tally { under: 4s, over: 6s }
+}

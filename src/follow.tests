@@ -45,6 +45,34 @@ test "a line that's longer than the backlog is passed over" {
   expect follower.after("{long}\na,1\n") == "a,1\n"
 }
 
+test "no line is read twice after a backlog was cut" {
+  var follower = Follower.new(max_backlog: 10)
+  _ = follower.after("a,1\n")
+  expect follower.after("a,1\nb,2\nc,3\nd,4\ne,5\n") == "d,4\ne,5\n"
+  expect follower.after("a,1\nb,2\nc,3\nd,4\ne,5\n") == ""
+}
+
+test "a batch of 4 MiB is read whole, and a byte more loses its first line" {
+  run_as_written()  // The sizes are the point.
+  rest = "{"x".repeat((4 << 20) - 5)}\n"
+  var whole = Follower.new(), cut = Follower.new()
+  expect whole.after("a,1\n{rest}").size == 4 << 20
+  expect cut.after("a,10\n{rest}").size == rest.size
+}
+
+test "a new log is noticed even if its last lines are the same as the old one's" {
+  same = "2027-01-07T08:00:00Z,pressure,1013.25\n".repeat(50)
+  var follower = Follower.new()
+  _ = follower.after("a,1\n{same}")
+  expect follower.after("b,2\n{same}") == "b,2\n{same}"
+}
+
+test "a folder isn't a log" {
+  io.make_folders("log")
+  var follower = Follower.new()
+  expect follower.read_new("log") fails io.Error { reason: :not_file, .. }
+}
+
 type Piece = letter | line_break | look
 
 test "however the writing is cut up, the lines come out as they went in" (pieces: List<Piece>) {

@@ -55,6 +55,17 @@ test "the screen follows the log, and is unknown once the logger stops" {
   })
 }
 
+test "time over the line is counted by the clock, and shown" {
+  log_now(Conditions { ..ordinary, feed: 12_000 })
+  while_running(() => {
+    _ = tasks.sleep(39.5s)
+    screen = next_screen()
+    expect screen.contains("Over the line      0:00:30")
+    expect screen.contains("Under the line     0:00:00")
+    expect screen.contains("Unknown            0:00:10")
+  })
+}
+
 test "a log that's missing is reported until it appears" {
   while_running(() => {
     expect next_screen().contains(`Can't read the log: "log.csv": no such file`)

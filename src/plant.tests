@@ -25,3 +25,17 @@ test "a plant needs a product and a gap" {
   expect parse(`{"dryer":"D","max_gap_seconds":30,"products":[]}`) fails json.Error { .. }
   expect refusal(`"max_gap_seconds": 30,`, "").contains("max_gap_seconds")
 }
+
+test "the gap is from a second to a day" {
+  gap = `"max_gap_seconds": 30`
+  expect refusal(gap, each(`"max_gap_seconds": 1`, `"max_gap_seconds": 86400`)) == "accepted"
+  expect refusal(gap, `"max_gap_seconds": 86401`).contains("max_gap_seconds")
+}
+
+test "the warning margin is 1 if it's left out" {
+  expect parse(plant_json.replace(`"warning_margin": 1,`, "")).warning_margin == 1
+}
+
+test "a curve's numbers aren't rounded to fit" {
+  expect refusal(`"humidity": 33`, `"humidity": 32.995`).contains("products[1].curve[0].humidity")
+}
