@@ -1,5 +1,6 @@
 // The state behind the screen. This module knows nothing about drawing or files.
 import ./plant { Plant }
+import ./latest { Latest }
 import ./ledger { Tally }
 import ./reading { Problem, Reading, Sensor }
 import ./trail { Trail }
@@ -56,85 +57,93 @@ pub fn App.reset_tally(edit self) {
   @dialog = none
 }
 
+// The readings in these lines, in order.
+spec fn readings_in(lines: [[u8]]) -> [Reading] { lines.filter_map(line => parsed(line)) }
+
+spec fn parsed(line: [u8]) -> Reading? {
+  opaque
+
+  if reading.parse(line) returns some(new) { new } else { none }
+}
+
 // Whether the sensor's held reading is as new as this one, unless this is too far ahead to be kept.
-spec fn is_up_to_date(watch: Watch, given: Reading, now: Moment) -> Bool {
-  given.time > now + watch.latest.max_gap
-    or (watch.latest.by_sensor.get(given.sensor) is some(held)
-      and given.time <= held.time <= now + watch.latest.max_gap)
+spec fn is_up_to_date(latest: Latest, given: Reading, now: Moment) -> Bool {
+  given.time > now + latest.max_gap
+    or (latest.by_sensor.get(given.sensor) is some(held)
+      and given.time <= held.time <= now + latest.max_gap)
+}
+
+// Whether each reading of `after` was in `before`, or is one of those given.
+spec fn comes_from(after: Latest, before: Latest, given: [Reading]) -> Bool {
+  every sensor: Sensor {
+    after.by_sensor.get(sensor) == before.by_sensor.get(sensor)
+      or (after.by_sensor.get(sensor) is some(held) and given.has(held))
+  }
 }
 
 // Takes in the log's new lines, and then moves on to `now`.
 pub fn App.update(edit self, lines: [u8], now: Moment) {
+  spec given = readings_in(lines.parts('\n'))
   claim @watch.now == now and @watch.product == old @watch.product
-  claim @watch.latest.max_gap == old @watch.latest.max_gap
+  claim @watch.latest.max_gap == old @watch.latest.max_gap and @watch.started == old @watch.started
 
   // Whatever the lines say, the times grow by just the time that has passed.
   claim @watch.tally.total() == (old @watch.tally).total() + max(now - old @watch.now, 0s)
 
   // Every reading goes to the watch, and has been counted by the end.
-  claim @watch.changed_from is none and @watch.started == old @watch.started
-  claim every line in lines.parts('\n') {
-    if reading.parse(line) returns some(new) { Watch.add(_, new, now) called }
-  }
+  claim every new in given { Watch.add(_, new, now) called }
+  claim @watch.changed_from is none
 
   // If they're all within the gap, the times stay exact. The claims on Watch say what that means.
   claim if old @watch.is_on_time
       and old @watch.changed_from is none
       and now >= old @watch.now
-      and every line in lines.parts('\n') {
-        if reading.parse(line) returns some(new) { (old @watch).is_in_reach(new.time, now) }
-      } {
+      and every new in given { (old @watch).is_in_reach(new.time, now) } {
     @watch.is_on_time
   }
 
-  // No sensor is left with an older reading than one of these lines gave it.
-  claim every line in lines.parts('\n') {
-    if reading.parse(line) returns some(new) { is_up_to_date(@watch, new, now) }
-  }
+  // No sensor is left with an older reading than it gave, or with one that was made up.
+  claim every new in given { is_up_to_date(@watch.latest, new, now) }
+  claim comes_from(@watch.latest, old @watch.latest, given)
 
-  // No reading is made up.
-  claim every sensor: Sensor {
-    @watch.latest.by_sensor.get(sensor) == (old @watch.latest).by_sensor.get(sensor)
-      or any line in lines.parts('\n') {
-        reading.parse(line) returns some(new) and @watch.latest.by_sensor.get(sensor) == new
-      }
-  }
-
-  spec all = lines.parts('\n')
+  spec var done: [Reading] = []
   for line in lines.split('\n') {
-    invariant @watch.now == old @watch.now and @watch.product == old @watch.product
-    invariant @watch.tally == old @watch.tally
-      and @watch.latest.max_gap == old @watch.latest.max_gap
-    invariant @watch.started == old @watch.started and @watch.is_on_time == old @watch.is_on_time
+    invariant done + readings_in(_rest.remaining()) == given
+    invariant is_same_apart_from_readings(@watch, old @watch)
+    invariant every new in done { Watch.add(_, new, now) called }
+    invariant every new in done { is_up_to_date(@watch.latest, new, now) }
+    invariant comes_from(@watch.latest, old @watch.latest, done)
     invariant (@watch.changed_from else now) >= min(old @watch.changed_from else now, now)
-      or any done in all {
-        reading.parse(done) returns some(new) and new.time <= (@watch.changed_from else now)
-      }
-
-    invariant _rest.remaining().size <= all.size
-      and _rest.remaining() == all[all.size - _rest.remaining().size..]
-    invariant every done in all[..all.size - _rest.remaining().size] {
-      if reading.parse(done) returns some(new) {
-        is_up_to_date(@watch, new, now) and Watch.add(_, new, now) called
-      }
-    }
-
-    invariant every sensor: Sensor {
-      @watch.latest.by_sensor.get(sensor) == (old @watch.latest).by_sensor.get(sensor)
-        or any done in all {
-          reading.parse(done) returns some(new) and @watch.latest.by_sensor.get(sensor) == new
-        }
-    }
+      or any new in done { new.time <= (@watch.changed_from else now) }
 
     @add_line(line, now) catch problem {
       @skipped = Skipped { count: (@skipped?.count else 0) + 1, last_reason: problem }
     }
+
+    spec done = done + readings_in([line])
   }
 
   @watch.tick(now)
   @trail.record(now, @watch.status().assessment()?.position)
 }
 
+spec fn is_same_apart_from_readings(after: Watch, before: Watch) -> Bool {
+  after.now == before.now
+    and after.product == before.product
+    and after.tally == before.tally
+    and after.latest.max_gap == before.latest.max_gap
+    and after.started == before.started
+    and after.is_on_time == before.is_on_time
+}
+
 fn App.add_line(edit self, line: [u8], now: Moment) {
+  claim every new in readings_in([line]) { Watch.add(_, new, now) called }
+  claim parsed(line) is not none or identical(@watch, old @watch)
+  claim is_same_apart_from_readings(@watch, old @watch)
+  claim if parsed(line) is some(new) {
+    (@watch.changed_from else now) >= min(old @watch.changed_from else now, min(new.time, now))
+      and @watch.latest.has_taken(old @watch.latest, new, now)
+  }
+
   if reading.parse(line) is some(new) { @watch.add(new, now) }
 }

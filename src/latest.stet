@@ -30,20 +30,26 @@ pub spec fn Latest.would_keep(self, new: Reading, now: Moment) -> Bool {
     and not (@by_sensor.get(new.sensor) is some(held) and new.time < held.time <= now + @max_gap)
 }
 
+// Whether these are the readings of `before`, with `new` in its sensor's place if it was to be
+// kept.
+pub spec fn Latest.has_taken(self, before: Latest, new: Reading, now: Moment) -> Bool {
+  every sensor: Sensor {
+    @by_sensor.get(sensor)
+      == if sensor == new.sensor and before.would_keep(new, now) {
+        new
+      } else {
+        before.by_sensor.get(sensor)
+      }
+  }
+}
+
 // Keeps the reading unless its sensor has a later one. Of two with the same time, the second wins.
 // Returns whether it was kept.
 pub fn Latest.add(edit self, new: Reading, now: Moment) -> ignorable Bool {
   claim fails == (new.time - now > @max_gap)
   claim @max_gap == old @max_gap
   claim (succeeds and result) == (old self).would_keep(new, now)
-  claim every sensor: Sensor {
-    @by_sensor.get(sensor)
-      == if sensor == new.sensor and succeeds and result {
-        new
-      } else {
-        (old @by_sensor).get(sensor)
-      }
-  }
+  claim @has_taken(old self, new, now)
 
   // If this were kept, it would shut out the sensor's true readings.
   if @is_too_far_ahead(new.time, now) { fail Problem.from_the_future }

@@ -253,14 +253,7 @@ pub fn Watch.add(edit self, new: Reading, now: Moment) {
   claim @tally == old @tally and @now == old @now
   claim @product == old @product and @latest.max_gap == old @latest.max_gap
   claim fails == (new.time - now > @latest.max_gap)
-  claim every sensor: Sensor {
-    @latest.by_sensor.get(sensor)
-      == if sensor == new.sensor and (old @latest).would_keep(new, now) {
-        new
-      } else {
-        (old @latest).by_sensor.get(sensor)
-      }
-  }
+  claim @latest.has_taken(old @latest, new, now)
 
   // A reading that's kept holds from when it was taken or read, whichever came first, but never
   // from before its sensor's last one did. Nothing else in the history changes.
