@@ -142,9 +142,6 @@ proof fn share_rises(less: Int, more: Int, rest: Int, scale: Int, divisor: Int) 
 
   claim rounded_up(less * scale, (less + rest) * divisor)
     <= rounded_up(more * scale, (more + rest) * divisor)
-
-  spec bound = rounded_up(more * scale, (more + rest) * divisor)
-  prove less * scale <= bound * divisor * (less + rest)
 }
 
 spec fn rounded_up(numerator: Int, denominator: Int) -> Int {

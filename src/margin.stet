@@ -68,8 +68,10 @@ fn highest_feed(dryer: Dryer, limit: Percent) -> WholeFeedRate? {
   if dryer.outlet_humidity(0) > limit { return none }
   var within = 0, over = max_feed + 1
   while over - within > 1 {
-    // The answer is always from `within` up to just below `over`.
+    // The answer is never below `within`.
     invariant dryer.outlet_humidity(FeedRate(within)) <= limit
+
+    // It's always below `over`.
     invariant over > max_feed or dryer.outlet_humidity(FeedRate(over)) > limit
 
     middle = (within + over) / 2

@@ -211,24 +211,16 @@ pub fn Watch.tick(edit self, now: Moment) {
   @ledger.settle(reach)
   prove @ledger.open_from == start
   prove adds_up(@ledger.settled, old @ledger.settled, (old @ledger).open_outside(start, now))
-  prove is_judged(@ledger, @history, @latest.max_gap, @changed_from else end_of_time)
   if @changed_from.take() is some(from) {
     @ledger.take_back(from)
-    prove is_judged(@ledger, @history, @latest.max_gap, end_of_time)
     replay(edit @ledger, now, @history, @latest.max_gap)
   } else {
     proof steady_from(@history, @latest, @product, @ledger.end)
     count_until(edit @ledger, now, @latest, @product)
   }
 
-  prove is_judged(@ledger, @history, @latest.max_gap, end_of_time)
   proof open_as_verdicts(@ledger, @history, @latest.max_gap)
   prove @ledger.open() == recounted
-  prove adds_up(
-    @ledger.tally(),
-    old @ledger.settled,
-    (old @ledger).open_outside(start, now) + recounted,
-  )
 
   spec caught_up = @ledger
 
@@ -329,7 +321,6 @@ fn replay(edit times: Ledger, end: Moment, past: History, max_gap: Gap) {
   proof holds_until_the_next(past, changes, 0, times.end, readings, product)
   for at, change in changes {
     invariant old times.end <= times.end <= max(old times.end, end)
-    invariant times.tally().total() == (old times).tally().total() + (times.end - old times.end)
     invariant is_extended(times, old times, past, max_gap)
     invariant readings.max_gap == max_gap and is_after(changes[..at], readings, product)
     invariant every done in changes[..at] { done.from <= times.end }

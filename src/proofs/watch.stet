@@ -64,8 +64,6 @@ proof fn same_verdicts(past: History, other: History, max_gap: Gap, end: Moment)
     if time < end {
       verdict_in(past, max_gap, time) == verdict_in(other, max_gap, time)
     }
-  } by {
-    prove past.held_at(time) == other.held_at(time)
   }
 
   claim every from: Moment {
@@ -87,8 +85,6 @@ proof fn steady_from(past: History, readings: Latest, product: Product?, start: 
     if time >= start {
       verdict_in(past, readings.max_gap, time) == verdict_from(readings, product, time)
     }
-  } by {
-    prove past.held_at(time) == readings.held()
   }
 }
 
@@ -123,12 +119,9 @@ proof fn holds_until_the_next(
       verdict_in(past, readings.max_gap, time) == verdict_from(readings, product, time)
     }
   } by {
-    prove every later in next..changes.size { changes[later].from > time }
     prove past.product_at(time) == product
     prove every sensor: Sensor {
       past.reading_at(sensor, time) == readings.by_sensor.get(sensor)
     }
-
-    prove past.held_at(time) == readings.held()
   }
 }
