@@ -28,7 +28,11 @@ pub fn App.new(plant: Plant, product: Size?, now: Moment) -> App {
     and result.watch.started == now
     and result.watch.changed_from is none
   claim result.watch.latest.max_gap.micros() == plant.max_gap_seconds * 1_000_000
-  claim (result.watch.product is none) == (product is none)
+  claim if product is some(chosen) {
+    result.watch.product == plant.products[chosen]
+  } else {
+    result.watch.product is none
+  }
 
   var app = App { plant: Frozen.of(plant), watch: Watch.new(plant.max_gap(), now) }
   if product is some(chosen) { app.choose_product(chosen) } else { app.open_products() }

@@ -16,10 +16,16 @@ import ./units { Number }
 pub type Status = no_product | unusable(Unusable) | assessed(Assessment, expires: Moment)
 
 pub fn Status.assessment(self) -> Assessment? {
+  claim if self is :assessed(assessment, _) { result == assessment } else { result is none }
+
   if self is :assessed(assessment, _) { assessment } else { none }
 }
 
-pub fn Status.margin(self) -> Number? { (try @assessment()).margin() }
+pub fn Status.margin(self) -> Number? {
+  claim if self is :assessed(known, _) { result == known.margin() } else { result is none }
+
+  (try @assessment()).margin()
+}
 
 pub type Watch {
   pub readonly now: Moment,  // The tally goes up to this time.
@@ -34,6 +40,18 @@ pub type Watch {
   // Since then, the clock hasn't been set back, and no line has come too late to correct the times.
   pub readonly is_on_time: ProofOnly<Bool> = proof_only(true),
 }
+  claim @now == @ledger.end and @tally == @ledger.tally()
+  claim @history.kept_from <= @ledger.open_from and (@history.last_chosen() else @now) <= @now
+
+  // Each open moment has been counted by its own verdict, unless a reading has changed it since.
+  claim is_judged(@ledger, @history, @latest.max_gap, @changed_from else end_of_time)
+
+  // The history ends with the readings and the product that the screen shows.
+  claim every time: Moment {
+    if time >= @now { @history.product_at(time) == @product }
+  }
+  claim ends_with(@history, @latest, if @changed_from is none { @now } else { end_of_time })
+
   // However late the lines were within the gap, the times are those that the history gives.
   claim if @is_on_time and @changed_from is none {
     is_exact(@tally, @history, @latest.max_gap, @started, @now)
@@ -47,21 +65,9 @@ pub type Watch {
           and (@changed_from else end_of_time) >= @ledger.open_from))
   }
 
-  claim if @is_on_time and max((@changed_from else end_of_time), @started) >= @ledger.open_from {
+  claim if @is_on_time and max(@changed_from else end_of_time, @started) >= @ledger.open_from {
     is_exact(@ledger.settled, @history, @latest.max_gap, @started, @ledger.open_from)
   }
-
-  claim @now == @ledger.end and @tally == @ledger.tally()
-  claim @history.kept_from <= @ledger.open_from and (@history.last_chosen() else @now) <= @now
-
-  // Each open moment has been counted by its own verdict, unless a reading has changed it since.
-  claim is_judged(@ledger, @history, @latest.max_gap, @changed_from else end_of_time)
-
-  // The history ends with the readings and the product that the screen shows.
-  claim every time: Moment {
-    if time >= @now { @history.product_at(time) == @product }
-  }
-  claim ends_with(@history, @latest, if @changed_from is none { @now } else { end_of_time })
 
 // Whether a reading from `time` that's read at `now` can still correct all that it has to.
 pub spec fn Watch.is_in_reach(self, time: Moment, now: Moment) -> Bool {
@@ -73,6 +79,7 @@ spec fn is_exact(tally: Tally, past: History, max_gap: Gap, start: Moment, end: 
   adds_up(tally, Tally {}, verdicts(past, max_gap, start, end))
 }
 
+// Whether each open moment before `until` has the verdict that the history gives it.
 spec fn is_judged(times: Ledger, past: History, max_gap: Gap, until: Moment) -> Bool {
   every time: Moment {
     if times.open_from <= time < min(times.end, until) {
@@ -81,6 +88,7 @@ spec fn is_judged(times: Ledger, past: History, max_gap: Gap, until: Moment) -> 
   }
 }
 
+// Whether these readings hold at `from` and ever after.
 spec fn ends_with(past: History, readings: Latest, from: Moment) -> Bool {
   every sensor: Sensor {
     every time: Moment {
