@@ -32,6 +32,6 @@ The owner has settled these assumptions:
 - The times count from the start of the program or the last reset, and aren't saved. They carry on through a change of product. Time over the line is shown rounded up to a second, and the others down.
 - A line that's dated ahead of the clock, by no more than the gap, counts from when it's read.
 - Lines that piled up while the program was suspended are counted by their own times, however long ago that was and however the sensors are interleaved.
-- The times follow the computer's clock, so setting it forward adds time, which is unknown once the readings are too old. If it's set back, the stretch that it repeats is counted a second time, and late lines correct only that second pass.
+- The times follow the computer's clock, so setting it forward adds time, which is unknown once the readings are too old. If it's set back, the stretch that it repeats is counted a second time, and late lines correct only that second pass. Readings that this leaves too far ahead count again from the moment that the clock is within the gap of them.
 - The trail is the last ten minutes, and starts again when the product changes. A point that's off the chart is an arrow at its edge.
 - The plant's file is read once, at the start. A setting that's unknown or invalid stops the program with exit code 2.

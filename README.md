@@ -63,17 +63,37 @@ Correction reaches back `max_gap_seconds` from the clock, and no further: earlie
 [NOTES.md](NOTES.md) has the assumptions that a plant should check, and the smaller rules.
 
 ## What's proved
+These hold for every call that returns. They start from the lines as they were parsed, the plant's file as it was read, and the time that the clock gave.
+
+**The margin**
 - There's a margin exactly when a product is chosen, every sensor's held reading has a value, those readings are all within the gap of each other and of the time of the last update, and the outlet temperature is inside the curve's range.
-- The limit is on the straight line between the curve's two nearest points, rounded down. Air that's damper than the limit never has a safe margin.
-- At the suggested feed rate, and at every lower one, the calculated humidity is within the limit. One more kg/h is over it, unless the suggestion is the top of the feed's range. No rate is suggested just when the air is over the limit with no feed.
-- The water that leaves in the powder and the air equals the water that enters.
-- Over, under and unknown add up to the time counted since the start or the last reset, however they're corrected.
-- Each stretch of time, corrected or not, is counted as over or under the line while its readings give a margin that says so, and otherwise as unknown. Readings that are too far apart give none. With no new lines, the latest readings and the present product count.
+- It's the limit less the outlet humidity. The limit is on the straight line between the curve's two nearest points, rounded down.
+- The water that leaves in the powder and the air equals the water that enters. The feed brings all that isn't solids, the powder takes what its moisture allows, rounded down, and the outlet air takes the rest.
+- The outlet humidity is that air's vapor pressure over the saturation pressure, rounded up. The saturation pressure and the weather's share of water are only tested.
+
+**The suggested feed**
+- At that rate, and at every lower one, the margin with the present readings is zero or more. No higher whole rate in the feed's range has such a margin.
+- No rate is suggested when there's no margin, or when the air is over the limit with no feed. Otherwise there is one.
+
+**The readings**
+- Each sensor's held reading is replaced by a new one, unless that's older or more than the gap ahead of the clock. A held one that's too far ahead is replaced even by an older one. No reading is passed over or made up on its way from the parser.
+- A reading that's kept counts from when it was taken or read, whichever came first, but never from before its sensor's last one did. A product counts from the last update before it was chosen. Neither changes an earlier moment's readings or product.
+
+**The times**
+- Over, under and unknown add up to the time counted since the start or the last reset, whatever the lines say and whatever the clock does.
+- A moment counts as over or under just when its own readings are within the gap of it and of each other, and give a margin that says so against its own product. Otherwise it's unknown. [src/moments.stet](src/moments.stet) says this in full.
+- Each update counts the new moments that way, once each, and corrects those within the gap. A moment stays as it was counted once it has been further back than that, or the clock has been set back past it.
+- If the clock hasn't been set back since the start or the last reset, and every line was read within the gap of its own time, the three times are exactly what judging every moment afresh would give.
+
+**The screen**
+- It's given the proved margin and the proved feed rate to show. The verdict is "over the line" just when that margin is negative, and "unknown" just when there's none. The proof stops at the text of those two rows.
 
 ## What's only tested
 - That the humidity is physically right. The vapor pressure is compared with steam tables, and the balance with a textbook version and a case worked by hand. It hasn't been compared with a real dryer.
-- Reading the plant's file, following and parsing the log, and choosing each sensor's latest reading.
-- Which readings and which product each moment gets when new lines come in, and how far back a correction reaches. Drawn cases are compared with a slow model, and with the same lines read on time.
-- The screen, including that it shows the proved figures and keeps them up to date, and the chart and the keys.
+- Reading the plant's file, following and parsing the log, taking a batch's lines in order, and that updates keep coming with the clock's time.
+- That a run with late lines ends with the same times as a second run that read them on time. The proofs are each about one run, so drawn cases compare the two, and compare the times with a slow model.
+- How the screen is drawn: its colors, the panels and their rounding of the times, the reason for an unknown margin, the chart, the trail and the keys.
 
-The ranges of the readings and the order of a curve's points are checked at run time, as they're read.
+## What's checked at run time
+- The ranges of the readings and the order of a curve's points, as they're read.
+- That the two formulas which use floats give results in range. They'd panic if not, and tests try every temperature and the dampest weather.
