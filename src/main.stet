@@ -101,7 +101,7 @@ fn run(options: Options) -> ui.Ending {
   ending
 }
 
-fn main() -> u8 {
+pub fn main() -> u8 {
   options = cli.read<Options>("stickwatch") catch e { return cli.report(e) }
   ending = run(options) catch failure {
     return io.report(failure.exit_code, "stickwatch: {failure.message}")
