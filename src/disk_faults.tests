@@ -1,8 +1,10 @@
 // These tests run the real main on a simulated machine, whose disk can hang.
 import extra/tui
 import server/scenarios { HostProcess, set_disk_fault, start_command, wait, write_file }
+import ./balance { Conditions }
 import ./main
 import ./samples { log_of, ordinary, plant_json }
+import ./units { FeedRate }
 
 fn screen_of(program: HostProcess) -> Text {
   var pane = tui.Pane.new(80, 24, 0)
@@ -25,6 +27,52 @@ test "the margin doesn't outlive a log whose disk has hung" with scenarios {
     wait(30s)
     expect screen_of(program).contains("UNKNOWN   Feed is too old")
     expect screen_of(program).contains("Can't read the log: its disk isn't answering")
+
+    program.type_text("q")
+    expect program.wait_for_exit(1s) == 0
+  })
+}
+
+table Scene | feed: FeedRate | headline: Str {
+  calm      | 10_000 | "UNDER THE LINE"
+  damp      | 12_000 | "OVER THE LINE"
+}
+
+type Step = log(Scene) | hang | mend | pause
+
+data Logged { scene: Scene, time: Moment }
+
+// A step takes 4 s or 16 s, so no look comes within 2 s of the end of the 30 s gap.
+test "whenever the disk hangs, the screen shows the last readings that it gave, until they're old" (
+  steps: List<Step>,
+) with scenarios {
+  scenarios.run(main.main, autostart: false, () => {
+    program = start_watching("")
+    var log = "", is_hung = false, written: Logged? = none, readable: Logged? = none
+    for step in steps.first_items(8) {
+      match step {
+        :log(scene) => {
+          log.add(log_of(Conditions { ..ordinary, feed: scene.feed }, Clock.now()))
+          write_file("log.csv", log)
+          written = Logged { scene, time: Clock.now() }
+        }
+        :hang | :mend => {
+          is_hung = step is :hang
+          set_disk_fault(if is_hung { :stalled("log.csv") } else { :ok })
+        }
+        :pause => wait(12s)
+      }
+
+      wait(4s)
+      if not is_hung { readable = written }
+      headline = match readable {
+        some(last) if Clock.now() - last.time <= 30s => last.scene.headline
+        else => "UNKNOWN"
+      }
+
+      screen = screen_of(program)
+      expect screen.contains(headline) and screen.contains("Can't read the log") == is_hung
+    }
 
     program.type_text("q")
     expect program.wait_for_exit(1s) == 0

@@ -77,6 +77,9 @@ fn poll(edit state: State) {
 }
 
 fn show(edit state: State) {
+  // A call on a file can hang, which would leave an old margin on the screen.
+  claim never uses files
+
   if ui.every("poll", poll_interval) { poll(edit state) }
   view.show(edit state.app)
   if edit state.source is :demo(dryer) { dryer.handle_keys() }
