@@ -33,9 +33,25 @@ test "the margin doesn't outlive a log whose disk has hung" with scenarios {
   })
 }
 
+// The reader and the screen wake together, and the screen mustn't count that time first.
+test "lines that piled up while the program was suspended are counted by their own times"
+    with scenarios {
+  scenarios.run(main.main, autostart: false, () => {
+    start = Clock.now()
+    program = start_watching(log_of(ordinary, start))
+    wait(1.1s)
+    scenarios.main_host().pause(5m)
+    wait(2m)
+    upset = log_of(Conditions { ..ordinary, feed: 12_000 }, start + 10s)
+    write_file("log.csv", log_of(ordinary, start) + upset + log_of(ordinary, start + 25s))
+    wait(4m)
+    expect screen_of(program).contains("Over the line      0:00:15")
+  })
+}
+
 table Scene | feed: FeedRate | headline: Str {
-  calm      | 10_000 | "UNDER THE LINE"
-  damp      | 12_000 | "OVER THE LINE"
+  calm      | 10_000         | "UNDER THE LINE"
+  damp      | 12_000         | "OVER THE LINE"
 }
 
 type Step = log(Scene) | hang | mend | pause

@@ -5,11 +5,12 @@
 import cli
 import io
 import screen_io { ScreenIo }
+import tasks
 import terminal
 import extra/term_ui as ui
 import ./app { App }
 import ./demo { Demo }
-import ./follow { Follower }
+import ./log_reader { Batch }
 import ./plant { Plant }
 import ./view
 
@@ -30,7 +31,7 @@ const time_to_stop = 5s
 
 type Failure { exit_code: u8, message: LogLine }
 
-type Source = log(Path, Follower) | demo(Demo)
+type Source = log | demo(Demo)
 
 type State { app: App, source: Source }
 
@@ -53,10 +54,9 @@ fn first_product(settings: Plant, name: Text?) -> Size? {
 
 fn start(options: Options) -> State {
   now = Clock.now()
-  (settings, source): (Plant, Source) = match (options.plant, options.log) {
-    (some(plant_file), some(log)) =>
-      (load_plant(plant_file.path()), :log(log.path(), Follower.new()))
-    else => (demo.settings(), :demo(Demo.new(now)))
+  (settings, source): (Plant, Source) = match options.plant {
+    some(plant_file) => (load_plant(plant_file.path()), :log)
+    none => (demo.settings(), :demo(Demo.new(now)))
   }
 
   State { app: App.new(settings, first_product(settings, options.product), now), source }
@@ -64,16 +64,13 @@ fn start(options: Options) -> State {
 
 // Time moves on even if the log can't be read, so that the last readings get too old.
 fn poll(edit state: State) {
-  state.app.log_failure = none
-  lines: List<u8> = match edit state.source {
-    :log(path, follower) => follower.read_new(path) catch e {
-      state.app.log_failure = "{e}"
-      []
-    }
-    :demo(dryer) => dryer.read_new(Clock.now()).into_bytes()
+  batch = match edit state.source {
+    :log => log_reader.next_batch()
+    :demo(dryer) => Batch { lines: dryer.read_new(Clock.now()).into_bytes() }
   }
 
-  state.app.update(lines, Clock.now())
+  state.app.log_failure = batch.failure
+  state.app.update(batch.lines, Clock.now())
 }
 
 fn show(edit state: State) {
@@ -86,8 +83,7 @@ fn show(edit state: State) {
 }
 
 // Takes over the terminal, runs the view until it ends, and then puts the terminal back.
-fn run(options: Options) -> ui.Ending {
-  var state = start(options)
+fn run_screen(edit state: State) -> ui.Ending {
   poll(edit state)
 
   screen_options = ui.Options { uses_mouse: false }
@@ -102,6 +98,12 @@ fn run(options: Options) -> ui.Ending {
   // If a signal stopped the program, it exits by that signal once main has returned.
   if received is some(signal) { Signals.exit_with_signal(signal) }
   ending
+}
+
+fn run(options: Options) -> ui.Ending {
+  var state = start(options)
+  log = options.log else return run_screen(edit state)
+  tasks.cancel_when(() => run_screen(edit state), () => log_reader.serve(log.path()))
 }
 
 pub fn main() -> u8 {
