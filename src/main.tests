@@ -66,6 +66,19 @@ test "time over the line is counted by the clock, and shown" {
   })
 }
 
+test "a batch that's written just before the log is rotated is still counted" {
+  start = Clock.now()
+  log_now(ordinary)
+  while_running(() => {
+    _ = tasks.sleep(20.1s)
+    upset = log_of(Conditions { ..ordinary, feed: 12_000 }, start + 2s)
+    Fs.files["log.csv"].extend(upset + log_of(ordinary, start + 17s))
+    io.rename("log.csv", "old.csv") catch e { panic("{e}") }
+    log_now(ordinary)
+    expect next_screen().contains("Over the line      0:00:15")
+  })
+}
+
 test "a log that's missing is reported until it appears" {
   while_running(() => {
     expect next_screen().contains(`Can't read the log: "log.csv": no such file`)
