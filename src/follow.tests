@@ -88,3 +88,43 @@ test "however the writing is cut up, the lines come out as they went in" (pieces
   written.add("\n")
   expect seen + follower.after(written) == written
 }
+
+// Returns what's read, whether or not there's a log just now.
+fn Follower.look(edit self) -> Text {
+  lines: List<u8> = @read_new("log") catch io.Error { reason: :missing, .. } { [] }
+  lines.utf8_lossy()
+}
+
+// A rotation moves the log away, and makes a new one. Until the logger reopens it, its lines still
+// go to the old one.
+type Step = write | look | move_away | make_new | reopen
+
+test "however the log is rotated, each line comes out once, in order" (steps: List<Step>) {
+  var follower = Follower.new(), written = "", seen = ""
+  var writing_to = "log", was_looked_at = false
+  Fs.files["log"] = []
+  for at, step in steps {
+    match step {
+      :write => {
+        written.add("{at}\n")
+        Fs.files[writing_to].extend("{at}\n")
+      }
+      :look => {
+        seen.add(follower.look())
+        was_looked_at = Fs.files.has("log")
+        expect seen == written
+      }
+      // A file that comes and goes between two looks can't be known of.
+      :move_away => if writing_to == "log" and was_looked_at {
+        (writing_to, was_looked_at) = ("old{at}", false)
+        io.rename("log", "./{writing_to}")
+      }
+      :make_new | :reopen => {
+        if not Fs.files.has("log") { Fs.files["log"] = [] }
+        if step is :reopen { writing_to = "log" }
+      }
+    }
+  }
+
+  expect seen + follower.look() == written
+}
