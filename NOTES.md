@@ -28,6 +28,7 @@ The owner has settled these assumptions:
 - A line that's malformed, names another sensor or is dated more than the gap ahead of the clock is skipped, and counted at the foot of the screen. Blank lines and a `time,sensor,value` header aren't counted.
 - A line that's older than its sensor's latest reading is ignored, and corrects nothing. Of two with the same time, the later line wins.
 - A line isn't read until its line break is written. A log that's missing is reported and waited for, and one that's replaced or emptied is read from its start.
+- A log that's moved away or removed is still followed, until something is written to its replacement. So a rotation loses no lines, unless the log is emptied in place, or a file comes and goes between two looks.
 - If a read of the log takes over a second, as on a network share that has hung, the screen says so and carries on, so the readings get too old as usual. Lines that it held up are late lines, and correct only as far back as the gap.
 - If more than 4 MiB of the log is unread, only the last 4 MiB is read.
 - The times count from the start of the program or the last reset, and aren't saved. They carry on through a change of product. Time over the line is shown rounded up to a second, and the others down.

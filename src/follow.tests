@@ -2,10 +2,16 @@ import system { FakeDisk }
 
 with Fs, Disk, FileInfo, FileControl = FakeDisk.new()
 
+fn Follower.new_lines(edit self) -> Text {
+  var lines = List<u8>()
+  @read_new("log", edit lines)
+  lines.utf8_lossy()
+}
+
 // Returns what's read once the log holds `contents`.
 fn Follower.after(edit self, contents: Str) -> Text {
   Fs.files["log"] = copy contents.bytes
-  @read_new("log").utf8_lossy()
+  @new_lines()
 }
 
 test "each line is read once, when it's whole" {
@@ -28,7 +34,7 @@ test "a log that goes missing and comes back carries on" {
   var follower = Follower.new()
   _ = follower.after("a,1\n")
   io.remove("log")
-  expect follower.read_new("log") fails io.Error { reason: :missing, .. }
+  expect follower.new_lines() fails io.Error { reason: :missing, .. }
   expect follower.after("a,1\nb,2\n") == "b,2\n"
 }
 
@@ -70,7 +76,7 @@ test "a new log is noticed even if its last lines are the same as the old one's"
 test "a folder isn't a log" {
   io.make_folders("log")
   var follower = Follower.new()
-  expect follower.read_new("log") fails io.Error { reason: :not_file, .. }
+  expect follower.new_lines() fails io.Error { reason: :not_file, .. }
 }
 
 type Piece = letter | line_break | look
@@ -91,7 +97,8 @@ test "however the writing is cut up, the lines come out as they went in" (pieces
 
 // Returns what's read, whether or not there's a log just now.
 fn Follower.look(edit self) -> Text {
-  lines: List<u8> = @read_new("log") catch io.Error { reason: :missing, .. } { [] }
+  var lines = List<u8>()
+  @read_new("log", edit lines) catch io.Error { reason: :missing, .. } {}
   lines.utf8_lossy()
 }
 
@@ -127,4 +134,24 @@ test "however the log is rotated, each line comes out once, in order" (steps: Li
   }
 
   expect seen + follower.look() == written
+}
+
+test "empty logs that replace each other aren't all kept open" {
+  var follower = Follower.new()
+  _ = follower.after("a,1\n")
+  for _ in 0..10 {
+    io.remove("log")
+    expect follower.after("") == "" and Fs.open_count() <= 3
+  }
+
+  expect follower.after("b,2\n") == "b,2\n" and Fs.open_count() == 1
+}
+
+test "an old log that can no longer be read doesn't hold up the new one" {
+  run_as_written()
+  var follower = Follower.new()
+  _ = follower.after("a,1\n")
+  io.remove("log")
+  Disk.size.answer_next(:failed(:other))
+  expect follower.after("b,2\n") == "b,2\n"
 }

@@ -42,7 +42,9 @@ pub fn serve(path: Path) {
   cores.without_blocking(() => {
     var follower = Follower.new()
     while tray_changed.wait_until(() => Tray.is_waiting()) {
-      Tray.deliver(Batch { lines: follower.read_new(path) } catch e { Batch { failure: "{e}" } })
+      var batch = Batch {}
+      follower.read_new(path, edit batch.lines) catch e { batch.failure = "{e}" }
+      Tray.deliver(batch)
     }
   }) catch cores.Interrupted(_) {}
 }
