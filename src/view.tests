@@ -64,6 +64,12 @@ test "a sensor's fault is named" {
   expect headlines(app)[0] == "UNKNOWN   Airflow is unreadable or out of range"
 }
 
+test "a garbled value makes the margin unknown, even if it has a quote in it" {
+  var app = drying(ordinary)
+  app.update("2027-01-07T08:00:01Z,feed,12\"000\n", eight + 1s)
+  expect headlines(app) == ["UNKNOWN   Feed is unreadable or out of range", "Highest feed: unknown"]
+}
+
 test "after the clock is set back, it says that the readings are ahead of it" {
   var app = drying(ordinary)
   app.update("", eight - 31s)
