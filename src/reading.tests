@@ -45,3 +45,15 @@ test "other lines say what's wrong with them" {
 test "no bytes make it panic" (start: Bool, rest: List<u8>) {
   _ = parse(concat([if start { "2027-01-07T08:00:00Z,feed," } else { "" }, rest])) catch _ { none }
 }
+
+test "whatever follows a time and a sensor, the line is that sensor's reading" (
+  sensor: Sensor,
+  choices: List<u8>,
+  rest: List<u8>,
+) {
+  awkward = `"",, 1.` + "\r"
+  value = choices.map(choice => awkward[choice % awkward.size]) + rest.filter(byte => byte != '\n')
+  expect parse(concat(["2027-01-07T08:00:00Z,{sensor.name},", value])) is some(reading)
+    and reading.sensor == sensor
+    and reading.time == eight
+}
