@@ -25,7 +25,7 @@ The owner has settled these assumptions:
 - A margin of exactly zero isn't over the line, and is shown as close to it. Readings exactly the gap apart are still combined.
 - With several products and no `--product`, the screen asks for one, and is unknown until it's chosen.
 - A value that's unreadable or out of range makes the margin unknown until that sensor gives a good one. A stopped fan is such a case.
-- A line that's malformed, names another sensor or is dated more than the gap ahead of the clock is skipped, and counted at the foot of the screen. Blank lines and a `time,sensor,value` header aren't counted.
+- A line that doesn't begin with a time and a sensor, names another sensor or is dated more than the gap ahead of the clock is skipped, and counted at the foot of the screen. Blank lines and a `time,sensor,value` header aren't counted.
 - A line that's older than its sensor's latest reading is ignored, and corrects nothing. Of two with the same time, the later line wins.
 - A line isn't read until its line break is written. A log that's missing is reported and waited for, and one that's replaced or emptied is read from its start.
 - A log that's moved away or removed is still followed, until something is written to its replacement. So a rotation loses no lines, unless the log is emptied in place, or a file comes and goes between two looks.

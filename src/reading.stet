@@ -42,20 +42,27 @@ pub table Problem | message: Str {
 pub fn parse(line: [u8]) -> Reading? {
   text = line.trim().utf8_lossy()
   if text.is_empty() { return none }
-  rows = csv.rows(text, ',') catch _ { fail Problem.malformed }
-  [cells] = rows else fail Problem.malformed
-  [time_cell, sensor_cell, ..] = cells else fail Problem.malformed
+
+  // The value is read by itself, so that a garbled one can't hide whose it is.
+  (time_text, some(rest)) = text.cut(',') else fail Problem.malformed
+  (sensor_text, value_text) = rest.cut(',')
+  some([time_cell, sensor_cell]) = cells_of("{time_text},{sensor_text}") else fail Problem.malformed
   if time_cell.trim() == "time" and sensor_cell.trim() == "sensor" { return none }
 
   taken = time.parse(time_cell.trim()) else fail Problem.bad_time
   sensor = Sensor.from_name(sensor_cell.trim()) else fail Problem.unknown_sensor
+  Reading { sensor, time: taken, value: parse_value(sensor, value_text else "") }
+}
 
-  // A fourth cell may be the rest of a number with a comma in it.
-  value = if cells is [_, _, value_cell] { parse_value(sensor, value_cell.trim()) } else { none }
-  Reading { sensor, time: taken, value }
+// Returns none unless the text is one row of CSV.
+fn cells_of(text: Str) -> List<Text>? {
+  rows = csv.rows(text, ',') catch _ { return none }
+  if rows is [cells] { cells } else { none }
 }
 
 fn parse_value(sensor: Sensor, text: Str) -> Number? {
-  value = try Number.from_float(try text.to_float(), :half_even)
+  // A second cell may be the rest of a number with a comma in it.
+  [cell] = try cells_of(text) else return none
+  value = try Number.from_float(try cell.trim().to_float(), :half_even)
   if sensor.accepts(value) { value } else { none }
 }
