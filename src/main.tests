@@ -55,6 +55,13 @@ test "the screen follows the log, and is unknown once the logger stops" {
   })
 }
 
+test "the first frame already has the log's readings" {
+  log_now(ordinary)
+  while_running(() => {
+    expect next_screen().contains("UNDER THE LINE") and not Stdout.out.contains("UNKNOWN")
+  })
+}
+
 test "time over the line is counted by the clock, and shown" {
   log_now(Conditions { ..ordinary, feed: 12_000 })
   while_running(() => {
@@ -163,6 +170,15 @@ test "the demo's keys push it over the line, and cut off its weather" {
       and screen.contains("OVER THE LINE")
     _ = tasks.sleep(33s)
     expect next_screen().contains("UNKNOWN   Weather is too old")
+  })
+}
+
+test "the demo's minus key lowers its feed" {
+  Env.arguments = ["--demo", "--product", "Skim milk"]
+  Stdin.after(500ms, "--")
+  while_running(() => {
+    _ = tasks.sleep(5s)
+    expect next_screen().contains(" 9,500.00 kg/h")
   })
 }
 

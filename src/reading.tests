@@ -39,7 +39,7 @@ test "each sensor's range includes its ends and no more" {
 test "other lines say what's wrong with them" {
   expect parse(each("hello", `"open,feed,1`)) fails :malformed
   expect parse("2027-01-07T08:00:00,feed,1") fails :bad_time  // It has no zone.
-  expect parse("2027-01-07T08:00:00Z,fan,1") fails :unknown_sensor
+  expect parse("2027-01-07T08:00:00Z,{each("fan", "Feed")},1") fails :unknown_sensor
 }
 
 test "no bytes make it panic" (start: Bool, rest: List<u8>) {
