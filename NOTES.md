@@ -1,7 +1,15 @@
 # Notes
 
 ## Open questions about the spec
-**Should a batch of more than 4 MiB be read whole?** Only its last 4 MiB is read, as with any backlog, so its earlier lines correct nothing. That's about four hours of lines at a set a second, so it only matters with a longer gap than that.
+**Should lines that are ignored for being older make the margin unknown, or at least be reported?** One line that's dated ahead of the clock shuts out its sensor's true lines for up to the gap, and setting the clock back by less than the gap does that to every sensor. With a 30-second gap and the clock set back 20 seconds, the screen stays at +1.10 for 20 seconds while the log says -1.03, and that time counts as under the line. The only sign is a negative age. The alternative is to let a line replace one that's still ahead of the clock.
+
+**Should a batch of more than 4 MiB be read whole, or the skip be reported?** Only its last 4 MiB is read, as with any backlog, and the screen doesn't say so. Its earlier lines correct nothing, and if a slow sensor's newest line is among them, the present margin uses the one before it. That's about four hours of lines at a set a second, so it only matters with a longer gap than that.
+
+**Should lines that the program itself couldn't read in time correct further back than the gap?** They don't. So time over the line is counted as unknown for most of a long disk outage, and if the program is suspended while a batch is due, the part of that batch from before the suspension stays counted by the readings before it.
+
+**Should the margin be unknown while the log has lines from too far ahead?** If the logger's clock is an hour fast, a program that starts then takes the lines from an hour ago as present, until they're too old. It does say that it skipped the later ones.
+
+**Should the trail show what happened inside a batch?** It has only the points that the screen showed, so an upset that began and ended between two batches is in the times, but not on the chart.
 
 The owner has settled these assumptions:
 1. **The plant holds its outlet temperature when the feed changes.** The highest feed rate changes the feed and keeps every other present reading. If the outlet is left to cool as the feed rises, its relative humidity climbs faster and the line is reached sooner. The screen says which temperature the figure is for.
@@ -33,7 +41,8 @@ The owner has settled these assumptions:
 - If more than 4 MiB of the log is unread, only the last 4 MiB is read.
 - The times count from the start of the program or the last reset, and aren't saved. They carry on through a change of product. Time over the line is shown rounded up to a second, and the others down.
 - A line that's dated ahead of the clock, by no more than the gap, counts from when it's read.
-- Lines that piled up while the program was suspended are counted by their own times, however long ago that was and however the sensors are interleaved.
+- Lines that piled up while the program was suspended are counted by their own times, however long ago that was and however the sensors are interleaved. They correct the time before the suspension only as far back as the gap from the clock.
 - The times follow the computer's clock, so setting it forward adds time, which is unknown once the readings are too old. If it's set back, the stretch that it repeats is counted a second time, and late lines correct only that second pass. Readings that this leaves too far ahead count again from the moment that the clock is within the gap of them.
 - The trail is the last ten minutes, and starts again when the product changes. A point that's off the chart is an arrow at its edge.
+- A name that doesn't fit is cut short with an ellipsis. The list of products shows 45 characters of each, and the top row puts the dryer's name first.
 - The plant's file is read once, at the start. A setting that's unknown or invalid stops the program with exit code 2.

@@ -37,7 +37,7 @@ The shaded side is sticky, and rows of `?` are temperatures that the curve doesn
 - `warning_margin` (1 if it's left out) is the margin, in points of %RH, below which the screen says "close to the line".
 - Each of the `products` has a `name`, a `powder_moisture` (0 to 15% by mass) and a `curve` of two or more points in order of temperature. A point gives an outlet `temperature` in °C, and the relative `humidity` above which the powder sticks there. Numbers have two decimal places at most.
 
-**The log** is a file that the plant's logger adds lines of `time,sensor,value` to. The time is RFC 3339, with its zone. Each sensor has to report at least once in every `max_gap_seconds`.
+**The log** is a file that the plant's logger adds lines of `time,sensor,value` to. The time is RFC 3339, with its zone. Each sensor has to report at least once in every `max_gap_seconds`. To rotate the log, rename it and start a new one. If it's emptied in place, lines that were written just before may be missed.
 
 | Sensor | Meaning | Range |
 |-|-|-|
@@ -87,12 +87,13 @@ These hold for every call that returns. They start from the lines as they were p
 
 **The screen**
 - It's given the proved margin and the proved feed rate to show. The verdict is "over the line" just when that margin is negative, and "unknown" just when there's none. The proof stops at the text of those two rows.
+- The code that runs the screen never touches a file itself. That it keeps going while the log's disk hangs is only tested.
 
 ## What's only tested
 - That the humidity is physically right. The vapor pressure is compared with steam tables, and the balance with a textbook version and a case worked by hand. It hasn't been compared with a real dryer.
-- Reading the plant's file, following and parsing the log, taking a batch's lines in order, and that updates keep coming with the clock's time.
+- Reading the plant's file, following the log through its rotations, parsing it, taking a batch's lines in order, and that updates keep coming with the clock's time.
 - That a run with late lines ends with the same times as a second run that read them on time. The proofs are each about one run, so drawn cases compare the two, and compare the times with a slow model.
-- How the screen is drawn: its colors, the panels and their rounding of the times, the reason for an unknown margin, the chart, the trail and the keys.
+- How the screen is drawn: its colors, whether it says "under" or "close to" the line, the panels and their rounding of the times, the reason for an unknown margin, the chart, the trail and the keys.
 
 ## What's checked at run time
 - The ranges of the readings and the order of a curve's points, as they're read.
