@@ -22,8 +22,8 @@ fn Upset.sets(self, first: Int, last: Int) -> Text {
 
 fn at(second: Int) -> Moment { eight + 1s * second }
 
-fn started() -> App {
-  var app = App.new(plant.parse(plant_json), 0, eight)
+fn started(max_gap_seconds: Int = 30) -> App {
+  var app = App.new(Plant { ..plant.parse(plant_json), max_gap_seconds }, 0, eight)
   app.update(log_of(ordinary, eight), eight)
   app
 }
@@ -105,4 +105,48 @@ test "a batch's lines are taken in order, so the later of two with one time wins
   var app = started()
   app.run_until(10, log_of(ordinary, at(4)) + log_of(sticky, at(4)))
   expect app.watch.tally == Tally { under: 4s, over: 6s }
+}
+
+fn feed_line(feed: Int, second: Int) -> Text { "{at(second)},feed,{feed}\n" }
+
+test "the lines of a logger whose fast clock is put right count at once" {
+  var app = started()
+  for second in 1..=4 { app.run_until(second, log_of(ordinary, at(second + 20))) }
+  for second in 5..=15 { app.run_until(second, log_of(sticky, at(second))) }
+  expect app.watch.status().margin() == -1.03
+  expect app.watch.tally == Tally { over: 10s, under: 5s }
+}
+
+test "with a long gap, one line that's dated ahead doesn't shut out the next" {
+  var app = started(max_gap_seconds: 3600)
+  app.run_until(1, feed_line(10_000, 3000))
+  app.run_until(5, feed_line(12_000, 5))
+  app.run_until(15)
+  expect app.watch.status().margin() == -1.03
+  expect app.watch.tally == Tally { over: 10s, under: 5s }
+}
+
+test "new lines count at once after the clock is set back by less than the gap" {
+  var app = started()
+  app.run_until(25, log_of(ordinary, at(25)))
+  app.update(log_of(sticky, at(5)), at(5))
+  app.run_until(15)
+  expect app.watch.status().margin() == -1.03
+  expect app.watch.tally == Tally { over: 10s, under: 25s }
+}
+
+test "a line that replaces one from ahead doesn't count from before that one did" {
+  var app = started()
+  app.run_until(5, feed_line(10_000, 25))
+  app.run_until(10, feed_line(12_000, 2))
+  expect app.watch.tally == Tally { over: 5s, under: 5s }
+}
+
+test "an older line is ignored once the clock has reached its sensor's reading" {
+  var app = started()
+  for second in 1..=4 { app.run_until(second, log_of(ordinary, at(second))) }
+  app.run_until(5, feed_line(12_000, 2))
+  app.run_until(7)
+  expect app.watch.status().margin() == 1.10
+  expect app.watch.tally == Tally { under: 7s }
 }
