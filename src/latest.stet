@@ -51,6 +51,11 @@ pub fn Latest.add(edit self, new: Reading, now: Moment) -> ignorable Bool {
   claim (succeeds and result) == (old self).would_keep(new, now)
   claim @has_taken(old self, new, now)
 
+  // A reading that's ahead of the clock never shuts out a later line.
+  claim if succeeds {
+    @by_sensor.get(new.sensor) is some(held) and (held == new or held.time <= now)
+  }
+
   // If this were kept, it would shut out the sensor's true readings.
   if @is_too_far_ahead(new.time, now) { fail Problem.from_the_future }
 

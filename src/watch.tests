@@ -327,7 +327,7 @@ fn Model.look(edit self, readings: [Reading], now: Moment) {
     if new.time - now > gap { continue }
     var from = min(new.time, now)
     if @lines.last_where(line => line.reading.sensor == new.sensor) is some(held) {
-      if new.time < held.reading.time and held.reading.time - now <= gap { continue }
+      if new.time < held.reading.time and held.reading.time <= now { continue }
       from = max(from, held.from)
     }
 
