@@ -1,8 +1,6 @@
 # Notes
 
 ## Open questions about the spec
-**Should lines that are ignored for being older make the margin unknown, or at least be reported?** One line that's dated ahead of the clock shuts out its sensor's true lines for up to the gap, and setting the clock back by less than the gap does that to every sensor. With a 30-second gap and the clock set back 20 seconds, the screen stays at +1.10 for 20 seconds while the log says -1.03, and that time counts as under the line. The only sign is a negative age. The alternative is to let a line replace one that's still ahead of the clock.
-
 **Should a batch of more than 4 MiB be read whole, or the skip be reported?** Only its last 4 MiB is read, as with any backlog, and the screen doesn't say so. Its earlier lines correct nothing, and if a slow sensor's newest line is among them, the present margin uses the one before it. That's about four hours of lines at a set a second, so it only matters with a longer gap than that.
 
 **Should lines that the program itself couldn't read in time correct further back than the gap?** They don't. So time over the line is counted as unknown for most of a long disk outage, and if the program is suspended while a batch is due, the part of that batch from before the suspension stays counted by the readings before it.
@@ -24,9 +22,10 @@ The owner has settled these assumptions:
 3. Outside the curve's range, the margin and the feed rate are unknown. The curve is never extended.
 4. All the water that enters the dryer leaves it, in the powder or in the outlet air.
 5. Time over the line is neither lost nor made up. Time with no margin is counted as unknown, and never as safe.
-6. If every line is read within the gap of its own time, the times come out, once those lines are in, as if none had been late. A line that comes after a newer one from its sensor is still ignored.
+6. If every line is read within the gap of its own time, the times come out, once those lines are in, as if none had been late. A line that comes after a newer one from its sensor is still ignored, if the clock has reached that one.
 7. Over, under and unknown always add up to the time counted since the start or the last reset.
 8. A corrected moment never combines readings that were too far apart, or uses a reading before it was taken or read, whichever came first.
+9. A reading that's ahead of the clock never shuts out a later line of its sensor that's within the gap of the clock.
 
 ## Other rules
 - Readings are rounded to the nearest hundredth. After that, the outlet humidity is rounded up and the limit down, so the margin errs by a few hundredths of a point on the safe side.
@@ -34,7 +33,7 @@ The owner has settled these assumptions:
 - With several products and no `--product`, the screen asks for one, and is unknown until it's chosen.
 - A value that's unreadable or out of range makes the margin unknown until that sensor gives a good one. A stopped fan is such a case.
 - A line that doesn't begin with a time and a sensor, names another sensor or is dated more than the gap ahead of the clock is skipped, and counted at the foot of the screen. Blank lines and a `time,sensor,value` header aren't counted.
-- A line that's older than its sensor's latest reading is ignored, and corrects nothing. Of two with the same time, the later line wins.
+- Of a sensor's two lines with the same time, the later line wins.
 - A line isn't read until its line break is written. A log that's missing is reported and waited for, and one that's replaced or emptied is read from its start.
 - A log that's moved away or removed is still followed, until something is written to its replacement. So a rotation loses no lines, unless the log is emptied in place, or a file comes and goes between two looks.
 - If a read of the log takes over a second, as on a network share that has hung, the screen says so and carries on, so the readings get too old as usual. Lines that it held up are late lines, and correct only as far back as the gap.

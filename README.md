@@ -60,6 +60,10 @@ With the last command above running, this gives a margin of +1.10 %RH for 30 sec
 
 Correction reaches back `max_gap_seconds` from the clock, and no further: earlier moments stay as they were counted. So have the logger write at least that often, with each sensor's own lines in order of time, and no more than 4 MiB (about 100,000 lines) at once.
 
+**If a line is dated ahead of the clock** by no more than the gap, it counts from when it's read. Until the clock reaches its time, that sensor's next line replaces it, even if it's older. The same goes after the computer's clock is set back. The new line counts from its own time, but never from before the one that it replaces began to count. Once the clock has reached a reading's time, an older line is ignored, and corrects nothing.
+
+So a wrong date inside a batch can still spoil that batch's times: that sensor's later lines may be ignored, or count only from when the batch was read.
+
 [NOTES.md](NOTES.md) has the assumptions that a plant should check, and the smaller rules.
 
 ## What's proved
@@ -76,7 +80,7 @@ These hold for every call that returns. They start from the lines as they were p
 - No rate is suggested when there's no margin, or when the air is over the limit with no feed. Otherwise there is one.
 
 **The readings**
-- Each sensor's held reading is replaced by a new one, unless that's older or more than the gap ahead of the clock. A held one that's too far ahead is replaced even by an older one. No reading is passed over or made up on its way from the parser.
+- Each sensor's held reading is replaced by a new one, unless that's older or more than the gap ahead of the clock. A held one that's ahead of the clock at all is replaced even by an older one. No reading is passed over or made up on its way from the parser.
 - A reading that's kept counts from when it was taken or read, whichever came first, but never from before its sensor's last one did. A product counts from the last update before it was chosen. Neither changes an earlier moment's readings or product.
 
 **The times**

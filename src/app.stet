@@ -1,6 +1,6 @@
 // The state behind the screen. This module knows nothing about drawing or files.
 import ./plant { Plant }
-import ./latest { Latest }
+import ./latest { Gap, Latest }
 import ./ledger { Tally }
 import ./reading { Problem, Reading, Sensor }
 import ./trail { Trail }
@@ -70,11 +70,30 @@ spec fn parsed(line: [u8]) -> Reading? {
   if reading.parse(line) returns some(new) { new } else { none }
 }
 
-// Whether the sensor's held reading is as new as this one, unless this is too far ahead to be kept.
+// Whether the held reading is between `given` and the clock, unless `given` is too far ahead.
 spec fn is_up_to_date(latest: Latest, given: Reading, now: Moment) -> Bool {
   given.time > now + latest.max_gap
-    or (latest.by_sensor.get(given.sensor) is some(held)
-      and given.time <= held.time <= now + latest.max_gap)
+    or (latest.by_sensor.get(given.sensor) is some(held) and given.time <= held.time <= now)
+}
+
+// Whether one of the sensor's readings is ahead of the clock, and near enough to be kept.
+spec fn has_one_ahead(given: [Reading], sensor: Sensor, max_gap: Gap, now: Moment) -> Bool {
+  any new in given { new.sensor == sensor and now < new.time <= now + max_gap }
+}
+
+// Whether `last` is held, unless it's too far ahead or the clock has reached a later reading.
+spec fn is_heeded(latest: Latest, last: Reading, now: Moment) -> Bool {
+  last.time > now + latest.max_gap
+    or (latest.by_sensor.get(last.sensor) is some(held)
+      and (held == last or last.time < held.time <= now))
+}
+
+spec fn heeds_last_lines(latest: Latest, given: [Reading], now: Moment) -> Bool {
+  every sensor: Sensor {
+    if given.find_last_where(new => new.sensor == sensor) is some(at) {
+      is_heeded(latest, given[at], now)
+    }
+  }
 }
 
 // Whether each reading of `after` was in `before`, or is one of those given.
@@ -106,8 +125,15 @@ pub fn App.update(edit self, lines: [u8], now: Moment) {
     @watch.is_on_time
   }
 
-  // No sensor is left with an older reading than it gave, or with one that was made up.
-  claim every new in given { is_up_to_date(@watch.latest, new, now) }
+  // Only a reading that the clock has reached can shut out a sensor's last line.
+  claim heeds_last_lines(@watch.latest, given, now)
+
+  // A sensor goes back to an older reading only from one that's ahead, and none is made up.
+  spec gap = old @watch.latest.max_gap
+  claim every new in given {
+    is_up_to_date(@watch.latest, new, now) or has_one_ahead(given, new.sensor, gap, now)
+  }
+
   claim comes_from(@watch.latest, old @watch.latest, given)
 
   spec var done: [Reading] = []
@@ -115,7 +141,11 @@ pub fn App.update(edit self, lines: [u8], now: Moment) {
     invariant done + readings_in(_rest.remaining()) == given
     invariant is_same_apart_from_readings(@watch, old @watch)
     invariant every new in done { Watch.add(_, new, now) called }
-    invariant every new in done { is_up_to_date(@watch.latest, new, now) }
+    invariant heeds_last_lines(@watch.latest, done, now)
+    invariant every new in done {
+      is_up_to_date(@watch.latest, new, now) or has_one_ahead(done, new.sensor, gap, now)
+    }
+
     invariant comes_from(@watch.latest, old @watch.latest, done)
     invariant (@watch.changed_from else now) >= min(old @watch.changed_from else now, now)
       or any new in done { new.time <= (@watch.changed_from else now) }

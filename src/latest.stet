@@ -23,11 +23,11 @@ pub fn Latest.new(max_gap: Gap) -> Latest { Latest { max_gap, by_sensor: Map() }
 
 fn Latest.is_too_far_ahead(self, time: Moment, now: Moment) -> Bool { time - now > @max_gap }
 
-// A reading is kept unless it's too far ahead of the clock, or its sensor has a later one that
-// isn't.
+// A reading is kept unless it's too far ahead of the clock, or its sensor has a later one that the
+// clock has reached.
 pub spec fn Latest.would_keep(self, new: Reading, now: Moment) -> Bool {
   new.time <= now + @max_gap
-    and not (@by_sensor.get(new.sensor) is some(held) and new.time < held.time <= now + @max_gap)
+    and not (@by_sensor.get(new.sensor) is some(held) and new.time < held.time <= now)
 }
 
 // Whether these are the readings of `before`, with `new` in its sensor's place if it was to be
@@ -43,8 +43,7 @@ pub spec fn Latest.has_taken(self, before: Latest, new: Reading, now: Moment) ->
   }
 }
 
-// Keeps the reading unless its sensor has a later one. Of two with the same time, the second wins.
-// Returns whether it was kept.
+// Returns whether the reading was kept. Of two with the same time, the second wins.
 pub fn Latest.add(edit self, new: Reading, now: Moment) -> ignorable Bool {
   claim fails == (new.time - now > @max_gap)
   claim @max_gap == old @max_gap
@@ -56,15 +55,10 @@ pub fn Latest.add(edit self, new: Reading, now: Moment) -> ignorable Bool {
     @by_sensor.get(new.sensor) is some(held) and (held == new or held.time <= now)
   }
 
-  // If this were kept, it would shut out the sensor's true readings.
   if @is_too_far_ahead(new.time, now) { fail Problem.from_the_future }
 
-  // A held reading can only be that far ahead if the clock has been set back.
-  if @by_sensor.get(new.sensor) is some(held)
-      and new.time < held.time
-      and not @is_too_far_ahead(held.time, now) {
-    return false
-  }
+  // A time that the clock hasn't reached may be wrong, so it can't show that `new` is out of date.
+  if @by_sensor.get(new.sensor) is some(held) and new.time < held.time <= now { return false }
 
   @hold(new)
   true

@@ -122,8 +122,10 @@ test "a late line isn't combined with a reading that was too far from it" {
   watch.add_all(ordinary, eight, eight)
   watch.add(feed(12_000, eight + 70s), eight + 10s)
   watch.tick(eight + 30s)
-  watch.add_all(ordinary, eight + 5s, eight + 40s)
-  watch.add_all(ordinary, eight + 25s, eight + 40s)
+  for late in readings_of(ordinary, eight + 5s) + readings_of(ordinary, eight + 25s) {
+    if late.sensor is not :feed { watch.add(late, eight + 40s) }
+  }
+
   watch.tick(eight + 40s)
   expect watch.tally == Tally { under: 10s, unknown: 15s, over: 15s }
 }
