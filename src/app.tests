@@ -150,3 +150,55 @@ test "an older line is ignored once the clock has reached its sensor's reading" 
   expect app.watch.status().margin() == 1.10
   expect app.watch.tally == Tally { under: 7s }
 }
+
+test "a logger that's an hour fast gives no margin from an hour ago" {
+  var app = App.new(plant.parse(plant_json), 0, eight), log = ""
+  for second in -600..=3600 by 10 {
+    log.add(log_of(if second < 3000 { ordinary } else { sticky }, at(second)))
+  }
+
+  app.update(log, eight)
+  app.run_until(5)
+  expect app.watch.status() == :unusable(:too_far_ahead(:feed))
+  expect app.watch.tally == Tally { unknown: 5s } and app.skipped?.count == 2499
+}
+
+test "after a line from too far ahead, the time is unknown until its sensor's next line" {
+  var app = started()
+  app.run_until(3, feed_line(12_000, 3600))
+  expect app.watch.status() == :unusable(:too_far_ahead(:feed)) and app.skipped?.count == 1
+  app.run_until(8, feed_line(10_000, 8))
+  app.run_until(10)
+  expect app.watch.status().margin() == 1.10
+  expect app.watch.tally == Tally { under: 5s, unknown: 5s }
+}
+
+test "a line that's ignored doesn't make up for one from too far ahead" {
+  var app = started()
+  app.run_until(3, feed_line(12_000, 3600) + feed_line(10_000, -1))
+  app.run_until(8, feed_line(10_000, -1))
+  expect app.watch.status() == :unusable(:too_far_ahead(:feed))
+  expect app.watch.tally == Tally { under: 3s, unknown: 5s }
+}
+
+test "a line from too far ahead changes nothing in a batch, even one that's read in two parts" {
+  upset = Upset { conditions: sticky, first: 5, last: 14 }
+  (start, rest) = (upset.sets(1, 3) + feed_line(12_000, 3600), upset.sets(4, 20))
+  var app = started()
+  if each(false, true) {
+    app.run_until(19, start)
+    app.run_until(20, rest)
+  } else {
+    app.run_until(20, start + rest)
+  }
+
+  expect app.watch.status().margin() == 1.10
+  expect app.watch.tally == Tally { over: 10s, under: 10s } and app.skipped?.count == 1
+}
+
+test "a late line ends the unknown time at its own time" {
+  var app = started()
+  app.run_until(3, feed_line(10_000, 3600))
+  app.run_until(10, feed_line(12_000, 6))
+  expect app.watch.tally == Tally { under: 3s, unknown: 3s, over: 4s }
+}

@@ -109,6 +109,14 @@ test "lines that are skipped are counted, and the rest are used" {
   expect headlines(app)[0] == "OVER THE LINE   Margin -1.03 %RH"
 }
 
+test "a sensor whose last line is too far ahead is named, whatever else is wrong" {
+  var app = each(drying(ordinary), App.new(plant.parse(plant_json), 0, eight))
+  app.update("2027-01-07T09:00:00Z,airflow,140000\n", eight + each(3s, 40s))
+  expect headlines(app)
+    == ["UNKNOWN   Airflow is dated ahead of this clock", "Highest feed: unknown"]
+  expect shows(screen(app), "Airflow ! unknown") and shows(screen(app), "Skipped 1 line.")
+}
+
 // Whether a row of the screen has these words, however they're spaced.
 fn shows(text: Str, words: Str) -> Bool {
   text.lines().any(row => row.words().list().join(" ").contains(words))
