@@ -81,11 +81,9 @@ spec fn has_one_ahead(given: [Reading], sensor: Sensor, max_gap: Gap, now: Momen
   any new in given { new.sensor == sensor and now < new.time <= now + max_gap }
 }
 
-// Whether `last` is held, unless it's too far ahead or the clock has reached a later reading.
 spec fn is_heeded(latest: Latest, last: Reading, now: Moment) -> Bool {
-  last.time > now + latest.max_gap
-    or (latest.by_sensor.get(last.sensor) is some(held)
-      and (held == last or last.time < held.time <= now))
+  if last.time > now + latest.max_gap { return latest.by_sensor.get(last.sensor)?.value is none }
+  latest.by_sensor.get(last.sensor) is some(held) and (held == last or last.time < held.time <= now)
 }
 
 spec fn heeds_last_lines(latest: Latest, given: [Reading], now: Moment) -> Bool {
@@ -125,7 +123,8 @@ pub fn App.update(edit self, lines: [u8], now: Moment) {
     @watch.is_on_time
   }
 
-  // Only a reading that the clock has reached can shut out a sensor's last line.
+  // If a sensor's last line is too far ahead, the sensor has no value. Otherwise that line is held,
+  // unless the clock has reached a later one.
   claim heeds_last_lines(@watch.latest, given, now)
 
   // A sensor goes back to an older reading only from one that's ahead, and none is made up.

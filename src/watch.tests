@@ -308,7 +308,7 @@ data Model {
   seconds: List<Second> = [],
 }
 
-data UsedLine { reading: Reading, from: Moment }
+data UsedLine { reading: Reading, from: Moment, is_kept: Bool = true }
 
 data Second {
   start: Moment,
@@ -326,9 +326,13 @@ fn Model.look(edit self, readings: [Reading], now: Moment) {
 
   for edit line in @lines { line.from = min(line.from, now) }
   for new in readings {
-    if new.time - now > gap { continue }
+    if new.time - now > gap {
+      @lines.push(UsedLine { reading: new, from: now, is_kept: false })
+      continue
+    }
+
     var from = min(new.time, now)
-    if @lines.last_where(line => line.reading.sensor == new.sensor) is some(held) {
+    if @lines.last_where(line => line.is_kept and line.reading.sensor == new.sensor) is some(held) {
       if new.time < held.reading.time and held.reading.time <= now { continue }
       from = max(from, held.from)
     }
@@ -355,6 +359,7 @@ fn judge(second: Second, lines: [UsedLine]) -> Tally {
   for sensor in Sensor.all {
     line = lines.last_where(line => line.reading.sensor == sensor and line.from <= second.start)
       else return unknown
+    if not line.is_kept { return unknown }
     values.push(line.reading.value else return unknown)
     times.push(line.reading.time)
   }
