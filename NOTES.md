@@ -5,8 +5,6 @@
 
 **Should lines that the program itself couldn't read in time correct further back than the gap?** They don't. So time over the line is counted as unknown for most of a long disk outage, and if the program is suspended while a batch is due, the part of that batch from before the suspension stays counted by the readings before it.
 
-**Should the margin be unknown while the log has lines from too far ahead?** If the logger's clock is an hour fast, a program that starts then takes the lines from an hour ago as present, until they're too old. It does say that it skipped the later ones.
-
 **Should the trail show what happened inside a batch?** It has only the points that the screen showed, so an upset that began and ended between two batches is in the times, but not on the chart.
 
 The owner has settled these assumptions:
@@ -26,6 +24,7 @@ The owner has settled these assumptions:
 7. Over, under and unknown always add up to the time counted since the start or the last reset.
 8. A corrected moment never combines readings that were too far apart, or uses a reading before it was taken or read, whichever came first.
 9. A reading that's ahead of the clock never shuts out a later line of its sensor that's within the gap of the clock.
+10. There's never a margin from a sensor's old value when its last line was too far ahead.
 
 ## Other rules
 - Readings are rounded to the nearest hundredth. After that, the outlet humidity is rounded up and the limit down, so the margin errs by a few hundredths of a point on the safe side.

@@ -64,6 +64,8 @@ Correction reaches back `max_gap_seconds` from the clock, and no further: earlie
 
 So a wrong date inside a batch can still spoil that batch's times: that sensor's later lines may be ignored, or count only from when the batch was read.
 
+**A line that's more than the gap ahead** is skipped, and counted at the foot of the screen. From when it's read, the margin and the feed rate are unknown until a later line of that sensor is kept, and the reason names the sensor. The later line counts from its own time as usual, so if the two are read together, the skipped one changes neither the margin nor the times.
+
 [NOTES.md](NOTES.md) has the assumptions that a plant should check, and the smaller rules.
 
 ## What's proved
@@ -81,6 +83,7 @@ These hold for every call that returns. They start from the lines as they were p
 
 **The readings**
 - Each sensor's held reading is replaced by a new one, unless that's older or more than the gap ahead of the clock. A held one that's ahead of the clock at all is replaced even by an older one. No reading is passed over or made up on its way from the parser.
+- A line that's more than the gap ahead leaves its sensor with no value, from when it's read until a later line of that sensor counts.
 - A reading that's kept counts from when it was taken or read, whichever came first, but never from before its sensor's last one did. A product counts from the last update before it was chosen. Neither changes an earlier moment's readings or product.
 
 **The times**

@@ -94,11 +94,14 @@ spec fn heeds_last_lines(latest: Latest, given: [Reading], now: Moment) -> Bool 
   }
 }
 
-// Whether each reading of `after` was in `before`, or is one of those given.
-spec fn comes_from(after: Latest, before: Latest, given: [Reading]) -> Bool {
+// Whether each reading of `after` was in `before`, is one of those given, or has lost its value to
+// one that's too far ahead.
+spec fn comes_from(after: Latest, before: Latest, given: [Reading], now: Moment) -> Bool {
   every sensor: Sensor {
     after.by_sensor.get(sensor) == before.by_sensor.get(sensor)
       or (after.by_sensor.get(sensor) is some(held) and given.has(held))
+      or (after.by_sensor.get(sensor)?.value is none
+        and any new in given { new.sensor == sensor and new.time > now + before.max_gap })
   }
 }
 
@@ -133,7 +136,7 @@ pub fn App.update(edit self, lines: [u8], now: Moment) {
     is_up_to_date(@watch.latest, new, now) or has_one_ahead(given, new.sensor, gap, now)
   }
 
-  claim comes_from(@watch.latest, old @watch.latest, given)
+  claim comes_from(@watch.latest, old @watch.latest, given, now)
 
   spec var done: [Reading] = []
   for line in lines.split('\n') {
@@ -145,7 +148,7 @@ pub fn App.update(edit self, lines: [u8], now: Moment) {
       is_up_to_date(@watch.latest, new, now) or has_one_ahead(done, new.sensor, gap, now)
     }
 
-    invariant comes_from(@watch.latest, old @watch.latest, done)
+    invariant comes_from(@watch.latest, old @watch.latest, done, now)
     invariant (@watch.changed_from else now) >= min(old @watch.changed_from else now, now)
       or any new in done { new.time <= (@watch.changed_from else now) }
 
@@ -175,7 +178,11 @@ fn App.add_line(edit self, line: [u8], now: Moment) {
   claim is_same_apart_from_readings(@watch, old @watch)
   claim if parsed(line) is some(new) {
     (@watch.changed_from else now) >= min(old @watch.changed_from else now, min(new.time, now))
-      and @watch.latest.has_taken(old @watch.latest, new, now)
+      and if new.time > now + @watch.latest.max_gap {
+        @watch.latest.has_withdrawn(old @watch.latest, new.sensor)
+      } else {
+        @watch.latest.has_taken(old @watch.latest, new, now)
+      }
   }
 
   if reading.parse(line) is some(new) { @watch.add(new, now) }

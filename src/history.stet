@@ -28,6 +28,8 @@ pub spec fn product_in(changes: [Change], time: Moment) -> Product? {
 
 pub type History {
   readings: Map<Sensor, Track<Reading>>,
+  // When each sensor's last reading took effect. Its value may have been withdrawn since.
+  counted_from: Map<Sensor, Moment> = Map(),
   products: Track<Frozen<Product>>,
   // Every change there has ever been, in the order that it came. Only proofs have these.
   log: ProofOnly<List<Change>> = proof_only([]),
@@ -63,10 +65,7 @@ pub spec fn History.held_at(self, time: Moment) -> [Reading?] {
   Sensor.all.map(sensor => @reading_at(sensor, time))
 }
 
-// When the sensor's last reading took effect.
-pub spec fn History.last_read(self, sensor: Sensor) -> Moment? {
-  (try @readings.get(sensor)).last_change()
-}
+pub spec fn History.last_read(self, sensor: Sensor) -> Moment? { @counted_from.get(sensor) }
 
 pub spec fn History.last_chosen(self) -> Moment? { @products.last_change() }
 
@@ -84,7 +83,30 @@ pub fn History.add(edit self, new: Reading, now: Moment) -> Moment {
 
   claim @last_chosen() == (old self).last_chosen() and @kept_from == old @kept_from
 
-  from = @readings.get_or_insert(new.sensor, Track.new()).add(min(new.time, now), new)
+  from = @overwrite(new, min(new.time, now))
+  @counted_from[new.sensor] = from
+  from
+}
+
+// Returns when `held` stops having a value. A late reading may still take effect before that.
+pub fn History.withdraw(edit self, held: Reading, now: Moment) -> Moment {
+  claim result == max(now, (old self).last_read(held.sensor) else now)
+  claim @log == old @log + [Change { from: result, event: :read(held.without_value()) }]
+  claim every sensor: Sensor { @last_read(sensor) == (old self).last_read(sensor) }
+  claim @last_chosen() == (old self).last_chosen() and @kept_from == old @kept_from
+
+  @overwrite(held.without_value(), now)
+}
+
+// Returns when `new` takes effect, which is never before its sensor's last reading did.
+fn History.overwrite(edit self, new: Reading, time: Moment) -> Moment {
+  claim result == max(time, (old self).last_read(new.sensor) else time)
+  claim @log == old @log + [Change { from: result, event: :read(new) }]
+  claim identical(@counted_from, old @counted_from)
+  claim @last_chosen() == (old self).last_chosen() and @kept_from == old @kept_from
+
+  from = max(time, @counted_from.get(new.sensor) else time)
+  @readings.get_or_insert(new.sensor, Track.new()).overwrite(from, new)
   @log = proof_only(@log + [Change { from, event: :read(new) }])
   from
 }
@@ -176,7 +198,7 @@ pub fn History.complete_until(self) -> Moment? {
     every sensor: Sensor { @last_read(sensor) is some(last) and last >= time }
   }
 
-  times = Sensor.all.filter_map(sensor => (try @readings.get(sensor)).last_change())
+  times = Sensor.all.filter_map(sensor => @counted_from.get(sensor))
   if times.size == Sensor.all.size { times.min() } else { none }
 }
 
@@ -211,6 +233,7 @@ pub fn History.set_back(edit self, time: Moment) {
   claim @kept_from == min(old @kept_from, time)
 
   for _, edit readings in @readings { readings.set_back(time) }
+  for _, edit from in @counted_from { from = min(from, time) }
   @products.set_back(time)
   @log = proof_only(@log.map(change => Change { ..change, from: min(change.from, time) }))
   @kept_from = proof_only(min(@kept_from, time))

@@ -8,8 +8,14 @@ import ./units { AirRate, Celsius, FeedRate, Hectopascals, Number, Percent, Soli
 // How far readings may be from each other, and from the clock.
 pub type Gap = Duration where 1s <= it <= 24h
 
-pub type Latest { pub readonly max_gap: Gap, pub readonly by_sensor: Map<Sensor, Reading> }
+pub type Latest {
+  pub readonly max_gap: Gap,
+  pub readonly by_sensor: Map<Sensor, Reading> = Map(),
+  // The sensors that the log has overtaken since their last kept reading, and how.
+  pub readonly withdrawn: Map<Sensor, Unusable> = Map(),
+}
   claim every sensor, held in @by_sensor { held.sensor == sensor }
+  claim every sensor, _ in @withdrawn { @by_sensor.get(sensor)?.value is none }
 
 // Why there's no set of readings to work from. It names the sensor to look at.
 pub type Unusable = missing(Sensor) | faulty(Sensor) | too_old(Sensor) | too_far_ahead(Sensor)
@@ -19,7 +25,7 @@ pub data Combined {
   expires: Moment,  // After this, the oldest of the readings is too old.
 }
 
-pub fn Latest.new(max_gap: Gap) -> Latest { Latest { max_gap, by_sensor: Map() } }
+pub fn Latest.new(max_gap: Gap) -> Latest { Latest { max_gap } }
 
 fn Latest.is_too_far_ahead(self, time: Moment, now: Moment) -> Bool { time - now > @max_gap }
 
@@ -65,10 +71,35 @@ pub fn Latest.add(edit self, new: Reading, now: Moment) -> ignorable Bool {
 }
 
 // Takes a reading that `add` has kept before, to go over the past again.
-pub fn Latest.hold(edit self, kept: Reading) { @by_sensor[kept.sensor] = kept }
+pub fn Latest.hold(edit self, kept: Reading) {
+  @by_sensor[kept.sensor] = kept
+  _ = @withdrawn.swap_remove(kept.sensor)
+}
+
+// Whether these are the readings of `before`, without the sensor's value.
+pub spec fn Latest.has_withdrawn(self, before: Latest, sensor: Sensor) -> Bool {
+  every other: Sensor {
+    @by_sensor.get(other)
+      == if other == sensor {
+        before.by_sensor.get(other).map(held => held.without_value())
+      } else {
+        before.by_sensor.get(other)
+      }
+  }
+}
+
+// The sensor has no value until its next reading is kept. Its reading's time stays, so that an
+// older line is still ignored.
+pub fn Latest.withdraw(edit self, sensor: Sensor, reason: Unusable) {
+  claim @has_withdrawn(old self, sensor) and @max_gap == old @max_gap
+
+  if @by_sensor.get(sensor) is some(held) { @by_sensor[sensor] = held.without_value() }
+  @withdrawn[sensor] = reason
+}
 
 // Returns what's wrong with one sensor's reading at `now`, if anything.
 pub fn Latest.fault(self, sensor: Sensor, now: Moment) -> Unusable? {
+  if @withdrawn.get(sensor) is some(reason) { return reason }
   held = @by_sensor.get(sensor) else return :missing(sensor)
   if @is_too_far_ahead(held.time, now) { return :too_far_ahead(sensor) }
   if now - held.time > @max_gap { return :too_old(sensor) }
@@ -114,6 +145,11 @@ pub fn Latest.combine(self, now: Moment) -> Combined {
     result.expires >= now and every later: Moment {
       if later >= now { @is_combinable(later) == (later <= result.expires) }
     }
+  }
+
+  // These come first, since the time of a withdrawn reading can make the others look too old.
+  for sensor in Sensor.all {
+    if @withdrawn.get(sensor) is some(reason) { fail reason }
   }
 
   for sensor in Sensor.all {

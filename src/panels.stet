@@ -55,6 +55,7 @@ fn reading_line(watch: Watch, sensor: Sensor) {
   has_fault = watch.latest.fault(sensor, watch.now) is not none
   style = Style { color: if has_fault { :yellow } else { :usual } }
   title = if has_fault { "{sensor.title} !" } else { Text(sensor.title) }
+  if watch.latest.withdrawn.has(sensor) { return line(title, "unknown", "", style: style) }
   held = watch.latest.by_sensor.get(sensor) else return line(title, "none", "", style: style)
   figure = held.value.map(value => value.text().with_commas()) else "bad"
   line(title, figure, sensor.unit, age(watch.now - held.time), style)

@@ -31,6 +31,8 @@ pub fn Sensor.accepts(self, value: Number) -> Bool {
 pub data Reading { sensor: Sensor, time: Moment, value: Number? }
   where value is not some(number) or sensor.accepts(number)
 
+pub fn Reading.without_value(self) -> Reading { Reading { ..self, value: none } }
+
 pub table Problem | message: Str {
   malformed       | "it isn't time,sensor,value"
   bad_time        | "its time isn't like 2027-01-07T08:00:00Z"

@@ -61,6 +61,29 @@ pub fn Track.add(edit self, time: Moment, take value: T) -> ignorable Moment {
   from
 }
 
+// The value holds from `time` on, in place of any that came after that.
+pub fn Track.overwrite(edit self, time: Moment, take value: T) {
+  claim @last_change() == time
+  claim every moment: Moment {
+    if moment >= time {
+      @value_at(moment) is some(held) and identical(held, value)
+    } else {
+      identical(@value_at(moment), (old self).value_at(moment))
+    }
+  }
+
+  while @last_change() is some(last) and last > time {
+    invariant every moment: Moment {
+      if moment < time { identical(@value_at(moment), (old self).value_at(moment)) }
+    }
+
+    _ = @recent.pop()
+    if @recent.is_empty() and @blocks.pop() is some(block) { @recent = block.value }
+  }
+
+  @add(time, value)
+}
+
 // Returns the entry that holds at `time`, if there is one, and all that follow it.
 pub fn Track.since(self, time: Moment) -> List<Entry<T>> {
   claim is_in_order(result) and every at in 1..result.size { result[at].from > time }
@@ -94,20 +117,7 @@ pub fn Track.set_back(edit self, time: Moment) {
     )
   }
 
-  if (@last_change() else time) <= time { return }
-  entries = @entries_from(0)
-  self = Track.new()
-  for at, entry in entries {
-    invariant @last_change() == entries[..at].last().map(last => min(last.from, time))
-    invariant every moment: Moment {
-      identical(
-        @value_at(moment),
-        value_in(entries[..at], if moment < time { moment } else { end_of_time }),
-      )
-    }
-
-    @add(min(entry.from, time), entry.value)
-  }
+  if @recent.last() is some(last) and last.from > time { @overwrite(time, last.value) }
 }
 
 fn Track.entries_from(self, first_block: Size) -> List<Entry<T>> {

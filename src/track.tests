@@ -40,3 +40,10 @@ test "after the clock is set back by several blocks, the last value holds" {
   track.set_back(at(5))
   expect track.values_since(0) == [0, 2, 4, 2 * (length - 1)] and track.last_change() == at(5)
 }
+
+test "a value overwrites all that came after it, however many blocks that is" {
+  var track = long_track()
+  kept = each(0, 1, block_size - 1, block_size, block_size + 1, 3 * block_size, length)
+  track.overwrite(at(2 * kept - each(0, 1)), -1)
+  expect track.values_since(-1) == List.filled_by(kept, number => 2 * number) + [-1]
+}

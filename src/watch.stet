@@ -253,10 +253,15 @@ pub fn Watch.add(edit self, new: Reading, now: Moment) {
   claim @tally == old @tally and @now == old @now
   claim @product == old @product and @latest.max_gap == old @latest.max_gap
   claim fails == (new.time - now > @latest.max_gap)
-  claim @latest.has_taken(old @latest, new, now)
+  claim if succeeds {
+    @latest.has_taken(old @latest, new, now)
+  } else {
+    @latest.has_withdrawn(old @latest, new.sensor)
+  }
 
   // A reading that's kept holds from when it was taken or read, whichever came first, but never
-  // from before its sensor's last one did. Nothing else in the history changes.
+  // from before its sensor's last one did. One that's too far ahead leaves its sensor with no value
+  // from then. Nothing else in the history changes.
   spec earliest = min(new.time, now)
   spec start = max(earliest, (old @history).last_read(new.sensor) else earliest)
   claim every sensor: Sensor {
@@ -264,6 +269,8 @@ pub fn Watch.add(edit self, new: Reading, now: Moment) {
       @history.reading_at(sensor, time)
         == if sensor == new.sensor and time >= start and (old @latest).would_keep(new, now) {
           new
+        } else if sensor == new.sensor and time >= start and fails {
+          (old @latest).by_sensor.get(sensor).map(held => held.without_value())
         } else {
           (old @history).reading_at(sensor, time)
         }
@@ -275,8 +282,39 @@ pub fn Watch.add(edit self, new: Reading, now: Moment) {
   claim @started == old @started and @is_on_time == old @is_on_time
   claim (@changed_from else end_of_time) >= min(old @changed_from else end_of_time, earliest)
 
-  if not @latest.add(new, now) { return }
+  is_kept = @latest.add(new, now) catch problem {
+    @withdraw(new.sensor, :too_far_ahead(new.sensor), now)
+    fail problem
+  }
+
+  if not is_kept { return }
   from = @history.add(new, now)
+  proof same_verdicts(@history, old @history, @latest.max_gap, from)
+  @changed_from = min(from, @changed_from else from)
+}
+
+// The log has overtaken the sensor's value, so it has none from `now` until its next kept reading.
+fn Watch.withdraw(edit self, sensor: Sensor, reason: Unusable, now: Moment) {
+  claim @latest.has_withdrawn(old @latest, sensor)
+
+  spec start = max(now, (old @history).last_read(sensor) else now)
+  claim every other: Sensor {
+    every time: Moment {
+      @history.reading_at(other, time)
+        == if other == sensor and time >= start {
+          @latest.by_sensor.get(sensor)
+        } else {
+          (old @history).reading_at(other, time)
+        }
+    }
+  }
+
+  claim every time: Moment { @history.product_at(time) == (old @history).product_at(time) }
+
+  prove @history.reading_at(sensor, end_of_time) == @latest.by_sensor.get(sensor)
+  @latest.withdraw(sensor, reason)
+  held = @latest.by_sensor.get(sensor) else return
+  from = @history.withdraw(held, now)
   proof same_verdicts(@history, old @history, @latest.max_gap, from)
   @changed_from = min(from, @changed_from else from)
 }
