@@ -86,6 +86,48 @@ test "a batch that's written just before the log is rotated is still counted" {
   })
 }
 
+const passed_over_notice = "Part of the log was passed over"
+
+test "a backlog that's passed over doesn't leave an old value in the margin" {
+  set_time_limit(120s)
+  Fs.files["plant.json"] = plant_json.replace(`"max_gap_seconds": 30`, `"max_gap_seconds": 86400`)
+  start = Clock.now()
+  others = log_of(ordinary, start + 2s).replace("{start + 2s},solids,48.00\n", "")
+  log_now(ordinary)
+  Stdin.after(10.5s, "ry")
+  while_running(() => {
+    // Each write comes just before the look that finds it.
+    _ = tasks.sleep(1.9s)
+    Fs.files["log.csv"].extend("{start + 2s},solids,40\n" + others.repeat(6_000_000 / others.size))
+    after_backlog = next_screen()
+    expect after_backlog.contains("UNKNOWN   Feed solids may have had a line passed over")
+    expect after_backlog.contains("Highest feed: unknown")
+    expect after_backlog.contains(passed_over_notice)
+
+    _ = tasks.sleep(3s)
+    Fs.files["log.csv"].extend("{start + 6s},solids,40\n")
+    _ = tasks.sleep(3.2s)
+    after_solids = next_screen()
+    expect after_solids.contains("OVER THE LINE   Margin -0.68 %RH")
+    expect after_solids.contains("Over the line      0:00:04")
+    expect after_solids.contains("Under the line     0:00:02")
+    expect after_solids.contains("Unknown            0:00:04")
+    expect after_solids.contains(passed_over_notice)
+    expect not next_screen().contains(passed_over_notice)
+  })
+}
+
+test "a long log that's there at the start gives a margin, and no notice" {
+  set_time_limit(120s)
+  log = List.filled_by(22_001, at => log_of(ordinary, Clock.now() - 1s * (22_000 - at))).join("")
+  expect log.size > 4 << 20
+  Fs.files["log.csv"] = log.into_bytes()
+  while_running(() => {
+    screen = next_screen()
+    expect screen.contains("UNDER THE LINE   Margin +1.10 %RH") and screen.lines()[22].is_blank()
+  })
+}
+
 test "a log that's missing is reported until it appears" {
   while_running(() => {
     expect next_screen().contains(`Can't read the log: "log.csv": no such file`)
