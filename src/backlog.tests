@@ -1,0 +1,62 @@
+// These tests follow a log into the screen's state, with a limit that a few lines go over.
+import io
+import random
+import system { FakeDisk }
+import ./app { App }
+import ./follow { Follower }
+import ./plant
+import ./reading { Sensor }
+import ./samples { eight, plant_json }
+import ./units { Number }
+
+with Fs, Disk, FileInfo, FileControl = FakeDisk.new()
+
+const max_backlog = 200
+
+fn look(edit follower: Follower, edit app: App) {
+  var lines = List<u8>()
+  follower.read_new("log", edit lines)
+  app.update(lines, eight)
+}
+
+// `offset` is where the line begins in its batch.
+data Written { sensor: Sensor, value: Number, offset: Size }
+
+// Adds a batch to the log, and notes what can be known of each sensor in it.
+fn write_batch(edit rng: random.Rng, edit known: List<Number?>) {
+  var batch = "", written = List<Written>()
+  for _ in 0..rng.below(9) {
+    sensor = Sensor.all[rng.below(7)]
+    value = Number(rng.below(50) + if sensor is :pressure { 1000 } else { 1 })
+    written.push(Written { sensor, value, offset: batch.size + 1 })
+    batch.add("\n{eight},{sensor.name},{value}\n")
+  }
+
+  // It may end in an unfinished line, which is over the limit by itself.
+  if rng.chance(0.1) { batch.add("x".repeat(max_backlog + 1)) }
+  Fs.files["log"].extend(batch)
+  if batch.size > max_backlog { known = List.filled(7, none) }
+  for line in written {
+    known[Int(line.sensor)] = if line.offset > batch.size - max_backlog { line.value } else { none }
+  }
+}
+
+test "each sensor has the value of its last line, unless that may have been passed over" (
+  seed: Int,
+) {
+  var rng = random.new(seed), known = List<Number?>.filled(7, none)
+  var follower = Follower.new(max_backlog), app = App.new(plant.parse(plant_json), 0, eight)
+  Fs.files["log"] = []
+  look(edit follower, edit app)
+  for _ in 0..20 {
+    write_batch(edit rng, edit known)
+    if rng.chance(0.3) {
+      io.rename("log", "old")
+      Fs.files["log"] = []
+      write_batch(edit rng, edit known)
+    }
+
+    look(edit follower, edit app)
+    expect Sensor.all.map(sensor => app.watch.latest.by_sensor.get(sensor)?.value) == known
+  }
+}
