@@ -1,8 +1,6 @@
 # Notes
 
 ## Open questions about the spec
-**Should a batch of more than 4 MiB be read whole, or the skip be reported?** Only its last 4 MiB is read, as with any backlog, and the screen doesn't say so. Its earlier lines correct nothing, and if a slow sensor's newest line is among them, the present margin uses the one before it. That's about four hours of lines at a set a second, so it only matters with a longer gap than that.
-
 **Should lines that the program itself couldn't read in time correct further back than the gap?** They don't. So time over the line is counted as unknown for most of a long disk outage, and if the program is suspended while a batch is due, the part of that batch from before the suspension stays counted by the readings before it.
 
 **Should the trail show what happened inside a batch?** It has only the points that the screen showed, so an upset that began and ended between two batches is in the times, but not on the chart.
@@ -24,7 +22,7 @@ The owner has settled these assumptions:
 7. Over, under and unknown always add up to the time counted since the start or the last reset.
 8. A corrected moment never combines readings that were too far apart, or uses a reading before it was taken or read, whichever came first.
 9. A reading that's ahead of the clock never shuts out a later line of its sensor that's within the gap of the clock.
-10. There's never a margin from a sensor's old value when its last line was too far ahead.
+10. There's never a margin from a sensor's old value when its last line was too far ahead, or may have been passed over.
 
 ## Other rules
 - Readings are rounded to the nearest hundredth. After that, the outlet humidity is rounded up and the limit down, so the margin errs by a few hundredths of a point on the safe side.
@@ -36,7 +34,9 @@ The owner has settled these assumptions:
 - A line isn't read until its line break is written. A log that's missing is reported and waited for, and one that's replaced or emptied is read from its start.
 - A log that's moved away or removed is still followed, until something is written to its replacement. So a rotation loses no lines, unless the log is emptied in place, or a file comes and goes between two looks.
 - If a read of the log takes over a second, as on a network share that has hung, the screen says so and carries on, so the readings get too old as usual. Lines that it held up are late lines, and correct only as far back as the gap.
-- If more than 4 MiB of the log is unread, only the last 4 MiB is read.
+- A long log that was missing at the start, or that replaces another, gives the notice that part of it was passed over. One that was only unreadable at the start doesn't.
+- That notice shares the foot's one row with any skipped lines or failure, and follows them, so a narrow screen may cut it off.
+- A sensor whose last line was too far ahead, or may have been passed over, is listed as unknown, and is named before a sensor with another fault. If both happened to it, the reason says that it's ahead of the clock.
 - The times count from the start of the program or the last reset, and aren't saved. They carry on through a change of product. Time over the line is shown rounded up to a second, and the others down.
 - A line that's dated ahead of the clock, by no more than the gap, counts from when it's read.
 - Lines that piled up while the program was suspended are counted by their own times, however long ago that was and however the sensors are interleaved. They correct the time before the suspension only as far back as the gap from the clock.

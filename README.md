@@ -66,6 +66,8 @@ So a wrong date inside a batch can still spoil that batch's times: that sensor's
 
 **A line that's more than the gap ahead** is skipped, and counted at the foot of the screen. From when it's read, the margin and the feed rate are unknown until a later line of that sensor is kept, and the reason names the sensor. The later line counts from its own time as usual, so if the two are read together, the skipped one changes neither the margin nor the times.
 
+**If more than 4 MiB of the log is unread,** only the last 4 MiB is read, and the lines that are passed over correct nothing. A sensor with no kept line in the part that's read makes the margin unknown from then until its next kept line, and the reason names it. The foot says that part of the log was passed over, until the times are next reset. A long log that's already there at the first read gives no such notice.
+
 [NOTES.md](NOTES.md) has the assumptions that a plant should check, and the smaller rules.
 
 ## What's proved
@@ -82,8 +84,9 @@ These hold for every call that returns. They start from the lines as they were p
 - No rate is suggested when there's no margin, or when the air is over the limit with no feed. Otherwise there is one.
 
 **The readings**
-- Each sensor's held reading is replaced by a new one, unless that's older or more than the gap ahead of the clock. A held one that's ahead of the clock at all is replaced even by an older one. No reading is passed over or made up on its way from the parser.
+- Each sensor's held reading is replaced by a new one, unless that's older or more than the gap ahead of the clock. A held one that's ahead of the clock at all is replaced even by an older one. No reading is lost or made up on its way from the parser.
 - A line that's more than the gap ahead leaves its sensor with no value, from when it's read until a later line of that sensor counts.
+- Once the log's reader reports that a part was passed over, a sensor has a value only from a line that came after that part. That the reader reports it is only tested.
 - A reading that's kept counts from when it was taken or read, whichever came first, but never from before its sensor's last one did. A product counts from the last update before it was chosen. Neither changes an earlier moment's readings or product.
 
 **The times**
@@ -98,9 +101,9 @@ These hold for every call that returns. They start from the lines as they were p
 
 ## What's only tested
 - That the humidity is physically right. The vapor pressure is compared with steam tables, and the balance with a textbook version and a case worked by hand. It hasn't been compared with a real dryer.
-- Reading the plant's file, following the log through its rotations, parsing it, taking a batch's lines in order, and that updates keep coming with the clock's time.
+- Reading the plant's file, following the log through its rotations and backlogs, parsing it, taking a batch's lines in order, and that updates keep coming with the clock's time.
 - That a run with late lines ends with the same times as a second run that read them on time. The proofs are each about one run, so drawn cases compare the two, and compare the times with a slow model.
-- How the screen is drawn: its colors, whether it says "under" or "close to" the line, the panels and their rounding of the times, the reason for an unknown margin, the chart, the trail and the keys.
+- How the screen is drawn: its colors, whether it says "under" or "close to" the line, the panels and their rounding of the times, the reason for an unknown margin, the notices at the foot, the chart, the trail and the keys.
 
 ## What's checked at run time
 - The ranges of the readings and the order of a curve's points, as they're read.

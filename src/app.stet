@@ -1,4 +1,5 @@
 // The state behind the screen. This module knows nothing about drawing or files.
+import ./excerpt { Excerpt }
 import ./plant { Plant }
 import ./latest { Gap, Latest }
 import ./ledger { Tally }
@@ -17,6 +18,7 @@ pub data App {
   trail: Trail = Trail.new(),
   is_zoomed: Bool = false,
   skipped: Skipped? = none,
+  has_passed_over: Bool = false,  // Part of the log has been passed over since the last reset.
   log_failure: Text? = none,
   dialog: Dialog? = none,
 }
@@ -58,6 +60,7 @@ pub fn App.reset_tally(edit self) {
   claim @watch.tally == Tally {} and @watch.now == old @watch.now
 
   @watch.reset_tally()
+  @has_passed_over = false
   @dialog = none
 }
 
@@ -105,7 +108,30 @@ spec fn comes_from(after: Latest, before: Latest, given: [Reading], now: Moment)
   }
 }
 
-// Takes in the log's new lines, and then moves on to `now`.
+// Takes in what has been read from the log, and then moves on to `now`.
+pub fn App.catch_up(edit self, found: Excerpt, now: Moment) {
+  spec given = readings_in(found.lines.parts('\n'))
+  claim @watch.tally.total() == (old @watch.tally).total() + max(now - old @watch.now, 0s)
+  claim heeds_last_lines(@watch.latest, given, now)
+  claim if found.earlier_lines is some(earlier) {
+    every new in readings_in(earlier.parts('\n')) { Watch.add(_, new, now) called }
+  }
+
+  // No value outlives a part of the log that was passed over.
+  claim if found.earlier_lines is not none {
+    every _, held in @watch.latest.by_sensor { held.value is none or given.has(held) }
+  }
+
+  if found.earlier_lines is some(earlier) {
+    @add_lines(earlier, now)
+    @watch.pass_over(now)
+    @has_passed_over = true
+  }
+
+  @update(found.lines, now)
+}
+
+// Takes in an unbroken run of the log's lines, and then moves on to `now`.
 pub fn App.update(edit self, lines: [u8], now: Moment) {
   spec given = readings_in(lines.parts('\n'))
   claim @watch.now == now and @watch.product == old @watch.product
@@ -138,6 +164,23 @@ pub fn App.update(edit self, lines: [u8], now: Moment) {
 
   claim comes_from(@watch.latest, old @watch.latest, given, now)
 
+  @add_lines(lines, now)
+  @watch.tick(now)
+  @trail.record(now, @watch.status().assessment()?.position)
+}
+
+fn App.add_lines(edit self, lines: [u8], now: Moment) {
+  spec given = readings_in(lines.parts('\n'))
+  spec gap = old @watch.latest.max_gap
+  claim is_same_apart_from_readings(@watch, old @watch)
+  claim every new in given { Watch.add(_, new, now) called }
+  claim heeds_last_lines(@watch.latest, given, now)
+  claim every new in given {
+    is_up_to_date(@watch.latest, new, now) or has_one_ahead(given, new.sensor, gap, now)
+  }
+
+  claim comes_from(@watch.latest, old @watch.latest, given, now)
+
   spec var done: [Reading] = []
   for line in lines.split('\n') {
     invariant done + readings_in(_rest.remaining()) == given
@@ -158,9 +201,6 @@ pub fn App.update(edit self, lines: [u8], now: Moment) {
 
     spec done = done + readings_in([line])
   }
-
-  @watch.tick(now)
-  @trail.record(now, @watch.status().assessment()?.position)
 }
 
 spec fn is_same_apart_from_readings(after: Watch, before: Watch) -> Bool {

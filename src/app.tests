@@ -202,3 +202,26 @@ test "a late line ends the unknown time at its own time" {
   app.run_until(10, feed_line(12_000, 6))
   expect app.watch.tally == Tally { under: 3s, unknown: 3s, over: 4s }
 }
+
+test "the lines on both sides of a part that's passed over count by their own times" {
+  var app = started()
+  found = Excerpt {
+    earlier_lines: long_upset.sets(1, 25).into_bytes(),
+    lines: long_upset.sets(35, 100).into_bytes(),
+  }
+
+  app.catch_up(found, at(100))
+  expect app.watch.status().margin() == 1.10 and app.has_passed_over
+  expect app.watch.tally == Tally { over: 15s, under: 85s }
+}
+
+test "a line that's ignored doesn't make up for a part that was passed over" {
+  var app = started()
+  app.catch_up(
+    Excerpt { earlier_lines: some([]), lines: log_of(ordinary, at(-1)).into_bytes() },
+    at(2),
+  )
+  app.run_until(5)
+  expect app.watch.status() == :unusable(:passed_over(:feed))
+  expect app.watch.tally == Tally { under: 2s, unknown: 3s }
+}

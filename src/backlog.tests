@@ -3,6 +3,7 @@ import io
 import random
 import system { FakeDisk }
 import ./app { App }
+import ./excerpt { Excerpt }
 import ./follow { Follower }
 import ./plant
 import ./reading { Sensor }
@@ -14,9 +15,9 @@ with Fs, Disk, FileInfo, FileControl = FakeDisk.new()
 const max_backlog = 200
 
 fn look(edit follower: Follower, edit app: App) {
-  var lines = List<u8>()
-  follower.read_new("log", edit lines)
-  app.update(lines, eight)
+  var found = Excerpt {}
+  follower.read_new("log", edit found)
+  app.catch_up(found, eight)
 }
 
 // `offset` is where the line begins in its batch.

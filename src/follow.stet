@@ -1,5 +1,6 @@
 // Follows a log that another program adds lines to, and may rotate or empty at any time.
 import io
+import ./excerpt { Excerpt }
 
 // If more than this is unread, only its end is read. The screen is about the present, and would
 // freeze while a year's log went by.
@@ -14,27 +15,32 @@ pub type Follower {
   max_backlog: Size,
   // The files that the logger may still write to, wherever they've been moved. The oldest is first.
   files: List<io.File> = [],
-  offset: Size = 0,  // This is just after the last whole line that was read.
+  offset: Size = 0,  // All that's before this has been read or passed over.
   // The bytes before `offset`. If they've changed, it's a new log, whatever its size or its inode.
   last_bytes: List<u8> = [],
+  // What the first read passes over isn't reported, since it's from before the watch began.
+  is_first_read: Bool = true,
 }
 
 pub fn Follower.new(max_backlog: Size = max_backlog_bytes) -> Follower { Follower { max_backlog } }
 
-// Adds the whole lines that are new since the last call to `lines`, each with its line break. It
+// Adds the whole lines that are new since the last call to `found`, each with its line break. It
 // may add some and still fail, as when the log has been moved away.
-pub fn Follower.read_new(edit self, path: Path, edit lines: List<u8>) {
+pub fn Follower.read_new(edit self, path: Path, edit found: Excerpt) {
   newest = open_log(path) catch e {
-    @read_open_files(edit lines)
+    if e.reason is :missing { @is_first_read = false }
+    @read_open_files(edit found)
     fail e
   }
 
   @files.push(newest)
-  @read_open_files(edit lines) catch _ {
+  @read_open_files(edit found) catch _ {
     // On a network share, a file that was removed can't be read. That mustn't hold up the new one.
     @files.push(open_log(path))
-    @read_open_files(edit lines)
+    @read_open_files(edit found)
   }
+
+  @is_first_read = false
 }
 
 fn open_log(path: Path) -> io.File {
@@ -44,14 +50,14 @@ fn open_log(path: Path) -> io.File {
 }
 
 // A file that's there twice gives nothing the second time. A failure closes them all.
-fn Follower.read_open_files(edit self, edit lines: List<u8>) {
+fn Follower.read_open_files(edit self, edit found: Excerpt) {
   var files = replace(edit @files, [])
 
   // The logger is done with a file once it has written to a later one, so look for that first.
   stats = files.map(file => file.stat())
   last_written = stats.find_last_where(stat => stat.size > 0) else 0
   for at, file in take files {
-    if at <= last_written { lines.append(@read_from(file)) }
+    if at <= last_written { @read_from(file, edit found) }
     is_repeat = at > last_written and stats[at].is_same_file(stats[at - 1])
     if at >= last_written and not is_repeat { @files.push(file) }
   }
@@ -60,22 +66,28 @@ fn Follower.read_open_files(edit self, edit lines: List<u8>) {
 }
 
 // A line that's still being written is left for later, since half of a number is also a number.
-fn Follower.read_from(edit self, file: io.File) -> List<u8> {
+fn Follower.read_from(edit self, file: io.File, edit found: Excerpt) {
   size = file.size()
   if file.read_exact(@offset - @last_bytes.size, @last_bytes.size) != @last_bytes {
     (@offset, @last_bytes) = (0, [])
   }
 
   start = max(@offset, size - @max_backlog)
-  if start >= size { return [] }
+  if start >= size { return }
   unread = file.read_exact(start, size - start) else fail file.error(:changed)
-  end = (unread.find_last('\n') else return []) + 1
-
-  // After a skip, the first line may have lost its beginning.
   has_skipped = start > @offset
-  if has_skipped { @last_bytes.clear() }
+  if has_skipped {
+    @last_bytes.clear()
+    if not @is_first_read { found.pass_over() }
+  }
+
+  // After a skip, the first line may have lost its beginning, so it's dropped even if it's
+  // unfinished.
+  is_mid_line = has_skipped or (@last_bytes.last() is some(byte) and byte != '\n')
+  first = if is_mid_line { min(unread.find_or_end('\n') + 1, unread.size) } else { 0 }
+  end = if unread.find_last('\n') is some(at) { at + 1 } else { first }
+  found.lines.extend(unread[first..end])
   @last_bytes.extend(unread[..end].last_items(remembered_bytes))
   @last_bytes = copy @last_bytes.last_items(remembered_bytes)
   @offset = start + end
-  copy unread[if has_skipped { unread.find_or_end('\n') + 1 } else { 0 }..end]
 }

@@ -3,9 +3,9 @@ import system { FakeDisk }
 with Fs, Disk, FileInfo, FileControl = FakeDisk.new()
 
 fn Follower.new_lines(edit self) -> Text {
-  var lines = List<u8>()
-  @read_new("log", edit lines)
-  lines.utf8_lossy()
+  var found = Excerpt {}
+  @read_new("log", edit found)
+  found.lines.utf8_lossy()
 }
 
 // Returns what's read once the log holds `contents`.
@@ -66,6 +66,36 @@ test "a batch of 4 MiB is read whole, and a byte more loses its first line" {
   expect cut.after("a,10\n{rest}").size == rest.size
 }
 
+// Returns whether anything is reported as passed over once the log holds `contents`.
+fn Follower.passes_over(edit self, contents: Str) -> Bool {
+  Fs.files["log"] = copy contents.bytes
+  var found = Excerpt {}
+  @read_new("log", edit found)
+  found.earlier_lines is not none
+}
+
+test "a long log isn't reported if it was there at the first read, and a later backlog is once" {
+  var follower = Follower.new(max_backlog: 10)
+  long = each("a,1\n", "xxxx").repeat(3)
+  expect not follower.passes_over(long) and not follower.passes_over(long)
+  expect follower.passes_over(long + long) and not follower.passes_over(long + long)
+}
+
+test "a long log is reported if it was missing at first, but not if it was only unreadable" {
+  var follower = Follower.new(max_backlog: 10)
+  was_missing = each(true, false)
+  if not was_missing { (Fs.files["log"], Fs.denied) = ([], ["log"]) }
+  expect follower.new_lines() fails io.Error { .. }
+  Fs.denied = []
+  expect follower.passes_over("a,1\n".repeat(3)) == was_missing
+}
+
+test "the end of a line that was passed over isn't taken for a line" {
+  var follower = Follower.new(max_backlog: 10)
+  long = "x".repeat(30)
+  expect follower.after(long) == "" and follower.after("{long}a,1\nb,2\n") == "b,2\n"
+}
+
 test "a new log is noticed even if its last lines are the same as the old one's" {
   same = "2027-01-07T08:00:00Z,pressure,1013.25\n".repeat(50)
   var follower = Follower.new()
@@ -97,9 +127,9 @@ test "however the writing is cut up, the lines come out as they went in" (pieces
 
 // Returns what's read, whether or not there's a log just now.
 fn Follower.look(edit self) -> Text {
-  var lines = List<u8>()
-  @read_new("log", edit lines) catch io.Error { reason: :missing, .. } {}
-  lines.utf8_lossy()
+  var found = Excerpt {}
+  @read_new("log", edit found) catch io.Error { reason: :missing, .. } {}
+  found.lines.utf8_lossy()
 }
 
 // A rotation moves the log away, and makes a new one. Until the logger reopens it, its lines still

@@ -18,7 +18,12 @@ pub type Latest {
   claim every sensor, _ in @withdrawn { @by_sensor.get(sensor)?.value is none }
 
 // Why there's no set of readings to work from. It names the sensor to look at.
-pub type Unusable = missing(Sensor) | faulty(Sensor) | too_old(Sensor) | too_far_ahead(Sensor)
+pub type Unusable =
+  | missing(Sensor)
+  | faulty(Sensor)
+  | too_old(Sensor)
+  | too_far_ahead(Sensor)
+  | passed_over(Sensor)
 
 pub data Combined {
   conditions: Conditions,

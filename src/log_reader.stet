@@ -1,6 +1,7 @@
 // Reads the log in a task of its own, so that a disk that hangs can't freeze the screen.
 import cores
 import tasks
+import ./excerpt { Excerpt }
 import ./follow { Follower }
 
 // The screen waits this long for one read, and then carries on without it.
@@ -9,7 +10,7 @@ const patience = 1s
 const tray_changed = tasks.Notify.new()
 
 // The log's new lines, and why it can't be read, if it can't.
-pub data Batch { lines: List<u8> = [], failure: Text? = none }
+pub data Batch { excerpt: Excerpt = Excerpt {}, failure: Text? = none }
 
 // Where the screen asks for a read, and the reader leaves what it found.
 locked port Tray = Handover { is_waiting, ask, deliver, collect }
@@ -27,7 +28,7 @@ fn Handover.ask(edit self) {
 
 // A read that ended late may have left lines that haven't been collected.
 fn Handover.deliver(edit self, take batch: Batch) {
-  @found.lines.extend(batch.lines)
+  @found.excerpt.append(batch.excerpt)
   (@found.failure, @is_asked) = (batch.failure, false)
   tray_changed.wake_all()
 }
@@ -43,7 +44,7 @@ pub fn serve(path: Path) {
     var follower = Follower.new()
     while tray_changed.wait_until(() => Tray.is_waiting()) {
       var batch = Batch {}
-      follower.read_new(path, edit batch.lines) catch e { batch.failure = "{e}" }
+      follower.read_new(path, edit batch.excerpt) catch e { batch.failure = "{e}" }
       Tray.deliver(batch)
     }
   }) catch cores.Interrupted(_) {}

@@ -10,6 +10,7 @@ import terminal
 import extra/term_ui as ui
 import ./app { App }
 import ./demo { Demo }
+import ./excerpt { Excerpt }
 import ./log_reader { Batch }
 import ./plant { Plant }
 import ./view
@@ -66,11 +67,11 @@ fn start(options: Options) -> State {
 fn poll(edit state: State) {
   batch = match edit state.source {
     :log => log_reader.next_batch()
-    :demo(dryer) => Batch { lines: dryer.read_new(Clock.now()).into_bytes() }
+    :demo(dryer) => Batch { excerpt: Excerpt { lines: dryer.read_new(Clock.now()).into_bytes() } }
   }
 
   state.app.log_failure = batch.failure
-  state.app.update(batch.lines, Clock.now())
+  state.app.catch_up(batch.excerpt, Clock.now())
 }
 
 fn show(edit state: State) {

@@ -1,4 +1,5 @@
 // These tests run the real main on a fake terminal. Time is simulated, so waiting takes no time.
+import sim
 import sockets { FakeSignals }
 import system { FakeDisk, FakeEnv, FakeLog, FakeStdin, FakeStdout }
 import tasks
@@ -90,6 +91,7 @@ const passed_over_notice = "Part of the log was passed over"
 
 test "a backlog that's passed over doesn't leave an old value in the margin" {
   set_time_limit(120s)
+  sim.set_max_delay(0ms)  // The times are whole seconds only if a read takes no time.
   Fs.files["plant.json"] = plant_json.replace(`"max_gap_seconds": 30`, `"max_gap_seconds": 86400`)
   start = Clock.now()
   others = log_of(ordinary, start + 2s).replace("{start + 2s},solids,48.00\n", "")

@@ -151,6 +151,7 @@ fn describe(fault: Unusable) -> Text {
     :faulty(sensor) => "{sensor.title} is unreadable or out of range"
     :too_old(sensor) => "{sensor.title} is too old to combine with the rest"
     :too_far_ahead(sensor) => "{sensor.title} is dated ahead of this clock"
+    :passed_over(sensor) => "{sensor.title} may have had a line passed over"
   }
 }
 
@@ -172,13 +173,16 @@ fn feed_advice(status: Status) -> Text {
 }
 
 fn log_notice(app: App) {
+  // A narrow screen cuts this short, so the words that matter come first.
+  also: Str = if app.has_passed_over { " · Passed over part of the log" } else { "" }
+  warning = Style { color: :yellow }
   if app.log_failure is some(failure) {
-    ui.label(" Can't read the log: {failure}", style: Style { color: :red, bold: true })
+    ui.label(" Can't read the log: {failure}{also}", style: Style { color: :red, bold: true })
   } else if app.skipped is some(skipped) {
     lines = skipped.count.with_noun("line", "lines")
-    ui.label(" Skipped {lines}. The last: {skipped.last_reason.message}", style: Style {
-      color: :yellow,
-    })
+    ui.label(" Skipped {lines}. The last: {skipped.last_reason.message}{also}", style: warning)
+  } else if app.has_passed_over {
+    ui.label(" Part of the log was passed over", style: warning)
   } else {
     ui.label("")
   }

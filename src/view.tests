@@ -1,6 +1,7 @@
 // A Session runs the view with no terminal.
 import random
 import ./balance { Conditions }
+import ./excerpt { Excerpt }
 import ./plant
 import ./samples { eight, log_of, ordinary, plant_json }
 import ./units { AirRate, Celsius, FeedRate, Hectopascals, Percent, Solids, WeatherCelsius }
@@ -115,6 +116,23 @@ test "a sensor whose last line is too far ahead is named, whatever else is wrong
   expect headlines(app)
     == ["UNKNOWN   Airflow is dated ahead of this clock", "Highest feed: unknown"]
   expect shows(screen(app), "Airflow ! unknown") and shows(screen(app), "Skipped 1 line.")
+}
+
+test "skipped lines and a failure come before the notice that part of the log was passed over" {
+  var app = drying(ordinary)
+  app.update("2027-01-07T09:00:00Z,feed,10000\n", eight)
+  app.catch_up(Excerpt { earlier_lines: some([]) }, eight)
+  expect headlines(app)[0] == "UNKNOWN   Feed is dated ahead of this clock"
+  expect shows(screen(app), "Feed solids ! unknown")
+  expect shows(
+    screen(app),
+    "Skipped 1 line. The last: its time is ahead of this clock · Passed over",
+  )
+  app.log_failure = "its disk isn't answering"
+  expect shows(
+    screen(app),
+    "Can't read the log: its disk isn't answering · Passed over part of the log",
+  )
 }
 
 // Whether a row of the screen has these words, however they're spaced.

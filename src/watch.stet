@@ -293,6 +293,26 @@ pub fn Watch.add(edit self, new: Reading, now: Moment) {
   @changed_from = min(from, @changed_from else from)
 }
 
+// Part of the log was passed over, and may have had a line from any sensor.
+pub fn Watch.pass_over(edit self, now: Moment) {
+  claim every sensor: Sensor {
+    @latest.by_sensor.get(sensor)
+      == (old @latest).by_sensor.get(sensor).map(held => held.without_value())
+  }
+
+  claim @tally == old @tally and @now == old @now
+
+  for at, sensor in Sensor.all {
+    invariant every other: Sensor {
+      @latest.by_sensor.get(other)
+        == (old @latest).by_sensor.get(other)
+          .map(held => if Int(other) < at { held.without_value() } else { held })
+    }
+
+    if not @latest.withdrawn.has(sensor) { @withdraw(sensor, :passed_over(sensor), now) }
+  }
+}
+
 // The log has overtaken the sensor's value, so it has none from `now` until its next kept reading.
 fn Watch.withdraw(edit self, sensor: Sensor, reason: Unusable, now: Moment) {
   claim @latest.has_withdrawn(old @latest, sensor)
