@@ -122,8 +122,43 @@ fn correct_the_times_from_the_largest_batch() {
   })
 }
 
+// The logs are saved whole, so that no look can find half of a batch.
+fn pass_over_a_backlog_with_one_solids_line() {
+  save_plant(largest_curve())
+  first = readings(feed: 10_000)
+  io.save("log.csv", first)
+  while_running((terminal, edit screen) => {
+    wait_for(terminal, edit screen, "UNDER THE LINE")
+    solids = "{Clock.now()},solids,40\n"
+    others = lines_at(Clock.now(), 10_000).filter(line => not line.contains("solids")).join("")
+    io.save("log.csv", first + solids + others.repeat(6_000_000 / others.size))
+    wait_for(terminal, edit screen, "UNKNOWN   Feed solids may have had a line passed over")
+    wait_for(terminal, edit screen, "Part of the log was passed over")
+    io.append_lines("log.csv", solids)
+    wait_for(terminal, edit screen, "OVER THE LINE   Margin -0.68 %RH")
+  })
+}
+
+// In nearly 4 MiB, every other line withdraws the feed's value, and the next one takes that back.
+fn skip_half_of_the_largest_batch() {
+  save_plant(largest_curve())
+  var log = lines_at(Clock.now() - 1h, 10_000).join("")
+  start = Clock.now() - 1m
+  for at in 0..52_000 {
+    log.add("{start + 48h},feed,10000\n{start + 1ms * at},feed,12000\n")
+  }
+
+  io.save("log.csv", log)
+  while_running((terminal, edit screen) => {
+    wait_for(terminal, edit screen, "OVER THE LINE   Margin -1.03 %RH")
+    wait_for(terminal, edit screen, "Skipped 52,000 lines")
+  })
+}
+
 fn main() {
   follow_a_log_that_appears_and_is_rotated()
   follow_a_long_log_with_the_largest_curve()
   correct_the_times_from_the_largest_batch()
+  pass_over_a_backlog_with_one_solids_line()
+  skip_half_of_the_largest_batch()
 }
