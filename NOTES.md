@@ -1,9 +1,7 @@
 # Notes
 
 ## Open questions about the spec
-**Should lines that the program itself couldn't read in time correct further back than the gap?** They don't. So time over the line is counted as unknown for most of a long disk outage, and if the program is suspended while a batch is due, the part of that batch from before the suspension stays counted by the readings before it.
-
-**Should the trail show what happened inside a batch?** It has only the points that the screen showed, so an upset that began and ended between two batches is in the times, but not on the chart.
+**Should a late line correct the unknown time after a line that was too far ahead, or a part that was passed over?** It does, from its own time, as it would any other time. If the bad line is read at second 3, and at second 10 its sensor's line for second 6 is read, 3 seconds are unknown. The alternative is to leave all 7 unknown, which would lose a batch's time over the line.
 
 The owner has settled these assumptions:
 1. **The plant holds its outlet temperature when the feed changes.** The highest feed rate changes the feed and keeps every other present reading. If the outlet is left to cool as the feed rises, its relative humidity climbs faster and the line is reached sooner. The screen says which temperature the figure is for.
@@ -29,7 +27,7 @@ The owner has settled these assumptions:
 - A margin of exactly zero isn't over the line, and is shown as close to it. Readings exactly the gap apart are still combined.
 - With several products and no `--product`, the screen asks for one, and is unknown until it's chosen.
 - A value that's unreadable or out of range makes the margin unknown until that sensor gives a good one. A stopped fan is such a case.
-- A line that doesn't begin with a time and a sensor, names another sensor or is dated more than the gap ahead of the clock is skipped, and counted at the foot of the screen. Blank lines and a `time,sensor,value` header aren't counted.
+- A line that doesn't begin with a time and a sensor, or names another sensor, is skipped, and counted at the foot of the screen. Blank lines and a `time,sensor,value` header aren't counted.
 - Of a sensor's two lines with the same time, the later line wins.
 - A line isn't read until its line break is written. A log that's missing is reported and waited for, and one that's replaced or emptied is read from its start.
 - A log that's moved away or removed is still followed, until something is written to its replacement. So a rotation loses no lines, unless the log is emptied in place, or a file comes and goes between two looks.
@@ -38,9 +36,8 @@ The owner has settled these assumptions:
 - That notice shares the foot's one row with any skipped lines or failure, and follows them, so a narrow screen may cut it off.
 - A sensor whose last line was too far ahead, or may have been passed over, is listed as unknown, and is named before a sensor with another fault. If both happened to it, the reason says that it's ahead of the clock.
 - The times count from the start of the program or the last reset, and aren't saved. They carry on through a change of product. Time over the line is shown rounded up to a second, and the others down.
-- A line that's dated ahead of the clock, by no more than the gap, counts from when it's read.
 - Lines that piled up while the program was suspended are counted by their own times, however long ago that was and however the sensors are interleaved. They correct the time before the suspension only as far back as the gap from the clock.
 - The times follow the computer's clock, so setting it forward adds time, which is unknown once the readings are too old. If it's set back, the stretch that it repeats is counted a second time, and late lines correct only that second pass. Readings that this leaves too far ahead count again from the moment that the clock is within the gap of them.
-- The trail is the last ten minutes, and starts again when the product changes. A point that's off the chart is an arrow at its edge.
+- The trail has only the points that the screen showed in the last ten minutes, and starts again when the product changes. A point that's off the chart is an arrow at its edge.
 - A name that doesn't fit is cut short with an ellipsis. The list of products shows 45 characters of each, and the top row puts the dryer's name first.
 - The plant's file is read once, at the start. A setting that's unknown or invalid stops the program with exit code 2.

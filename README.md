@@ -101,7 +101,7 @@ These hold for every call that returns. They start from the lines as they were p
 
 ## What's only tested
 - That the humidity is physically right. The vapor pressure is compared with steam tables, and the balance with a textbook version and a case worked by hand. It hasn't been compared with a real dryer.
-- Reading the plant's file, following the log through its rotations and backlogs, parsing it, taking a batch's lines in order, and that updates keep coming with the clock's time.
+- Reading the plant's file, following the log through its rotations and backlogs, parsing it, taking all of a batch's lines in order, and that updates keep coming with the clock's time.
 - That a run with late lines ends with the same times as a second run that read them on time. The proofs are each about one run, so drawn cases compare the two, and compare the times with a slow model.
 - How the screen is drawn: its colors, whether it says "under" or "close to" the line, the panels and their rounding of the times, the reason for an unknown margin, the notices at the foot, the chart, the trail and the keys.
 
