@@ -93,7 +93,7 @@ These hold for every call that returns. They start from the lines as they were p
 - Over, under and unknown add up to the time counted since the start or the last reset, whatever the lines say and whatever the clock does.
 - A moment counts as over or under just when its own readings are within the gap of it and of each other, and give a margin that says so against its own product. Otherwise it's unknown. [src/moments.stet](src/moments.stet) says this in full.
 - Each update counts the new moments that way, once each, and corrects those within the gap. A moment stays as it was counted once it has been further back than that, or the clock has been set back past it.
-- If the clock hasn't been set back since the start or the last reset, and every line was read within the gap of its own time, the three times are exactly what judging every moment afresh would give.
+- If the clock hasn't been set back since the start or the last reset, nothing was passed over, and every line was read within the gap of its own time, the three times are exactly what judging every moment afresh would give.
 
 **The screen**
 - It's given the proved margin and the proved feed rate to show. The verdict is "over the line" just when that margin is negative, and "unknown" just when there's none. The proof stops at the text of those two rows.
@@ -101,7 +101,7 @@ These hold for every call that returns. They start from the lines as they were p
 
 ## What's only tested
 - That the humidity is physically right. The vapor pressure is compared with steam tables, and the balance with a textbook version and a case worked by hand. It hasn't been compared with a real dryer.
-- Reading the plant's file, following the log through its rotations and backlogs, parsing it, taking all of a batch's lines in order, and that updates keep coming with the clock's time.
+- Reading the plant's file, following the log through its rotations and backlogs, parsing it, taking a batch's lines in order, and that updates keep coming with the clock's time.
 - That a run with late lines ends with the same times as a second run that read them on time. The proofs are each about one run, so drawn cases compare the two, and compare the times with a slow model.
 - How the screen is drawn: its colors, whether it says "under" or "close to" the line, the panels and their rounding of the times, the reason for an unknown margin, the notices at the foot, the chart, the trail and the keys.
 

@@ -113,6 +113,7 @@ pub fn App.catch_up(edit self, found: Excerpt, now: Moment) {
   spec given = readings_in(found.lines.parts('\n'))
   claim @watch.tally.total() == (old @watch.tally).total() + max(now - old @watch.now, 0s)
   claim heeds_last_lines(@watch.latest, given, now)
+  claim App.update(_, found.lines, now) called
   claim if found.earlier_lines is some(earlier) {
     every new in readings_in(earlier.parts('\n')) { Watch.add(_, new, now) called }
   }
@@ -180,6 +181,8 @@ fn App.add_lines(edit self, lines: [u8], now: Moment) {
   }
 
   claim comes_from(@watch.latest, old @watch.latest, given, now)
+  claim (@watch.changed_from else now) >= min(old @watch.changed_from else now, now)
+    or any new in given { new.time <= (@watch.changed_from else now) }
 
   spec var done: [Reading] = []
   for line in lines.split('\n') {

@@ -301,8 +301,10 @@ pub fn Watch.pass_over(edit self, now: Moment) {
   }
 
   claim @tally == old @tally and @now == old @now
+  claim is_same_before(@history, old @history, now)
 
   for at, sensor in Sensor.all {
+    invariant is_same_before(@history, old @history, now)
     invariant every other: Sensor {
       @latest.by_sensor.get(other)
         == (old @latest).by_sensor.get(other)
