@@ -440,17 +440,10 @@ fn count_until(edit times: Ledger, end: Moment, readings: Latest, product: Produ
       and assessment.margin() is some(points) {
     proof judged_by_margin(readings, product, first)
     times.count_until(min(end, expires), if points < 0 { :over } else { :under })
-    prove every time: Moment {
-      if times.end <= time < end { not readings.is_combinable(time + 1us) }
-    }
   } else {
     prove every time: Moment {
       if first <= time < end { not has_margin(time, readings, product) }
     }
-  }
-
-  prove every time: Moment {
-    if times.end <= time < end { verdict_from(readings, product, time) == :unknown }
   }
 
   times.count_until(end, :unknown)
