@@ -1,18 +1,19 @@
 # Notes
 
 ## Open questions about the spec
-**Should a late line correct the unknown time after a line that was too far ahead, or a part that was passed over?** It does, from its own time, as it would any other time. If the bad line is read at second 3, and at second 10 its sensor's line for second 6 is read, 3 seconds are unknown. The alternative is to leave all 7 unknown, which would lose a batch's time over the line.
+**Should the dryer count as settling after a stretch in which the feed had no value?** It doesn't, since the ticket speaks only of values that were held. If the feed is 8,000, unreadable for longer than `settle_seconds`, and then 9,000, there's a forecast at once, though the feed may only just have risen. The same goes for lines that were passed over, and for a log that has only just begun. The alternative is to wait `settle_seconds` after each of those.
 
 The owner has settled these assumptions:
-1. **The plant holds its outlet temperature when the feed changes.** The highest feed rate changes the feed and keeps every other present reading. If the outlet is left to cool as the feed rises, its relative humidity climbs faster and the line is reached sooner. The screen says which temperature the figure is for.
+1. **The plant holds its outlet temperature when the feed changes, unless its file has `fixed_heat`.** Then the outlet is forecast by a heat balance, and rounded down to a hundredth. Either way, a forecast keeps every other present reading, and the screen says which temperature the figure is for.
 2. **The curve is the highest relative humidity of the outlet air at each outlet temperature,** with straight lines between the plant's points. The margin is that limit less the outlet humidity, in points of %RH.
 3. **The curve's range is its span of temperatures,** ends included. Inside that span, air that's damper than every point of the curve is over the line, and not unknown.
 4. **The plant says how far apart is too far,** with one limit for all sensors. The same limit applies between each reading and the clock.
 5. **The readings come from a file that the plant's logger adds lines to.** The airflow is all the air that enters the dryer, with the weather's moisture in it. Dehumidifiers, direct gas firing and leaks aren't allowed for.
+6. **A late line corrects the unknown time after a line that was too far ahead, or a part that was passed over,** from its own time. If the bad line is read at second 3, and at second 10 its sensor's line for second 6 is read, 3 seconds are unknown.
 
 ## Rules that must always hold
 1. Readings that are too far apart in time, or too old, are never combined into one margin.
-2. If I run the suggested feed rate, or any lower one, with the present readings, I'm not over the line. It's rounded down, and one more kg/h would be over.
+2. Without fixed heat, if I run the suggested feed rate, or any lower one, with the present readings, I'm not over the line. It's rounded down, and one more kg/h would be over.
 3. Outside the curve's range, the margin and the feed rate are unknown. The curve is never extended.
 4. All the water that enters the dryer leaves it, in the powder or in the outlet air.
 5. Time over the line is neither lost nor made up. Time with no margin is counted as unknown, and never as safe.
@@ -21,6 +22,10 @@ The owner has settled these assumptions:
 8. A corrected moment never combines readings that were too far apart, or uses a reading before it was taken or read, whichever came first.
 9. A reading that's ahead of the clock never shuts out a later line of its sensor that's within the gap of the clock.
 10. There's never a margin from a sensor's old value when its last line was too far ahead, or may have been passed over.
+11. With fixed heat, every whole rate from the lowest shown to the highest is safe, and the next one at either end isn't, or is out of the feed's range. A rate is safe if its forecast outlet is inside the curve's range, and its forecast margin is zero or more.
+12. A forecast for the present feed is the present outlet and margin, whenever it's known.
+13. A trial never changes the real margin, the highest feed, the trail or the times.
+14. Whenever the real margin is unknown or the dryer is settling, the highest feed and every forecast are unknown.
 
 ## Other rules
 - Readings are rounded to the nearest hundredth. After that, the outlet humidity is rounded up and the limit down, so the margin errs by a few hundredths of a point on the safe side.
@@ -39,5 +44,10 @@ The owner has settled these assumptions:
 - Lines that piled up while the program was suspended are counted by their own times, however long ago that was and however the sensors are interleaved. They correct the time before the suspension only as far back as the gap from the clock.
 - The times follow the computer's clock, so setting it forward adds time, which is unknown once the readings are too old. If it's set back, the stretch that it repeats is counted a second time, and late lines correct only that second pass. Readings that this leaves too far ahead count again from the moment that the clock is within the gap of them.
 - The trail has only the points that the screen showed in the last ten minutes, and starts again when the product changes. A point that's off the chart is an arrow at its edge.
+- For settling, a feed value is held from when its line counts until the next one does, however old it gets, or until the feed has no value. A line that's ignored, or is replaced from its own start, was never held. The wait ends exactly `settle_seconds` after the last value that differs.
+- Setting the clock back neither ends the settling nor starts it again. Setting it forward shortens it.
+- The highest feed is said to be at the end of the curve's range if one more kg/h would take the outlet outside it.
+- A trial's rate is typed as digits, with or without commas between the thousands. One that's refused is cleared, and asked for again. Pressing t ends the trial before it.
+- A trial takes the place of the water panel, and the close-up widens to hold its mark. It outlasts a reset and an unknown margin.
 - A name that doesn't fit is cut short with an ellipsis. The list of products shows 45 characters of each, and the top row puts the dryer's name first.
 - The plant's file is read once, at the start. A setting that's unknown or invalid stops the program with exit code 2.
