@@ -6,7 +6,7 @@ import tasks
 import unix { FakeTerminal }
 import extra/tui
 import ./balance { Conditions }
-import ./samples { log_of, ordinary, plant_json }
+import ./samples { log_of, ordinary, plant_json, plant_json_with }
 
 with Env = FakeEnv { vars: Map(), arguments: ["plant.json", "log.csv", "--product", "Skim milk"] },
   Fs, Disk, FileInfo, FileControl = disk_with_plant(),
@@ -174,6 +174,22 @@ test "a plant's file that's missing or wrong stops it from starting" {
   expect main() == 2 and Log.lines[0].contains("the plant's file isn't valid")
   io.remove("plant.json")
   expect main() == 2 and Log.lines[1].contains("can't read the plant's file")
+}
+
+test "fixed heat with a part that's missing or wrong stops it from starting" {
+  run_as_written()
+  (fixed_heat, words): (Str, Str) = each(
+    (`{"feed_temperature": 70}`, "settle_seconds"),
+    (`{"feed_temperature": 70, "settle_seconds": -1}`, "settle_seconds"),
+    (`{"feed_temperature": 70, "settle_seconds": 1.5}`, "settle_seconds"),
+    (`{"feed_temperature": 70, "settle_seconds": 3601}`, "settle_seconds"),
+    (`{"settle_seconds": 120}`, "feed_temperature"),
+    (`{"feed_temperature": -0.01, "settle_seconds": 120}`, "feed_temperature"),
+    (`{"feed_temperature": 100.01, "settle_seconds": 120}`, "feed_temperature"),
+    (`{"feed_temperature": 70, "settle_seconds": 120, "inlet": 180}`, "isn't allowed"),
+  )
+  Fs.files["plant.json"] = plant_json_with(fixed_heat)
+  expect main() == 2 and Log.lines[0].contains(words)
 }
 
 test "a product that the plant doesn't have stops it from starting" {

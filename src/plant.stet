@@ -1,5 +1,6 @@
 // The plant's own settings: its products with their curves, and how fresh readings have to be.
 import json { Json }
+import ./heat { FixedHeat }
 import ./latest { Gap }
 import ./margin { Name, Product }
 import ./units { Percent }
@@ -7,7 +8,8 @@ import ./units { Percent }
 pub data Plant is Json {
   dryer: Name,
   max_gap_seconds: GapSeconds,
-  warning_margin: Percent = 1,  // A smaller margin than this is shown as close to the line.
+  warning_margin: Percent = 1,    // A smaller margin than this is shown as close to the line.
+  fixed_heat: FixedHeat? = none,  // Without this, the plant holds its outlet temperature.
   products: Products,
 }
 

@@ -1,4 +1,4 @@
-import ./samples { plant_json, skim }
+import ./samples { plant_json, plant_json_with, skim }
 
 // Returns what's said of the sample plant, once `from` is changed to `to`.
 fn refusal(from: Str, to: Str) -> Text {
@@ -38,4 +38,12 @@ test "the warning margin is 1 if it's left out" {
 
 test "a curve's numbers aren't rounded to fit" {
   expect refusal(`"humidity": 33`, `"humidity": 32.995`).contains("products[1].curve[0].humidity")
+}
+
+test "fixed heat may be left out, and is read up to the ends of its ranges" {
+  expect parse(plant_json).fixed_heat is none
+  expect parse(plant_json_with(`{"feed_temperature": 0, "settle_seconds": 3600}`)).fixed_heat
+    == FixedHeat { feed_temperature: 0, settle_seconds: 3600 }
+  expect parse(plant_json_with(`{"feed_temperature": 100, "settle_seconds": 0}`)).fixed_heat
+    == FixedHeat { feed_temperature: 100, settle_seconds: 0 }
 }

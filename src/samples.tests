@@ -41,6 +41,11 @@ pub fn readings_of(conditions: Conditions, time: Moment) -> List<Reading> {
 
 pub const plant_json: [u8] = embed "../sample/plant.json"
 
+// The sample plant's file, with this JSON as its `fixed_heat`.
+pub fn plant_json_with(fixed_heat: Str) -> List<u8> {
+  plant_json.replace(`"products"`, `"fixed_heat": ` + fixed_heat + `, "products"`)
+}
+
 pub fn log_of(conditions: Conditions, time: Moment) -> Text {
   readings_of(conditions, time)
     .map(each_reading => "{time},{each_reading.sensor.name},{each_reading.value else 0}\n")

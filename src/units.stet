@@ -5,6 +5,7 @@ pub type Number = Decimal(2)
 
 pub type Celsius = Number where -50 <= it <= 200
 pub type WeatherCelsius = Number where -50 <= it <= 60
+pub type FeedCelsius = Number where 0 <= it <= 100
 pub type Percent = Number where 0 <= it <= 100
 pub type OutletHumidity = Number where it >= 0  // In percent. A balance can give more than 100.
 pub type Hectopascals = Number where 500 <= it <= 1200
