@@ -1,10 +1,62 @@
-// The heat balance of a dryer whose inlet heat is fixed, so that more feed cools its outlet.
+// The heat balance of a dryer whose inlet heat is fixed, so that more feed cools its outlet. It's
+// worked out in whole numbers, so the present feed gives exactly the present outlet.
 must only panic explicitly
 
 import json { Json }
-import ./units { FeedCelsius }
+import ./balance { Dryer }
+import ./units { Celsius, FeedCelsius, FeedRate }
 
 pub data FixedHeat is Json { feed_temperature: FeedCelsius, settle_seconds: SettleSeconds }
 
 // How long the outlet takes to follow a change of feed.
 pub type SettleSeconds = Int where 0 <= it <= 3600
+
+// These are in J/kg for each degree.
+const dry_air_heat = 1006
+const vapor_heat = 1860
+const solids_heat = 1500
+const water_heat = 4190
+
+const evaporation_heat = 2_501_000  // J/kg
+
+// The heat that a dryer is given. Each heat here is a flow in mg/h, times J/kg, times 100, so that
+// dividing it by a capacity gives hundredths of a degree.
+pub type Supply { dryer: Dryer, feed_temperature: FeedCelsius, heat: i128 }
+
+// Works out the heat from the outlet temperature that it gives with one feed.
+pub fn Supply.new(
+  dryer: Dryer,
+  feed_temperature: FeedCelsius,
+  feed: FeedRate,
+  outlet: Celsius,
+) -> Supply {
+  heat = i128(outlet.units) * outlet_capacity(dryer, feed)
+    + to_evaporate(dryer, feed)
+    - in_feed(dryer, feed, feed_temperature)
+  Supply { dryer, feed_temperature, heat }
+}
+
+// Returns the outlet temperature in hundredths, rounded down. It may be far outside a sensor's
+// range.
+pub fn Supply.outlet(self, feed: FeedRate) -> i128 {
+  left = @heat + in_feed(@dryer, feed, @feed_temperature) - to_evaporate(@dryer, feed)
+  left.floor_div(outlet_capacity(@dryer, feed))
+}
+
+// The heat that warms the outlet air and the powder by a hundredth of a degree.
+fn outlet_capacity(dryer: Dryer, feed: FeedRate) -> i128 {
+  water = dryer.water(feed)
+  dry_air_heat * dryer.dry_air
+    + vapor_heat * water.out_air
+    + solids_heat * feed.units * dryer.solids.units
+    + water_heat * water.out_powder
+}
+
+fn to_evaporate(dryer: Dryer, feed: FeedRate) -> i128 {
+  i128(dryer.water(feed).out_air) * evaporation_heat * 100
+}
+
+fn in_feed(dryer: Dryer, feed: FeedRate, temperature: FeedCelsius) -> i128 {
+  capacity = solids_heat * feed.units * dryer.solids.units + water_heat * dryer.water(feed).in_feed
+  i128(capacity) * temperature.units
+}

@@ -1,6 +1,7 @@
 // Values that several modules' tests share.
 import ./balance { Conditions }
 import ./curve { Curve, Point }
+import ./heat { FixedHeat }
 import ./margin { Product }
 import ./reading { Reading }
 
@@ -15,6 +16,10 @@ pub const ordinary = Conditions {
   pressure: 1013.25,
 }
 
+pub const gentle = Conditions { ..ordinary, feed: 9000 }
+
+pub const heating = FixedHeat { feed_temperature: 70, settle_seconds: 120 }
+
 pub const skim_curve: Curve = [
   Point { temperature: 60, humidity: 30 },
   Point { temperature: 70, humidity: 22 },
@@ -23,6 +28,8 @@ pub const skim_curve: Curve = [
 ]
 
 pub const skim = Product { name: "Skim milk", powder_moisture: 4, curve: skim_curve }
+
+pub const skim_from_70 = Product { ..skim, curve: copy skim_curve[1..] }
 
 // 2027-01-07T08:00:00Z
 pub const eight = Moment.from_seconds(1_799_308_800)
