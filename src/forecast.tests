@@ -1,29 +1,24 @@
 import ./balance { Conditions }
-import ./margin { Product }
-import ./samples { gentle, heating, skim, skim_from_70 }
-
-fn outlook(now: Conditions, product: Product = skim, setting: FixedHeat? = heating) -> Outlook {
-  Outlook { present: margin.assess(now, product), curve: product.curve, fixed_heat: setting }
-}
+import ./samples { gentle, heating, outlook_for, skim_from_70 }
 
 fn Outlook.outlet_and_margin(self, feed: FeedRate) -> (Celsius, Number)? {
   @forecast(feed).map(known => (known.position.temperature, known.margin))
 }
 
 test "with fixed heat, more feed cools the outlet" {
-  expect outlook(gentle).outlet_and_margin(9000) == (80, 2.19)
-  expect outlook(gentle).outlet_and_margin(9100) == (79.24, 2.21)
-  expect outlook(gentle).outlet_and_margin(11_032) == (65.01, -2.40)
-  expect outlook(gentle).forecast(each(0, 12_000, 1_000_000)) is none
+  expect outlook_for(gentle).outlet_and_margin(9000) == (80, 2.19)
+  expect outlook_for(gentle).outlet_and_margin(9100) == (79.24, 2.21)
+  expect outlook_for(gentle).outlet_and_margin(11_032) == (65.01, -2.40)
+  expect outlook_for(gentle).forecast(each(0, 12_000, 1_000_000)) is none
 }
 
 test "the end of the curve is inside it" {
-  expect outlook(gentle, skim_from_70).outlet_and_margin(10_345) == (70, 0.32)
-  expect outlook(gentle, skim_from_70).forecast(10_346) is none
+  expect outlook_for(gentle, skim_from_70).outlet_and_margin(10_345) == (70, 0.32)
+  expect outlook_for(gentle, skim_from_70).forecast(10_346) is none
 }
 
 test "without fixed heat, the outlet is held" {
-  expect outlook(gentle, setting: none).outlet_and_margin(11_033) == (80, -0.01)
+  expect outlook_for(gentle, setting: none).outlet_and_margin(11_033) == (80, -0.01)
 }
 
 test "the ends of every range can be forecast" {
@@ -35,7 +30,7 @@ test "the ends of every range can be forecast" {
     outlet_temperature: each(60, 95),
   }
 
-  known = outlook(now, setting: FixedHeat { ..heating, feed_temperature: each(0, 100) })
+  known = outlook_for(now, setting: FixedHeat { ..heating, feed_temperature: each(0, 100) })
   expect known.forecast(now.feed)?.position == known.present.position
   expect known.forecast(now.feed)?.margin == known.present.margin()
   expect known.forecast(1_000_000 - now.feed)?.position != known.present.position

@@ -43,6 +43,18 @@ pub fn Supply.outlet(self, feed: FeedRate) -> i128 {
   left.floor_div(outlet_capacity(@dryer, feed))
 }
 
+// Returns two temperatures, in hundredths, that the outlet is between at every feed in this range.
+pub fn Supply.outlet_bounds(self, low: FeedRate, high: FeedRate) -> (i128, i128) {
+  // Each part of the balance grows with the feed, even where the outlet doesn't fall with it.
+  least = @heat + in_feed(@dryer, low, @feed_temperature) - to_evaporate(@dryer, high)
+  most = @heat + in_feed(@dryer, high, @feed_temperature) - to_evaporate(@dryer, low)
+  (small, large) = (outlet_capacity(@dryer, low), outlet_capacity(@dryer, high))
+  (
+    least.floor_div(if least < 0 { small } else { large }),
+    most.floor_div(if most < 0 { large } else { small }),
+  )
+}
+
 // The heat that warms the outlet air and the powder by a hundredth of a degree.
 fn outlet_capacity(dryer: Dryer, feed: FeedRate) -> i128 {
   water = dryer.water(feed)

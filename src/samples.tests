@@ -1,6 +1,7 @@
 // Values that several modules' tests share.
 import ./balance { Conditions }
 import ./curve { Curve, Point }
+import ./forecast { Outlook }
 import ./heat { FixedHeat }
 import ./margin { Product }
 import ./reading { Reading }
@@ -30,6 +31,14 @@ pub const skim_curve: Curve = [
 pub const skim = Product { name: "Skim milk", powder_moisture: 4, curve: skim_curve }
 
 pub const skim_from_70 = Product { ..skim, curve: copy skim_curve[1..] }
+
+pub fn outlook_for(
+  now: Conditions,
+  product: Product = skim,
+  setting: FixedHeat? = heating,
+) -> Outlook {
+  Outlook { present: margin.assess(now, product), curve: product.curve, fixed_heat: setting }
+}
 
 // 2027-01-07T08:00:00Z
 pub const eight = Moment.from_seconds(1_799_308_800)
