@@ -36,7 +36,11 @@ pub fn App.new(plant: Plant, product: Size?, now: Moment) -> App {
     result.watch.product is none
   }
 
-  var app = App { plant: Frozen.of(plant), watch: Watch.new(plant.max_gap(), now) }
+  var app = App {
+    plant: Frozen.of(plant),
+    watch: Watch.new(plant.max_gap(), now, plant.settle_time()),
+  }
+
   if product is some(chosen) { app.choose_product(chosen) } else { app.open_products() }
   app
 }

@@ -27,3 +27,8 @@ fn has_distinct_names(products: [Product]) -> Bool {
 pub fn parse(contents: [u8]) -> Plant { json.decode_strict<Plant>(contents) }
 
 pub fn Plant.max_gap(self) -> Gap { Gap(Duration.from_seconds(@max_gap_seconds)) }
+
+// An outlet that the plant holds isn't waited for.
+pub fn Plant.settle_time(self) -> Duration {
+  Duration.from_seconds(@fixed_heat?.settle_seconds else 0)
+}

@@ -10,6 +10,7 @@ import ./ledger { Ledger, Tally, Verdict, adds_up }
 import ./margin { Assessment, Product }
 import ./moments
 import ./reading { Reading, Sensor }
+import ./settling { Settling }
 import ./track { end_of_time }
 import ./units { Number }
 
@@ -34,6 +35,7 @@ pub type Watch {
   pub readonly tally: Tally = Tally {},
   ledger: Ledger,
   history: History,
+  settling: Settling,
   // When the first reading since the last tick takes effect.
   pub readonly changed_from: Moment? = none,
   pub readonly started: ProofOnly<Moment>,  // The start, or the last reset.
@@ -114,7 +116,7 @@ spec fn is_complete(past: History, time: Moment) -> Bool {
   every sensor: Sensor { past.last_read(sensor) is some(last) and last >= time }
 }
 
-pub fn Watch.new(max_gap: Gap, now: Moment) -> Watch {
+pub fn Watch.new(max_gap: Gap, now: Moment, settle_time: Duration = 0s) -> Watch {
   claim result.tally == Tally {} and result.now == now
   claim result.latest.max_gap == max_gap and result.latest.by_sensor.is_empty()
   claim result.product is none and result.changed_from is none
@@ -125,6 +127,7 @@ pub fn Watch.new(max_gap: Gap, now: Moment) -> Watch {
     latest: Latest.new(max_gap),
     ledger: Ledger.new(now),
     history: History.new(now),
+    settling: Settling.new(settle_time, now),
     started: proof_only(now),
   }
 }
@@ -148,6 +151,11 @@ pub fn Watch.status(self) -> Status {
   }
 
   status_at(@now, @latest, @product)
+}
+
+// Whether the feed has changed so lately that the outlet may not have caught up with it.
+pub fn Watch.is_settling(self) -> Bool {
+  @latest.by_sensor.get(:feed)?.value is some(present) and @settling.differs_from(present)
 }
 
 // Both the present margin and each moment of the tally come from here.
@@ -245,6 +253,7 @@ pub fn Watch.tick(edit self, now: Moment) {
     stays_exact(caught_up, @ledger.tally(), @history, gap, @started, now)
   }
 
+  @settling.tick(now)
   (@now, @tally) = (now, @ledger.tally())
 }
 
@@ -289,6 +298,7 @@ pub fn Watch.add(edit self, new: Reading, now: Moment) {
 
   if not is_kept { return }
   from = @history.add(new, now)
+  if new.sensor is :feed { @settling.hold(new.value, from, now) }
   proof same_verdicts(@history, old @history, @latest.max_gap, from)
   @changed_from = min(from, @changed_from else from)
 }
@@ -337,6 +347,7 @@ fn Watch.withdraw(edit self, sensor: Sensor, reason: Unusable, now: Moment) {
   @latest.withdraw(sensor, reason)
   held = @latest.by_sensor.get(sensor) else return
   from = @history.withdraw(held, now)
+  if sensor is :feed { @settling.hold(none, from, now) }
   proof same_verdicts(@history, old @history, @latest.max_gap, from)
   @changed_from = min(from, @changed_from else from)
 }

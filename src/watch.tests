@@ -214,6 +214,64 @@ table conditions_in(scene: Scene) -> Conditions {
   :cold => Conditions { ..ordinary, outlet_temperature: 40 }
 }
 
+// The feed has been `before` for a minute, and it's waited for for 10 seconds.
+fn steady_at(before: Number) -> Watch {
+  var watch = Watch.new(30s, eight, settle_time: 10s)
+  watch.add(feed(before, eight - 1m), eight)
+  watch
+}
+
+fn Watch.is_settling_at(edit self, now: Moment) -> Bool {
+  @tick(now)
+  @is_settling()
+}
+
+test "it's settling if the feed differed by more than 2% of what it is now" {
+  (before, present, expected): (Number, Number, Bool) = each(
+    (9180, 9000, false),
+    (9180.01, 9000, true),
+    (8820, 9000, false),
+    (8819.99, 9000, true),
+    (0.01, 0, true),
+    (0, 0, false),
+  )
+  var watch = steady_at(before)
+  watch.add(feed(present, eight), eight)
+  expect watch.is_settling_at(eight + 10s - 1us) == expected
+  expect not watch.is_settling_at(eight + 10s)
+}
+
+test "small steps add up, and a spike in a late batch counts from its own time" {
+  var watch = steady_at(9000)
+  for second, value in each([9100, 9200, 9300], [9000, 12_000, 9000]) {
+    watch.add(feed(Number(value), eight + 1s * second), eight + 5s)
+  }
+
+  expect watch.is_settling_at(eight + 9s) and not watch.is_settling_at(eight + 12s)
+}
+
+test "setting the clock back neither ends the settling nor starts it again" {
+  var watch = steady_at(8000)
+  watch.add(feed(9000, eight + 1s), eight + 1s)
+  watch.tick(eight + 5s)
+  back = eight + 5s - each(1s, 8s, 1h)
+  if each(false, true) { watch.add(feed(9000, back), back) }
+  expect watch.is_settling_at(back) and watch.is_settling_at(back + 5.9s)
+  expect not watch.is_settling_at(back + 6s)
+}
+
+test "a value is held no longer once the feed has none" {
+  var watch = steady_at(8000)
+  match each(0..3) {
+    0 => watch.add(Reading { sensor: :feed, time: eight, value: none }, eight)
+    1 => watch.add(feed(8000, eight + 1h), eight) catch :from_the_future {}
+    else => watch.pass_over(eight)
+  }
+
+  watch.add(feed(9000, eight + 5s), eight + 5s)
+  expect watch.is_settling_at(eight + 9s) and not watch.is_settling_at(eight + 10s)
+}
+
 // The tests below draw a plant's lines from a seed, with a short gap so that it often matters.
 const gap_seconds = 5
 const gap = 1s * gap_seconds
@@ -389,6 +447,21 @@ fn Model.tally(self) -> Tally {
   }
 }
 
+fn Model.feed_at(self, time: Moment) -> Number? {
+  line = try @lines.last_where(line => line.reading.sensor is :feed and line.from <= time)
+  if line.is_kept { line.reading.value } else { none }
+}
+
+fn Model.is_settling(self, settle_seconds: Int) -> Bool {
+  present = @feed_at(@now) else return false
+  for ago in 0..=settle_seconds {
+    held = @feed_at(@now - 1s * ago) else continue
+    if (F64(held) - F64(present)).abs() > 0.02 * F64(present) { return true }
+  }
+
+  false
+}
+
 // Most lines are a little late. Some are later than the gap, and some are ahead of the clock.
 fn draw_batch(edit rng: random.Rng, now: Moment) -> List<Reading> {
   var batch = List<Reading>()
@@ -432,5 +505,24 @@ test "the times agree with a slow model, whenever the lines come and whatever th
       watch.reset_tally()
       model.seconds.clear()
     }
+  }
+}
+
+test "settling agrees with the slow model, whenever the lines come" (seed: Int) {
+  var rng = random.new(seed)
+  settle_seconds = rng.below(3 * gap_seconds)
+  var watch = Watch.new(gap, eight, 1s * settle_seconds), model = Model {}
+  for _ in 0..40 {
+    now = watch.now + 1s * rng.below(if rng.chance(0.05) { 15 } else { 3 })
+    batch = if rng.chance(0.5) { draw_batch(edit rng, now) } else { [] }
+    for new in batch {
+      watch.add(new, now) catch :from_the_future {}
+    }
+
+    watch.tick(now)
+    model.look(batch, now)
+    if rng.chance(0.1) { watch.choose(hardy) }
+    if rng.chance(0.1) { watch.reset_tally() }
+    expect watch.is_settling() == model.is_settling(settle_seconds)
   }
 }
