@@ -1,5 +1,6 @@
 // The state behind the screen. This module knows nothing about drawing or files.
 import ./excerpt { Excerpt }
+import ./forecast { Outlook }
 import ./plant { Plant }
 import ./latest { Gap, Latest }
 import ./ledger { Tally }
@@ -66,6 +67,13 @@ pub fn App.reset_tally(edit self) {
   @watch.reset_tally()
   @has_passed_over = false
   @dialog = none
+}
+
+// Returns what every forecast starts from, or none if there's no margin or the dryer is settling.
+pub fn App.outlook(self) -> Outlook? {
+  present = try @watch.status().assessment()
+  if present.margin() is none or @watch.is_settling() { return none }
+  Outlook { present, curve: (try @watch.product).curve, fixed_heat: @plant.fixed_heat }
 }
 
 // The readings in these lines, in order.

@@ -4,6 +4,7 @@ import ./curve { Curve, Point }
 import ./forecast { Outlook }
 import ./heat { FixedHeat }
 import ./margin { Product }
+import ./plant { Plant }
 import ./reading { Reading }
 
 // A large dryer on an ordinary day. Its outlet air is at 13.90 %RH.
@@ -56,6 +57,15 @@ pub fn readings_of(conditions: Conditions, time: Moment) -> List<Reading> {
 }
 
 pub const plant_json: [u8] = embed "../sample/plant.json"
+
+pub fn heated_plant(product: Product = skim, settle_seconds: Int = 120) -> Plant {
+  sample = plant.parse(plant_json)
+  Plant {
+    ..sample,
+    fixed_heat: FixedHeat { ..heating, settle_seconds },
+    products: [product, sample.products[1]],
+  }
+}
 
 // The sample plant's file, with this JSON as its `fixed_heat`.
 pub fn plant_json_with(fixed_heat: Str) -> List<u8> {

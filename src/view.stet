@@ -3,10 +3,12 @@ import extra/term_ui as ui
 import extra/tui { Style }
 import ./app { App }
 import ./curve
+import ./forecast { Outlook }
 import ./latest { Unusable }
 import ./panels
 import ./plot
-import ./units { Number }
+import ./safe_run
+import ./units { FeedRate, Number }
 import ./watch { Status }
 
 // Each color has its own words, so that none of them depends on being seen.
@@ -25,14 +27,15 @@ pub fn show(edit app: App) {
   }
 
   claim any ui.label(content: line) returned _ {
-    line == " Highest feed: {feed_advice((old app).watch.status())}"
+    line == " Highest feed: {feed_advice(old app, (old app).watch.status(), (old app).outlook())}"
   }
 
   status = app.watch.status()
+  outlook = app.outlook()
   product: Str = if app.watch.product is some(chosen) { chosen.name } else { "no product" }
   ui.label(" {app.plant.dryer} · {product}", style: Style { bold: true })
   verdict(app, status)
-  ui.label(" Highest feed: {feed_advice(status)}", style: Style { bold: true })
+  ui.label(" Highest feed: {feed_advice(app, status, outlook)}", style: Style { bold: true })
   ui.row(height: :fill, () => {
     ui.column(width: :fill, () => {
       chart(app, status)
@@ -155,7 +158,23 @@ fn describe(fault: Unusable) -> Text {
   }
 }
 
-fn feed_advice(status: Status) -> Text {
+fn feed_advice(app: App, status: Status, outlook: Outlook?) -> Text {
+  if app.plant.fixed_heat is none { return held_outlet_advice(status) }
+  if outlook is some(known) { return fixed_heat_advice(known) }
+  if status.margin() is none { return "unknown" }
+  "unknown. The dryer is settling after a change of feed"
+}
+
+// With the longest figures, this just fits in 80 columns.
+fn fixed_heat_advice(outlook: Outlook) -> Text {
+  run = safe_run.longest(outlook) else return "none. No rate up to the present feed is safe"
+  top = outlook.forecast(FeedRate(run.highest)) else panic("a safe rate is inside the curve")
+  stop: Str = if run.is_stopped_by_range(outlook) { " (end of curve's range)" } else { "" }
+  highest = "{run.highest.with_commas()} kg/h at {top.position.temperature} °C"
+  "{highest}{stop}, lowest {run.lowest.with_commas()}"
+}
+
+fn held_outlet_advice(status: Status) -> Text {
   claim match status.assessment() {
     some(known) if known.suggestion() is :up_to(rate) =>
       result.starts_with("{rate.with_commas()} kg/h")

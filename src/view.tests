@@ -2,15 +2,15 @@
 import random
 import ./balance { Conditions }
 import ./excerpt { Excerpt }
-import ./plant
-import ./samples { eight, log_of, ordinary, plant_json }
+import ./plant { Plant }
+import ./samples { eight, gentle, heated_plant, log_of, ordinary, plant_json, skim_from_70 }
 import ./units { AirRate, Celsius, FeedRate, Hectopascals, Percent, Solids, WeatherCelsius }
 import ./margin
 import ./trail
 
 // Skim milk is being dried, and these readings have just come in.
-fn drying(conditions: Conditions) -> App {
-  var app = App.new(plant.parse(plant_json), 0, eight)
+fn drying(conditions: Conditions, settings: Plant = plant.parse(plant_json)) -> App {
+  var app = App.new(settings, 0, eight)
   app.update(log_of(conditions, eight), eight)
   app
 }
@@ -307,4 +307,94 @@ test "the bar is green only when the margin is clear of the line" {
     (Conditions { ..ordinary, outlet_temperature: 50 }, "UNKNOWN", :usual),
   )
   expect style_of(drying(conditions), words).color == color
+}
+
+test "with fixed heat, it shows the highest feed, the outlet there and the lowest feed" {
+  (conditions, verdict, advice): (Conditions, Str, Str) = each(
+    (gentle, "UNDER THE LINE   Margin +2.19 %RH", "10,457 kg/h at 69.18 °C, lowest 7,053"),
+    (
+      Conditions { ..gentle, feed: 11_032, outlet_temperature: 65.01 },
+      "OVER THE LINE   Margin -2.40 %RH",
+      "10,457 kg/h at 69.18 °C, lowest 7,053",
+    ),
+    (
+      Conditions { ..gentle, weather_temperature: 40, weather_humidity: 90 },
+      "OVER THE LINE   Margin -8.60 %RH",
+      "none. No rate up to the present feed is safe",
+    ),
+    (
+      Conditions { ..gentle, feed: 600_000, airflow: 10_000_000 },
+      "UNDER THE LINE   Margin +2.85 %RH",
+      "725,664 kg/h at 66.90 °C, lowest 461,802",
+    ),
+    (
+      Conditions { ..gentle, outlet_temperature: 95.01 },
+      "UNKNOWN   The outlet is outside the curve's 60 to 95 °C",
+      "unknown",
+    ),
+  )
+  expect headlines(drying(conditions, heated_plant())) == [verdict, "Highest feed: {advice}"]
+}
+
+test "it says so if the curve's range stops the highest feed" {
+  expect headlines(drying(gentle, heated_plant(skim_from_70)))[1]
+    == "Highest feed: 10,345 kg/h at 70.00 °C (end of curve's range), lowest 7,053"
+}
+
+test "the longest advice fits in 80 columns" {
+  hot = margin.Product {
+    ..skim_from_70,
+    curve: [110, 130].map(degrees => curve.Point { temperature: Celsius(degrees), humidity: 50 }),
+  }
+
+  large = Conditions { ..gentle, feed: 600_000, airflow: 10_000_000, outlet_temperature: 120 }
+  advice = headlines(drying(large, heated_plant(hot)))[1]
+  expect " {advice}".char_count() == 79 and not advice.ends_with("…")
+}
+
+// Logs these readings each second, up to and including `last`.
+fn run_until(edit app: App, last: Int, conditions: Conditions) {
+  while app.watch.now < eight + 1s * last {
+    now = app.watch.now + 1s
+    app.update(log_of(conditions, now), now)
+  }
+}
+
+const settling = "Highest feed: unknown. The dryer is settling after a change of feed"
+
+test "after a rise in the feed, there's no advice until the dryer has settled" {
+  var app = drying(gentle, heated_plant(settle_seconds: 10))
+  risen = Conditions { ..gentle, feed: 10_457 }
+  cooled = Conditions { ..risen, outlet_temperature: 69.18 }
+  run_until(edit app, 4, gentle)
+  run_until(edit app, 7, risen)
+  expect headlines(app) == ["CLOSE TO THE LINE   Margin +0.61 %RH", settling]
+  run_until(edit app, 8, risen)
+  run_until(edit app, 12, cooled)
+  _ = screen_after(edit app, each("ry", "p{down}\rp\x1b[A\r"))
+  run_until(edit app, 14, cooled)
+  expect headlines(app)[1] == settling
+  run_until(edit app, 16, cooled)
+  expect headlines(app)[1] == "Highest feed: 10,457 kg/h at 69.18 °C, lowest 7,052"
+  expect app.watch.tally.unknown == 0s
+}
+
+test "a change that's in the log at the start is waited for from its own time" {
+  var app = App.new(heated_plant(), 0, eight), log = ""
+  for second in -300..=0 {
+    feed: FeedRate = if second <= -61 { 8000 } else { 9000 }
+    log.add(log_of(Conditions { ..gentle, feed }, eight + 1s * second))
+  }
+
+  app.update(log, eight)
+  run_until(edit app, 59, gentle)
+  expect headlines(app)[1] == settling
+  run_until(edit app, 61, gentle)
+  expect headlines(app)[1].starts_with("Highest feed: 10,457 kg/h")
+}
+
+test "without fixed heat, or with no time to settle, a change of feed isn't waited for" {
+  var app = drying(ordinary, each(plant.parse(plant_json), heated_plant(settle_seconds: 0)))
+  run_until(edit app, 1, gentle)
+  expect headlines(app) == headlines(drying(gentle, app.plant.value)) and app.outlook() is not none
 }
