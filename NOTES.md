@@ -47,7 +47,7 @@ The owner has settled these assumptions:
 - For settling, a feed value is held from when its line counts until the next one does, however old it gets, or until the feed has no value. A line that's ignored, or is replaced from its own start, was never held. The wait ends exactly `settle_seconds` after the last value that differs.
 - Setting the clock back neither ends the settling nor starts it again. Setting it forward shortens it.
 - The highest feed is said to be at the end of the curve's range if one more kg/h would take the outlet outside it.
-- A trial's rate is typed as digits, with or without commas between the thousands. One that's refused is cleared, and asked for again. Pressing t ends the trial before it.
+- A trial's rate is typed as digits, with or without commas between the thousands. One that's refused is cleared, and asked for again. Pressing t ends the trial before it. While it asks, every letter is typed into the answer, even q.
 - A trial takes the place of the water panel, and the close-up widens to hold its mark. It outlasts a reset and an unknown margin.
 - A name that doesn't fit is cut short with an ellipsis. The list of products shows 45 characters of each, and the top row puts the dryer's name first.
 - The plant's file is read once, at the start. A setting that's unknown or invalid stops the program with exit code 2.

@@ -1,11 +1,12 @@
 // The state behind the screen. This module knows nothing about drawing or files.
 import ./excerpt { Excerpt }
-import ./forecast { Outlook }
+import ./forecast { Outlook, Prospect }
 import ./plant { Plant }
 import ./latest { Gap, Latest }
 import ./ledger { Tally }
 import ./reading { Problem, Reading, Sensor }
 import ./trail { Trail }
+import ./trial { Trial }
 import ./watch { Watch }
 
 pub data Skipped { count: Int, last_reason: Problem }
@@ -22,6 +23,7 @@ pub data App {
   has_passed_over: Bool = false,  // Part of the log has been passed over since the last reset.
   log_failure: Text? = none,
   dialog: Dialog? = none,
+  trial: Trial? = none,
 }
 
 // `product` is a position in the plant's list. If there's none, the operator is asked first.
@@ -69,11 +71,13 @@ pub fn App.reset_tally(edit self) {
   @dialog = none
 }
 
-// Returns what every forecast starts from, or none if there's no margin or the dryer is settling.
-pub fn App.outlook(self) -> Outlook? {
-  present = try @watch.status().assessment()
-  if present.margin() is none or @watch.is_settling() { return none }
-  Outlook { present, curve: (try @watch.product).curve, fixed_heat: @plant.fixed_heat }
+// The highest feed for fixed heat and the trial both start from this.
+pub fn App.prospect(self) -> Prospect {
+  if @watch.is_settling() { return :settling }
+  present = @watch.status().assessment() else return :no_margin
+  if present.margin() is none { return :no_margin }
+  product = @watch.product else panic("there's no margin without a product")
+  :known(Outlook { present, curve: product.curve, fixed_heat: @plant.fixed_heat })
 }
 
 // The readings in these lines, in order.

@@ -56,9 +56,9 @@ fn wave(elapsed: Duration, period: Duration) -> F64 {
 }
 
 pub fn Demo.handle_keys(edit self) {
-  if ui.is_pressed(:char('+'), help: "more feed") { @change_feed(feed_step) }
+  if ui.is_pressed(:char('+'), help: "more") { @change_feed(feed_step) }
   if ui.is_pressed(:char('-'), help: "less") { @change_feed(-feed_step) }
-  if ui.is_pressed(:char('w'), help: if @has_weather { "cut weather" } else { "mend weather" }) {
+  if ui.is_pressed(:char('w'), help: if @has_weather { "cut weather" } else { "fix weather" }) {
     @has_weather = not @has_weather
   }
 }

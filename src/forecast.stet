@@ -12,6 +12,9 @@ import ./units { Celsius, FeedRate, Number }
 // All that a forecast depends on.
 pub data Outlook { present: Assessment, curve: Curve, fixed_heat: FixedHeat? }
 
+// Whether anything can be forecast just now.
+pub type Prospect = settling | no_margin | known(Outlook)
+
 pub data Forecast { position: Position, margin: Number }
 
 // Returns none if the outlet would be outside the curve's range.

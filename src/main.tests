@@ -242,6 +242,16 @@ test "the demo's minus key lowers its feed" {
   })
 }
 
+test "the demo has trials too, and its keys still fit on one row" {
+  Env.arguments = ["--demo", "--product", "Skim milk"]
+  Stdin.after(500ms, "wt9000\r")
+  while_running(() => {
+    screen = next_screen()
+    expect screen.contains("TRIAL of 9,000 kg/h") and screen.contains("with the outlet held at")
+    expect screen.lines()[23].starts_with("p product") and screen.contains("w fix weather")
+  })
+}
+
 test "made-up readings are shown only if --demo alone asks for them" {
   run_as_written()
   Env.arguments = match each(0..3) {

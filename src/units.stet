@@ -18,3 +18,5 @@ pub type AirRate = Number where 1 <= it <= 10_000_000
 // These are percentages by mass. Between them, they keep the feed wetter than the powder.
 pub type Solids = Number where 0 <= it <= 80
 pub type PowderMoisture = Number where 0 <= it <= 15
+
+pub fn signed(number: Number) -> Text { "{if number < 0 { "" } else { "+" }}{number}" }

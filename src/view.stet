@@ -3,12 +3,14 @@ import extra/term_ui as ui
 import extra/tui { Style }
 import ./app { App }
 import ./curve
-import ./forecast { Outlook }
+import ./forecast { Outlook, Prospect }
 import ./latest { Unusable }
 import ./panels
 import ./plot
 import ./safe_run
-import ./units { FeedRate, Number }
+import ./trial { Question }
+import ./trial_panel
+import ./units { FeedRate, Number, signed }
 import ./watch { Status }
 
 // Each color has its own words, so that none of them depends on being seen.
@@ -27,19 +29,20 @@ pub fn show(edit app: App) {
   }
 
   claim any ui.label(content: line) returned _ {
-    line == " Highest feed: {feed_advice(old app, (old app).watch.status(), (old app).outlook())}"
+    line == " Highest feed: {feed_advice(old app, (old app).watch.status(), (old app).prospect())}"
   }
 
   status = app.watch.status()
-  outlook = app.outlook()
+  prospect = app.prospect()
   product: Str = if app.watch.product is some(chosen) { chosen.name } else { "no product" }
   ui.label(" {app.plant.dryer} · {product}", style: Style { bold: true })
   verdict(app, status)
-  ui.label(" Highest feed: {feed_advice(app, status, outlook)}", style: Style { bold: true })
+  ui.label(" Highest feed: {feed_advice(app, status, prospect)}", style: Style { bold: true })
   ui.row(height: :fill, () => {
     ui.column(width: :fill, () => {
       chart(app, status)
-      panels.water_balance(status)
+      if app.trial is none { panels.water_balance(status) }
+      trial_panel.show(edit app.trial, prospect)
     })
 
     ui.column(width: :fixed(panels.width), () => {
@@ -54,6 +57,7 @@ pub fn show(edit app: App) {
   if ui.is_pressed(:char('p'), help: "product") { app.open_products() }
   if ui.is_pressed(:char('z'), help: "zoom") { app.is_zoomed = not app.is_zoomed }
   if ui.is_pressed(:char('r'), help: "reset times") { app.dialog = :confirm_reset }
+  if ui.is_pressed(:char('t'), help: "trial") { app.trial = :asking(Question {}) }
   if ui.is_pressed(:char('q'), help: "quit") { ui.quit() }
   ui.key_help()
 
@@ -113,7 +117,7 @@ fn headline(app: App, status: Status) -> Text {
   }
 
   detail = match status.margin() {
-    some(points) => "Margin {if points < 0 { "" } else { "+" }}{points} %RH"
+    some(points) => "Margin {signed(points)} %RH"
     none => why_unknown(app, status)
   }
 
@@ -158,11 +162,13 @@ fn describe(fault: Unusable) -> Text {
   }
 }
 
-fn feed_advice(app: App, status: Status, outlook: Outlook?) -> Text {
+fn feed_advice(app: App, status: Status, prospect: Prospect) -> Text {
   if app.plant.fixed_heat is none { return held_outlet_advice(status) }
-  if outlook is some(known) { return fixed_heat_advice(known) }
-  if status.margin() is none { return "unknown" }
-  "unknown. The dryer is settling after a change of feed"
+  match prospect {
+    :settling => "unknown. The dryer is settling after a change of feed"
+    :no_margin => "unknown"
+    :known(outlook) => fixed_heat_advice(outlook)
+  }
 }
 
 // With the longest figures, this just fits in 80 columns.

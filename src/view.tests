@@ -7,6 +7,7 @@ import ./samples { eight, gentle, heated_plant, log_of, ordinary, plant_json, sk
 import ./units { AirRate, Celsius, FeedRate, Hectopascals, Percent, Solids, WeatherCelsius }
 import ./margin
 import ./trail
+import ./ledger
 
 // Skim milk is being dried, and these readings have just come in.
 fn drying(conditions: Conditions, settings: Plant = plant.parse(plant_json)) -> App {
@@ -179,6 +180,7 @@ test "each time has its own row, and only the time over the line is rounded up" 
   expect shows(text, "Under the line 0:00:05") and shows(text, "Unknown 0:00:03")
 }
 
+const up = "\x1b[A"
 const down = "\x1b[B"
 const escape = "\x1b"
 
@@ -371,7 +373,7 @@ test "after a rise in the feed, there's no advice until the dryer has settled" {
   expect headlines(app) == ["CLOSE TO THE LINE   Margin +0.61 %RH", settling]
   run_until(edit app, 8, risen)
   run_until(edit app, 12, cooled)
-  _ = screen_after(edit app, each("ry", "p{down}\rp\x1b[A\r"))
+  _ = screen_after(edit app, each("ry", "p{down}\rp{up}\r"))
   run_until(edit app, 14, cooled)
   expect headlines(app)[1] == settling
   run_until(edit app, 16, cooled)
@@ -396,5 +398,108 @@ test "a change that's in the log at the start is waited for from its own time" {
 test "without fixed heat, or with no time to settle, a change of feed isn't waited for" {
   var app = drying(ordinary, each(plant.parse(plant_json), heated_plant(settle_seconds: 0)))
   run_until(edit app, 1, gentle)
-  expect headlines(app) == headlines(drying(gentle, app.plant.value)) and app.outlook() is not none
+  expect headlines(app) == headlines(drying(gentle, app.plant.value))
+    and app.prospect() is :known(_)
+}
+
+// The trial's title and its rows, after these keys.
+fn trial_after(edit app: App, keys: Str) -> Text {
+  rows = screen_after(edit app, keys).lines()[18..21]
+  rows
+    .map(row => Text(row.cut_text(if row.starts_with("╭") { " ─" } else { "││" }).0))
+    .map(row => Text(row.trim_prefix("╭").trim_prefix("│").trim()))
+    .filter(row => not row.is_empty())
+    .join(" / ")
+}
+
+fn tried(rate: Str, outlet: Str, margin: Str) -> Text {
+  "TRIAL of {rate} kg/h (↑ ↓ Esc) / Outlet would be {outlet} °C / Margin would be {margin} %RH"
+}
+
+test "a trial shows its rate's forecast, and the arrows move it until Escape" {
+  var app = drying(gentle, heated_plant())
+  expect trial_after(edit app, "t9000\r") == tried("9,000", "80.00", "+2.19")
+  expect trial_after(edit app, up) == tried("9,100", "79.24", "+2.21")
+  expect trial_after(edit app, down) == tried("9,000", "80.00", "+2.19")
+  expect trial_after(edit app, "t11032\r") == tried("11,032", "65.01", "-2.40")
+  run_until(edit app, 5, gentle)
+  expect headlines(app) == headlines(drying(gentle, heated_plant()))
+  expect app.watch.tally == ledger.Tally { under: 5s }
+  expect trial_after(edit app, "t12000\r")
+    == "TRIAL of 12,000 kg/h (↑ ↓ Esc) / Outlet would be outside the curve"
+  expect trial_after(edit app, escape).starts_with("Water")
+}
+
+test "a rate that's refused is asked for again" {
+  var app = drying(gentle, heated_plant())
+  expect trial_after(edit app, "t{each("1000001", "", "9000.5", "prz")}\r")
+    == "TRIAL of what feed, in kg/h? / Refused. Whole rates, 0 to 1,000,000"
+  if each(false, true) {
+    expect trial_after(edit app, "9100\r") == tried("9,100", "79.24", "+2.21")
+  } else {
+    expect screen_after(edit app, escape) == screen(drying(gentle, heated_plant()))
+  }
+}
+
+test "without fixed heat a trial holds the outlet, and it's unknown while the margin is" {
+  var app = drying(gentle)
+  expect trial_after(edit app, "t11033\r") == tried("11,033", "80.00", "-0.01")
+  later = eight + 31s
+  others = log_of(gentle, later).lines().filter(line => not line.contains("weather"))
+  app.update(others.join("\n"), later)
+  unknown = "Forecast unknown / The real margin is unknown"
+  expect trial_after(edit app, "").ends_with(unknown)
+  run_until(edit app, 32, gentle)
+  expect trial_after(edit app, "") == tried("11,033", "80.00", "-0.01")
+  run_until(edit app, 33, Conditions { ..gentle, outlet_temperature: 59 })
+  expect trial_after(edit app, "").ends_with(unknown)
+}
+
+test "a trial is unknown while the dryer is settling" {
+  var app = drying(ordinary, heated_plant(settle_seconds: 10))
+  run_until(edit app, 10, gentle)
+  expect trial_after(edit app, "t9100\r").ends_with("Forecast unknown / The dryer is settling")
+  run_until(edit app, 11, gentle)
+  expect trial_after(edit app, "") == tried("9,100", "79.24", "+2.21")
+}
+
+test "a trial follows new readings and a change of product, and a dialog keeps its own keys" {
+  var app = drying(gentle, heated_plant())
+  _ = screen_after(edit app, "t9000\r")
+  run_until(edit app, 1, Conditions { ..gentle, outlet_temperature: 70 })
+  expect trial_after(edit app, "r{escape}") == tried("9,000", "70.00", signed(real_margin(app)))
+  before = real_margin(app)
+  expect trial_after(edit app, "p{down}\r") == tried("9,000", "70.00", signed(real_margin(app)))
+  expect real_margin(app) != before
+}
+
+fn real_margin(app: App) -> Number { app.watch.status().margin() else panic("there's a margin") }
+
+test "a trial and its question hide nothing but the water" {
+  var app = drying(gentle, heated_plant())
+  app.update("oops\n", eight + 1s)
+  before = screen(app).lines().map(row => Text(row))
+  after = screen_after(edit app, each("t", "tx\r", "t1000000\r", "t9100\r")).lines()
+  for row in [0, 1, 2, 22] { expect after[row] == before[row] }
+  for row in 3..22 {
+    expect after[row].char_list()[41..] == before[row].char_list()[41..]
+  }
+
+  expect after[22].contains("Skipped 1 line")
+}
+
+test "whatever is tried, the margin, the highest feed, the trail and the times are as without it" (
+  seed: Int,
+) {
+  var rng = random.new(seed), app = drying(gentle, heated_plant(settle_seconds: 1))
+  var untouched = copy app
+  for second in 1..=5 {
+    keys = ["t{rng.below(15_000)}\r", "t", "x\r", up, down, escape][rng.below(6)]
+    _ = screen_after(edit app, keys)
+    conditions = Conditions { ..gentle, feed: FeedRate(9000 + 3000 * rng.below(2)) }
+    run_until(edit app, second, conditions)
+    run_until(edit untouched, second, conditions)
+    expect headlines(app) == headlines(untouched) and app.trail == untouched.trail
+    expect app.watch.tally == untouched.watch.tally
+  }
 }
