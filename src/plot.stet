@@ -15,6 +15,7 @@ const left_border = 4
 const bottom_border = 2
 
 const axis_style = Style { dim: true }
+pub const trial_style = Style { color: :magenta, bold: true }
 
 // A braille character is two dots wide and four high. These are their bits, by row and column.
 const dot_bits = [[0x01, 0x08], [0x02, 0x10], [0x04, 0x20], [0x40, 0x80]]
@@ -113,6 +114,7 @@ pub fn draw(
   trail: [Position],
   present: Position?,
   color: tui.Color,
+  trial: Position? = none,
 ) {
   chart = Chart { window, columns: frame.columns - left_border, rows: frame.rows - bottom_border }
   if chart.columns < 8 or chart.rows < 3 { return frame.put(0, 0, "No room", axis_style) }
@@ -121,6 +123,7 @@ pub fn draw(
   chart.draw_zones(edit frame, points)
   chart.draw_trail(edit frame, trail)
   chart.draw_curve(edit frame, points)
+  if trial is some(position) { chart.draw_trial(edit frame, position) }
   if present is some(position) { chart.draw_point(edit frame, position, color) }
 }
 
@@ -181,8 +184,19 @@ fn Chart.draw_trail(self, edit frame: Frame, trail: [Position]) {
   @put_dots(edit frame, dots, Style { color: :cyan })
 }
 
-// A point that's off the chart is an arrow at the edge.
 fn Chart.draw_point(self, edit frame: Frame, position: Position, color: tui.Color) {
+  (column, row, mark) = @place(position, "●")
+  frame.put(column, row, mark, Style { color, bold: true })
+}
+
+// Its brackets still show when the real point is drawn over it.
+fn Chart.draw_trial(self, edit frame: Frame, position: Position) {
+  (column, row, mark) = @place(position, "◆")
+  frame.put(column - 1, row, "[{mark}]", trial_style)
+}
+
+// Returns a point's column, row and mark. One that's off the chart is an arrow at the edge.
+fn Chart.place(self, position: Position, usual_mark: Str) -> (Int, Int, Str) {
   column = @across(F64(position.humidity), 1)
   row = @down(F64(position.temperature), 1)
   mark = if row < 0 {
@@ -194,9 +208,8 @@ fn Chart.draw_point(self, edit frame: Frame, position: Position, color: tui.Colo
   } else if column >= @columns {
     "▶"
   } else {
-    "●"
+    usual_mark
   }
 
-  style = Style { color, bold: true }
-  frame.put(left_border + column.clamp(0, @columns - 1), row.clamp(0, @rows - 1), mark, style)
+  (left_border + column.clamp(0, @columns - 1), row.clamp(0, @rows - 1), mark)
 }

@@ -34,12 +34,13 @@ test "any curve and point can be drawn at any size" (
   points: Curve,
   trail: List<Position>,
   present: Position?,
+  trial: Position?,
   columns: u8,
   rows: u8,
 ) {
   var frame = Frame.new((columns % 100, rows % 40))
-  draw(edit frame, whole_curve(points), points, trail, present, :green)
-  draw(edit frame, close_up(points, trail), points, trail, present, :green)
+  draw(edit frame, whole_curve(points), points, trail, present, :green, trial)
+  draw(edit frame, close_up(points, trail), points, trail, present, :green, trial)
 }
 
 test "a close-up holds the trail and the line beside its end" {

@@ -1,14 +1,21 @@
 // A feed rate that the operator tries on the screen, before running it.
 must only panic explicitly
 
-import ./margin { WholeFeedRate }
-import ./units { max_feed }
+import ./forecast { Prospect }
+import ./margin { Position, WholeFeedRate }
+import ./units { FeedRate, max_feed }
 
 const step = 100
 
 pub type Trial = asking(Question) | trying(WholeFeedRate)
 
 pub data Question { typed: Text = "", has_refused: Bool = false }
+
+// Returns where the outlet air would be, if that's known and inside the curve's range.
+pub fn Trial.position(self, prospect: Prospect) -> Position? {
+  (:trying(rate), :known(outlook)) = (self, prospect) else return none
+  outlook.forecast(FeedRate(rate))?.position
+}
 
 // Starts the trial that was typed, or else asks again.
 pub fn Question.answered(self) -> Trial {

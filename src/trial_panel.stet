@@ -3,10 +3,9 @@ import extra/term_ui as ui
 import extra/tui { Style }
 import ./forecast { Prospect }
 import ./margin { WholeFeedRate }
+import ./plot
 import ./trial { Question, Trial }
 import ./units { FeedRate, signed }
-
-pub const style = Style { color: :magenta, bold: true }
 
 pub fn show(edit state: Trial?, prospect: Prospect) {
   match state {
@@ -56,5 +55,5 @@ fn findings(rate: WholeFeedRate, prospect: Prospect) -> List<Text> {
 }
 
 fn panel(title: Str, children: fn()) {
-  ui.panel(title, height: :fixed(4), padding: (1, 0), border_style: style, children)
+  ui.panel(title, height: :fixed(4), padding: (1, 0), border_style: plot.trial_style, children)
 }

@@ -40,7 +40,7 @@ pub fn show(edit app: App) {
   ui.label(" Highest feed: {feed_advice(app, status, prospect)}", style: Style { bold: true })
   ui.row(height: :fill, () => {
     ui.column(width: :fill, () => {
-      chart(app, status)
+      chart(app, status, prospect)
       if app.trial is none { panels.water_balance(status) }
       trial_panel.show(edit app.trial, prospect)
     })
@@ -129,7 +129,7 @@ fn verdict(app: App, status: Status) {
   ui.row(style: bar, () => ui.label(" {headline(app, status)}"))
 }
 
-fn chart(app: App, status: Status) {
+fn chart(app: App, status: Status, prospect: Prospect) {
   ui.panel(
     "Outlet °C against %RH{if app.is_zoomed { ", close up" } else { "" }}",
     height: :fill,
@@ -138,9 +138,12 @@ fn chart(app: App, status: Status) {
       present = status.assessment()?.position
       var trail = app.trail.positions()
       if present is some(position) { trail.push(position) }
-      window = if app.is_zoomed { plot.close_up(points, trail) } else { plot.whole_curve(points) }
+      tried = if app.trial is some(state) { state.position(prospect) } else { none }
+      var in_view = copy trail
+      if tried is some(position) { in_view.insert(0, position) }
+      window = if app.is_zoomed { plot.close_up(points, in_view) } else { plot.whole_curve(points) }
       color = standing(app, status).color
-      ui.canvas((edit frame) => plot.draw(edit frame, window, points, trail, present, color))
+      ui.canvas((edit frame) => plot.draw(edit frame, window, points, trail, present, color, tried))
     },
   )
 }

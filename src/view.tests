@@ -503,3 +503,19 @@ test "whatever is tried, the margin, the highest feed, the trail and the times a
     expect app.watch.tally == untouched.watch.tally
   }
 }
+
+test "a trial has its own mark beside the real point, in the close-up too" {
+  var app = drying(gentle, heated_plant())
+  app.is_zoomed = each(false, true)
+  text = screen_after(edit app, "t11032\r")
+  expect text.contains("[◆]░") and text.contains("●") and style_of(app, "◆").color == :magenta
+  expect screen_after(edit app, "t9000\r").contains("[●]")
+}
+
+test "a trial with no forecast has no mark" {
+  var app = drying(ordinary, heated_plant())
+  expect not screen_after(edit app, "t14000\r").contains("[")
+  expect screen_after(edit app, "t11000\r").contains("[◆]")
+  run_until(edit app, 1, gentle)
+  expect not screen(app).contains("[")
+}
