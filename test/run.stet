@@ -7,13 +7,18 @@ import settings
 import tasks
 import extra/tui
 
+const fixed_heat = `"fixed_heat":{"feed_temperature":70,"settle_seconds":3600},`
+
 // `points` is the curve, as JSON objects.
-fn save_plant(points: [Text]) {
+fn save_plant(points: [Text], more_settings: Str = "") {
   product = `{"name":"Skim milk","powder_moisture":4,"curve":[` + points.join(",") + "]}"
-  io.save("plant.json", `{"dryer":"Test","max_gap_seconds":86400,"products":[` + product + "]}")
+  start = `{"dryer":"Test","max_gap_seconds":86400,` + more_settings
+  io.save("plant.json", start + `"products":[` + product + "]}")
 }
 
-fn point(temperature: F64, humidity: Int) -> Text {
+type Percent = Decimal(2)
+
+fn point(temperature: F64, humidity: Percent) -> Text {
   "\{\"temperature\":{temperature.to_fixed(2)},\"humidity\":{humidity}}"
 }
 
@@ -155,10 +160,61 @@ fn skip_half_of_the_largest_batch() {
   })
 }
 
+fn large_dryer(feed: Int) -> Text { readings(feed).replace("airflow,140000", "airflow,10000000") }
+
+// Each key comes with new readings, so that the highest feed is never the one from before.
+fn step_a_trial(
+  terminal: net.Conn,
+  edit screen: tui.Pane,
+  feed: Int,
+  keys: Int,
+  time_limit: Duration,
+) {
+  terminal.add("t500000\r".bytes)
+  start = Clock.monotonic()
+  for step in 1..=keys {
+    io.append_lines("log.csv", large_dryer(feed - step))
+    terminal.add("\x1b[A".bytes)
+    wait_for(terminal, edit screen, "TRIAL of {(500_000 + 100 * step).with_commas()} kg/h")
+  }
+
+  taken = Clock.monotonic() - start
+  if taken > time_limit { panic("{keys} keys took {taken}") }
+}
+
+// The log has nearly 4 MiB of feed values, all of them within the time to settle.
+fn advise_a_large_dryer() {
+  save_plant([point(60.0, 30), point(70.0, 22), point(80.0, 15), point(95.0, 7.5)], fixed_heat)
+  start = Clock.now() - 50m
+  feeds = List.filled_by(100_000, at => "{start + 30ms * at},feed,{600_000 + at % 1000}\n")
+  io.save("log.csv", feeds.join("") + large_dryer(600_000))
+  while_running((terminal, edit screen) => {
+    wait_for(terminal, edit screen, "725,664 kg/h at 66.90 °C, lowest 461,802")
+    step_a_trial(terminal, edit screen, feed: 600_000, keys: 50, time_limit: 5s)
+    io.append_lines("log.csv", large_dryer(620_000))
+    wait_for(terminal, edit screen, "unknown. The dryer is settling")
+  })
+}
+
+// The search is slowest when every hundredth of a degree starts a new run.
+fn advise_with_the_most_runs() {
+  save_plant(
+    List.filled_by(25_001, at => point(F64(at - 5000) / 100.0, if at % 2 == 0 { 0 } else { 100 })),
+    fixed_heat,
+  )
+  io.save("log.csv", large_dryer(1_000_000))
+  while_running((terminal, edit screen) => {
+    wait_for(terminal, edit screen, "970,447 kg/h")
+    step_a_trial(terminal, edit screen, feed: 1_000_000, keys: 10, time_limit: 20s)
+  })
+}
+
 fn main() {
   follow_a_log_that_appears_and_is_rotated()
   follow_a_long_log_with_the_largest_curve()
   correct_the_times_from_the_largest_batch()
   pass_over_a_backlog_with_one_solids_line()
   skip_half_of_the_largest_batch()
+  advise_a_large_dryer()
+  advise_with_the_most_runs()
 }
