@@ -3,10 +3,10 @@
 must only panic explicitly
 
 import ./air
-import ./balance { Dryer }
+import ./balance { Conditions, Dryer }
 import ./curve { Curve }
 import ./heat { FixedHeat, Supply }
-import ./margin { Assessment, Position, WholeFeedRate }
+import ./margin { Assessment, Position, Product, WholeFeedRate }
 import ./units { Celsius, FeedRate, Number }
 
 // All that a forecast depends on.
@@ -17,8 +17,23 @@ pub type Prospect = settling | no_margin | known(Outlook)
 
 pub data Forecast { position: Position, margin: Number }
 
+// Whether this is the outlet temperature at `feed`, rounded down.
+spec fn Outlook.is_outlet(self, feed: FeedRate, temperature: Celsius) -> Bool {
+  setting = @fixed_heat else return temperature == @present.position.temperature
+  (dryer, warmth) = (@present.dryer, setting.feed_temperature)
+  heat.heat_at(dryer, warmth, feed, temperature.units)
+    <= heat.heat_at(dryer, warmth, @present.feed, @present.position.temperature.units)
+    < heat.heat_at(dryer, warmth, feed, temperature.units + 1)
+}
+
 // Returns none if the outlet would be outside the curve's range.
 pub fn Outlook.forecast(self, feed: FeedRate) -> Forecast? {
+  claim every temperature: Celsius {
+    (result?.position.temperature == temperature)
+      == (@is_outlet(feed, temperature)
+        and @curve[0].temperature <= temperature <= @curve[@curve.size - 1].temperature)
+  }
+
   temperature = try Celsius.of(Number.units(try Int.of(@outlet(feed))))
   @forecast_at(feed, temperature)
 }
@@ -73,4 +88,37 @@ fn Outlook.forecast_at(self, feed: FeedRate, temperature: Celsius) -> Forecast? 
 
 fn Outlook.dryer_at(self, temperature: Celsius) -> Dryer {
   Dryer { ..@present.dryer, outlet_saturation: air.saturation_pressure(temperature) }
+}
+
+// An operator who runs a rate, and gets the outlet that was forecast, gets its margin too.
+pub proof fn forecast_margin_is_the_ordinary_one(
+  now: Conditions,
+  product: Product,
+  fixed_heat: FixedHeat?,
+  feed: FeedRate,
+) {
+  claim if margin.assess(now, product) returns present
+      and Outlook { present, curve: product.curve, fixed_heat }.forecast(feed) is some(known) {
+    then = margin.assess(
+      Conditions { ..now, feed, outlet_temperature: known.position.temperature },
+      product,
+    )
+    then.position == known.position and then.margin() == known.margin
+  }
+}
+
+pub proof fn present_feed_forecasts_the_present(
+  now: Conditions,
+  product: Product,
+  fixed_heat: FixedHeat?,
+) {
+  claim if margin.assess(now, product) returns present and present.margin() is some(points) {
+    Outlook { present, curve: product.curve, fixed_heat }.forecast(now.feed)
+      == Forecast { position: present.position, margin: points }
+  }
+
+  spec outlook = Outlook { present: margin.assess(now, product), curve: product.curve, fixed_heat }
+  prove outlook.is_outlet(now.feed, now.outlet_temperature)
+  prove outlook.dryer_at(now.outlet_temperature) == outlook.present.dryer
+  forecast_margin_is_the_ordinary_one(now, product, fixed_heat, now.feed)
 }

@@ -1,4 +1,3 @@
-import ./balance { Conditions }
 import ./samples { gentle, heating, outlook_for, skim_from_70 }
 
 fn Outlook.outlet_and_margin(self, feed: FeedRate) -> (Celsius, Number)? {

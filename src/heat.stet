@@ -21,7 +21,26 @@ const evaporation_heat = 2_501_000  // J/kg
 
 // The heat that a dryer is given. Each heat here is a flow in mg/h, times J/kg, times 100, so that
 // dividing it by a capacity gives hundredths of a degree.
-pub type Supply { dryer: Dryer, feed_temperature: FeedCelsius, heat: i128 }
+pub type Supply {
+  pub readonly dryer: Dryer,
+  pub readonly feed_temperature: FeedCelsius,
+  pub readonly heat: i128,
+}
+  claim -(1 << 80) <= @heat <= 1 << 80
+
+// The owner's formula, for an outlet in hundredths. It's kept apart from the code that it checks.
+pub spec fn heat_at(
+  dryer: Dryer,
+  feed_temperature: FeedCelsius,
+  feed: FeedRate,
+  outlet: Int,
+) -> Int {
+  water = dryer.water(feed)
+  solids = feed.units * dryer.solids.units
+  outlet * (1006 * dryer.dry_air + 1860 * water.out_air + 1500 * solids + 4190 * water.out_powder)
+    + 250_100_000 * water.out_air
+    - feed_temperature.units * (1500 * solids + 4190 * water.in_feed)
+}
 
 // Works out the heat from the outlet temperature that it gives with one feed.
 pub fn Supply.new(
@@ -30,6 +49,9 @@ pub fn Supply.new(
   feed: FeedRate,
   outlet: Celsius,
 ) -> Supply {
+  claim result.dryer == dryer and result.feed_temperature == feed_temperature
+  claim result.heat == heat_at(dryer, feed_temperature, feed, outlet.units)
+
   heat = i128(outlet.units) * outlet_capacity(dryer, feed)
     + to_evaporate(dryer, feed)
     - in_feed(dryer, feed, feed_temperature)
@@ -39,6 +61,10 @@ pub fn Supply.new(
 // Returns the outlet temperature in hundredths, rounded down. It may be far outside a sensor's
 // range.
 pub fn Supply.outlet(self, feed: FeedRate) -> i128 {
+  claim every outlet: Int {
+    (outlet <= result) == (heat_at(@dryer, @feed_temperature, feed, outlet) <= @heat)
+  }
+
   left = @heat + in_feed(@dryer, feed, @feed_temperature) - to_evaporate(@dryer, feed)
   left.floor_div(outlet_capacity(@dryer, feed))
 }

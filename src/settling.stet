@@ -31,8 +31,10 @@ pub fn Settling.tick(edit self, now: Moment) {
 
 // Whether a value that was held in the period differs from `present` by more than 2% of that.
 pub fn Settling.differs_from(self, present: Number) -> Bool {
-  @feeds.since(@period_start())
-    .any(entry => entry.value is some(held) and (held - present).abs() * 50 > present)
+  @feeds.since(@period_start()).any(
+    entry => entry.value is some(held)
+      and (i128(held.units) - present.units).abs() * 50 > present.units
+  )
 }
 
 fn Settling.period_start(self) -> Moment { @now + @set_back - @period }
