@@ -39,12 +39,18 @@ pub fn Outlook.forecast(self, feed: FeedRate) -> Forecast? {
 }
 
 pub fn Outlook.is_safe(self, rate: WholeFeedRate) -> Bool {
+  claim result == (@forecast(FeedRate(rate)) is some(known) and known.margin >= 0)
+
   is_under_line(@forecast(FeedRate(rate)))
 }
 
 // Returns true only if all of these rates are safe, or all unsafe, as `is_safe` asks. It tries each
 // temperature that they might give, and not each rate, so it can't always tell.
 pub fn Outlook.are_surely(self, is_safe: Bool, low: WholeFeedRate, high: WholeFeedRate) -> Bool {
+  claim if result {
+    every rate in low..=high { @is_safe(rate) == is_safe }
+  }
+
   (coolest, warmest) = @outlet_bounds(FeedRate(low), FeedRate(high))
   first = max(coolest, i128(curve.coolest(@curve).units))
   last = min(warmest, i128(curve.warmest(@curve).units))
@@ -54,7 +60,24 @@ pub fn Outlook.are_surely(self, is_safe: Bool, low: WholeFeedRate, high: WholeFe
   // At any one temperature, more feed is never drier.
   closest = FeedRate(if is_safe { high } else { low })
   for hundredths in Int(first)..Int(last) + 1 {
+    invariant every temperature: Celsius {
+      if first <= temperature.units < hundredths {
+        is_under_line(@forecast_at(closest, temperature)) == is_safe
+      }
+    }
+
     if is_under_line(@forecast_at(closest, Celsius.units(hundredths))) != is_safe { return false }
+  }
+
+  prove every rate in low..=high { @is_safe(rate) == is_safe } by {
+    prove coolest <= @outlet(FeedRate(rate)) <= warmest
+    if first <= @outlet(FeedRate(rate)) <= last {
+      spec temperature = Celsius.units(Int(@outlet(FeedRate(rate))))
+      prove is_under_line(@forecast_at(closest, temperature)) == is_safe
+      prove @forecast(FeedRate(rate)) == @forecast_at(FeedRate(rate), temperature)
+      balance.more_feed_is_never_drier(@dryer_at(temperature), FeedRate(low), FeedRate(rate))
+      balance.more_feed_is_never_drier(@dryer_at(temperature), FeedRate(rate), FeedRate(high))
+    }
   }
 
   true
@@ -63,6 +86,10 @@ pub fn Outlook.are_surely(self, is_safe: Bool, low: WholeFeedRate, high: WholeFe
 fn is_under_line(forecast: Forecast?) -> Bool { forecast is some(known) and known.margin >= 0 }
 
 fn Outlook.outlet_bounds(self, low: FeedRate, high: FeedRate) -> (i128, i128) {
+  claim every feed: FeedRate {
+    if low <= feed <= high { result.0 <= @outlet(feed) <= result.1 }
+  }
+
   if @supply() is some(supply) {
     supply.outlet_bounds(low, high)
   } else {

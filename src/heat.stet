@@ -71,10 +71,27 @@ pub fn Supply.outlet(self, feed: FeedRate) -> i128 {
 
 // Returns two temperatures, in hundredths, that the outlet is between at every feed in this range.
 pub fn Supply.outlet_bounds(self, low: FeedRate, high: FeedRate) -> (i128, i128) {
+  claim every feed: FeedRate {
+    if low <= feed <= high { result.0 <= @outlet(feed) <= result.1 }
+  }
+
   // Each part of the balance grows with the feed, even where the outlet doesn't fall with it.
   least = @heat + in_feed(@dryer, low, @feed_temperature) - to_evaporate(@dryer, high)
   most = @heat + in_feed(@dryer, high, @feed_temperature) - to_evaporate(@dryer, low)
   (small, large) = (outlet_capacity(@dryer, low), outlet_capacity(@dryer, high))
+  prove every feed: FeedRate {
+    if low <= feed <= high {
+      least.floor_div(if least < 0 { small } else { large })
+        <= @outlet(feed)
+        <= most.floor_div(if most < 0 { large } else { small })
+    }
+  } by {
+    parts_grow(@dryer, @feed_temperature, low, feed)
+    parts_grow(@dryer, @feed_temperature, feed, high)
+    spec left = @heat + in_feed(@dryer, feed, @feed_temperature) - to_evaporate(@dryer, feed)
+    quotient_is_between(least, left, most, small, outlet_capacity(@dryer, feed), large)
+  }
+
   (
     least.floor_div(if least < 0 { small } else { large }),
     most.floor_div(if most < 0 { large } else { small }),
@@ -97,4 +114,26 @@ fn to_evaporate(dryer: Dryer, feed: FeedRate) -> i128 {
 fn in_feed(dryer: Dryer, feed: FeedRate, temperature: FeedCelsius) -> i128 {
   capacity = solids_heat * feed.units * dryer.solids.units + water_heat * dryer.water(feed).in_feed
   i128(capacity) * temperature.units
+}
+
+proof fn parts_grow(dryer: Dryer, temperature: FeedCelsius, less: FeedRate, more: FeedRate) {
+  require less <= more
+
+  claim 0 < outlet_capacity(dryer, less) <= outlet_capacity(dryer, more)
+  claim to_evaporate(dryer, less) <= to_evaporate(dryer, more)
+  claim in_feed(dryer, less, temperature) <= in_feed(dryer, more, temperature)
+}
+
+proof fn quotient_is_between(
+  least: Int,
+  part: Int,
+  most: Int,
+  small: Int,
+  divisor: Int,
+  large: Int,
+) {
+  require least <= part <= most and 0 < small <= divisor <= large
+
+  claim least.floor_div(if least < 0 { small } else { large }) <= part.floor_div(divisor)
+  claim part.floor_div(divisor) <= most.floor_div(if most < 0 { large } else { small })
 }
