@@ -73,11 +73,24 @@ pub fn App.reset_tally(edit self) {
 
 // The highest feed for fixed heat and the trial both start from this.
 pub fn App.prospect(self) -> Prospect {
+  // Nothing is forecast while the dryer is settling or the real margin is unknown.
+  claim (result is :settling) == @watch.is_settling()
+  claim (result is :known(_)) == (not @watch.is_settling() and @watch.status().margin() is not none)
+  claim if result is :known(outlook) {
+    @watch.status().assessment() == outlook.present
+      and @watch.product?.curve == outlook.curve
+      and @plant.fixed_heat == outlook.fixed_heat
+  }
+
   if @watch.is_settling() { return :settling }
   present = @watch.status().assessment() else return :no_margin
   if present.margin() is none { return :no_margin }
   product = @watch.product else panic("there's no margin without a product")
   :known(Outlook { present, curve: product.curve, fixed_heat: @plant.fixed_heat })
+}
+
+pub proof fn a_trial_changes_no_prospect(app: App, trial: Trial?) {
+  claim App { ..app, trial }.prospect() == app.prospect()
 }
 
 // The readings in these lines, in order.

@@ -32,6 +32,11 @@ pub fn show(edit app: App) {
     line == " Highest feed: {feed_advice(old app, (old app).watch.status(), (old app).prospect())}"
   }
 
+  // No key of a trial's changes the readings, the times or the trail.
+  claim (identical(app.watch, old app.watch) and app.trail == old app.trail)
+    or App.choose_product called
+    or App.reset_tally called
+
   status = app.watch.status()
   prospect = app.prospect()
   product: Str = if app.watch.product is some(chosen) { chosen.name } else { "no product" }
@@ -166,6 +171,12 @@ fn describe(fault: Unusable) -> Text {
 }
 
 fn feed_advice(app: App, status: Status, prospect: Prospect) -> Text {
+  claim match prospect {
+    _ if app.plant.fixed_heat is none => result == held_outlet_advice(status)
+    :known(outlook) => result == fixed_heat_advice(outlook)
+    else => result.starts_with("unknown")
+  }
+
   if app.plant.fixed_heat is none { return held_outlet_advice(status) }
   match prospect {
     :settling => "unknown. The dryer is settling after a change of feed"
@@ -176,6 +187,13 @@ fn feed_advice(app: App, status: Status, prospect: Prospect) -> Text {
 
 // With the longest figures, this just fits in 80 columns.
 fn fixed_heat_advice(outlook: Outlook) -> Text {
+  claim match safe_run.longest(outlook) {
+    some(run) => outlook.forecast(FeedRate(run.highest)) is some(top)
+      and result.starts_with("{run.highest.with_commas()} kg/h at {top.position.temperature} °C")
+      and result.ends_with(", lowest {run.lowest.with_commas()}")
+    none => result.starts_with("none")
+  }
+
   run = safe_run.longest(outlook) else return "none. No rate up to the present feed is safe"
   top = outlook.forecast(FeedRate(run.highest)) else panic("a safe rate is inside the curve")
   stop: Str = if run.is_stopped_by_range(outlook) { " (end of curve's range)" } else { "" }
