@@ -33,6 +33,8 @@ pub fn App.new(plant: Plant, product: Size?, now: Moment) -> App {
     and result.watch.started == now
     and result.watch.changed_from is none
   claim result.watch.latest.max_gap.micros() == plant.max_gap_seconds * 1_000_000
+  claim result.watch.settling.period.micros()
+    == (plant.fixed_heat?.settle_seconds else 0) * 1_000_000
   claim if product is some(chosen) {
     result.watch.product == plant.products[chosen]
   } else {

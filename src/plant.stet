@@ -3,6 +3,7 @@ import json { Json }
 import ./heat { FixedHeat }
 import ./latest { Gap }
 import ./margin { Name, Product }
+import ./settling { Period }
 import ./units { Percent }
 
 pub data Plant is Json {
@@ -29,6 +30,6 @@ pub fn parse(contents: [u8]) -> Plant { json.decode_strict<Plant>(contents) }
 pub fn Plant.max_gap(self) -> Gap { Gap(Duration.from_seconds(@max_gap_seconds)) }
 
 // An outlet that the plant holds isn't waited for.
-pub fn Plant.settle_time(self) -> Duration {
-  Duration.from_seconds(@fixed_heat?.settle_seconds else 0)
+pub fn Plant.settle_time(self) -> Period {
+  Period(Duration.from_seconds(@fixed_heat?.settle_seconds else 0))
 }

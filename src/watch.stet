@@ -10,7 +10,7 @@ import ./ledger { Ledger, Tally, Verdict, adds_up }
 import ./margin { Assessment, Product }
 import ./moments
 import ./reading { Reading, Sensor }
-import ./settling { Settling }
+import ./settling { Period, Settling }
 import ./track { end_of_time }
 import ./units { Number }
 
@@ -35,7 +35,7 @@ pub type Watch {
   pub readonly tally: Tally = Tally {},
   ledger: Ledger,
   history: History,
-  settling: Settling,
+  pub readonly settling: Settling,
   // When the first reading since the last tick takes effect.
   pub readonly changed_from: Moment? = none,
   pub readonly started: ProofOnly<Moment>,  // The start, or the last reset.
@@ -70,6 +70,17 @@ pub type Watch {
   claim if @is_on_time and max(@changed_from else end_of_time, @started) >= @ledger.open_from {
     is_exact(@ledger.settled, @history, @latest.max_gap, @started, @ledger.open_from)
   }
+
+  // Until the clock is set back, the feed values that are waited for are the history's.
+  claim if @settling.set_back == 0s { has_same_feeds(@settling, @history) }
+
+spec fn has_same_feeds(recent: Settling, past: History) -> Bool {
+  (past.last_read(:feed) else recent.now) <= recent.now and every time: Moment {
+    if time >= recent.now - recent.period {
+      recent.feed_at(time) == past.reading_at(:feed, time)?.value
+    }
+  }
+}
 
 // Whether a reading from `time` that's read at `now` can still correct all that it has to.
 pub spec fn Watch.is_in_reach(self, time: Moment, now: Moment) -> Bool {
@@ -116,11 +127,12 @@ spec fn is_complete(past: History, time: Moment) -> Bool {
   every sensor: Sensor { past.last_read(sensor) is some(last) and last >= time }
 }
 
-pub fn Watch.new(max_gap: Gap, now: Moment, settle_time: Duration = 0s) -> Watch {
+pub fn Watch.new(max_gap: Gap, now: Moment, settle_time: Period = 0s) -> Watch {
   claim result.tally == Tally {} and result.now == now
   claim result.latest.max_gap == max_gap and result.latest.by_sensor.is_empty()
   claim result.product is none and result.changed_from is none
   claim result.started == now and result.is_on_time
+  claim result.settling.period == settle_time and result.settling.set_back == 0s
 
   Watch {
     now,
@@ -155,6 +167,14 @@ pub fn Watch.status(self) -> Status {
 
 // Whether the feed has changed so lately that the outlet may not have caught up with it.
 pub fn Watch.is_settling(self) -> Bool {
+  claim if @settling.set_back == 0s {
+    result
+      == (@latest.by_sensor.get(:feed)?.value is some(present) and any time: Moment {
+        time >= @settling.now - @settling.period
+          and settling.is_far_from(@history.reading_at(:feed, time)?.value, present)
+      })
+  }
+
   @latest.by_sensor.get(:feed)?.value is some(present) and @settling.differs_from(present)
 }
 
@@ -192,6 +212,8 @@ spec fn verdicts(past: History, max_gap: Gap, start: Moment, end: Moment) -> [Ve
 // times. If the clock was set back, counting goes on from there.
 pub fn Watch.tick(edit self, now: Moment) {
   claim @now == now and @changed_from is none
+  claim @settling.now == now and @settling.period == old @settling.period
+  claim (@settling.set_back == 0s) == (old @settling.set_back == 0s and now >= old @settling.now)
   claim identical(@latest, old @latest) and @product == old @product
 
   // However the times are corrected, they add up to the time that has been counted.
@@ -355,6 +377,7 @@ fn Watch.withdraw(edit self, sensor: Sensor, reason: Unusable, now: Moment) {
 // The tally carries on, since each moment in it is judged against the product of that moment.
 pub fn Watch.choose(edit self, product: Product) {
   claim @product == product and identical(@latest, old @latest)
+  claim identical(@settling, old @settling)
   claim @tally == old @tally and @now == old @now
   claim is_same_before(@history, old @history, @now) and identical(@ledger, old @ledger)
   claim @started == old @started and @is_on_time == old @is_on_time
@@ -369,6 +392,7 @@ pub fn Watch.reset_tally(edit self) {
   claim identical(@latest, old @latest) and @product == old @product
   claim identical(@history, old @history) and @ledger.open_from == @now
   claim @started == @now and @is_on_time
+  claim identical(@settling, old @settling)
 
   (@ledger, @tally) = (Ledger.new(@now), Tally {})
   (@started, @is_on_time) = (proof_only(@now), proof_only(true))
