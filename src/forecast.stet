@@ -70,7 +70,6 @@ pub fn Outlook.are_surely(self, is_safe: Bool, low: WholeFeedRate, high: WholeFe
   }
 
   prove every rate in low..=high { @is_safe(rate) == is_safe } by {
-    prove coolest <= @outlet(FeedRate(rate)) <= warmest
     if first <= @outlet(FeedRate(rate)) <= last {
       spec temperature = Celsius.units(Int(@outlet(FeedRate(rate))))
       prove is_under_line(@forecast_at(closest, temperature)) == is_safe
@@ -146,6 +145,4 @@ pub proof fn present_feed_forecasts_the_present(
 
   spec outlook = Outlook { present: margin.assess(now, product), curve: product.curve, fixed_heat }
   prove outlook.is_outlet(now.feed, now.outlet_temperature)
-  prove outlook.dryer_at(now.outlet_temperature) == outlook.present.dryer
-  forecast_margin_is_the_ordinary_one(now, product, fixed_heat, now.feed)
 }

@@ -42,7 +42,6 @@ pub fn longest(outlook: Outlook) -> Run? {
 
   var best: Run? = none, first = 0
   while first <= outlook.present.feed.units.ceil_div(100) {
-    invariant 0 <= first <= max_feed + 1
     invariant first == 0 or first > max_feed or outlook.is_safe(first) != outlook.is_safe(first - 1)
     invariant if best is some(run) {
       is_whole_run(outlook, run.lowest, run.highest) and run.lowest <= min(start_limit, first)
@@ -71,6 +70,7 @@ fn last_alike(outlook: Outlook, first: WholeFeedRate) -> WholeFeedRate {
   is_safe = outlook.is_safe(first)
   var last = first, stride = 1
   while last < max_feed and outlook.is_safe(last + 1) == is_safe {
+    // No stride has jumped over a rate of the other kind.
     invariant every rate in first..=last { outlook.is_safe(rate) == is_safe }
 
     last += 1

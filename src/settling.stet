@@ -64,9 +64,7 @@ pub fn Settling.differs_from(self, present: Number) -> Bool {
   }
 
   spec entries = @feeds.since(@period_start())
-  prove every entry in entries { @feed_at(max(entry.from, @period_start())) == entry.value } by {
-    prove track.value_in(entries, max(entry.from, @period_start())) == some(entry.value)
-  }
+  prove every entry in entries { @feed_at(max(entry.from, @period_start())) == entry.value }
 
   @feeds.since(@period_start()).any(
     entry => entry.value is some(held)
