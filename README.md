@@ -27,6 +27,7 @@ The shaded side is sticky, and rows of `?` are temperatures that the curve doesn
 |-|-|
 | p | Choose the product, with the arrows and Enter |
 | z | Go in close on the point and its trail, or back out |
+| t | Try a feed rate: type it and press Enter. Up and down move it by 100, and Esc ends the trial |
 | r, then y | Set the times back to zero |
 | q | Quit |
 | + - w | In the demo only: raise or lower the feed, and cut off the weather station |
@@ -35,6 +36,7 @@ The shaded side is sticky, and rows of `?` are temperatures that the curve doesn
 - `dryer` is the name on the screen.
 - `max_gap_seconds` (1 to 86,400) is how far readings may be from each other and from the clock.
 - `warning_margin` (1 if it's left out) is the margin, in points of %RH, below which the screen says "close to the line".
+- `fixed_heat` may be left out. It's for a dryer whose outlet cools as its feed rises, as in `"fixed_heat": {"feed_temperature": 70, "settle_seconds": 120}`. Both parts are required: 0 to 100 °C, and a whole number from 0 to 3,600.
 - Each of the `products` has a `name`, a `powder_moisture` (0 to 15% by mass) and a `curve` of two or more points in order of temperature. A point gives an outlet `temperature` in °C, and the relative `humidity` above which the powder sticks there. Numbers have two decimal places at most.
 
 **The log** is a file that the plant's logger adds lines of `time,sensor,value` to. The time is RFC 3339, with its zone. Each sensor has to report at least once in every `max_gap_seconds`. To rotate the log, rename it and start a new one. If it's emptied in place, lines that were written just before may be missed.
@@ -68,6 +70,25 @@ So a wrong date inside a batch can still spoil that batch's times: that sensor's
 
 **If more than 4 MiB of the log is unread,** only the last 4 MiB is read, and the lines that are passed over correct nothing. A sensor with no kept line in the part that's read makes the margin unknown from then until its next kept line, and the reason names it. The foot says that part of the log was passed over, until the times are next reset. A long log that's already there at the first read gives no such notice.
 
+## Forecasts
+**A forecast** for a feed rate keeps the other present readings. Without `fixed_heat`, and in the demo, it keeps the outlet temperature too. With it, the outlet is the temperature T, rounded down to a hundredth, at which this heat is the same as at present:
+
+    T × (1.006 × dry air + 1.86 × water in outlet air + 1.5 × solids + 4.19 × water in powder)
+    + 2501 × water in outlet air
+    - feed temperature × (1.5 × solids + 4.19 × water in feed)
+
+The forecast's margin is the ordinary one for that rate and T. A rate is safe if T is inside the curve's range and that margin is zero or more. Whenever the real margin is unknown, so are the highest feed and every forecast.
+
+**With fixed heat, less feed isn't always safe,** since it warms the outlet. The screen shows the longest unbroken run of safe whole rates that begins at or below the present feed rounded up, or the lower of two that tie, or "none". For the readings and the setting above, but with a feed of 9,000:
+
+     Highest feed: 10,457 kg/h at 69.18 °C, lowest 7,053
+
+It adds "(end of curve's range)" if that's what stops the highest.
+
+**The dryer is settling** while any feed value that was held in the last `settle_seconds` differs from the present one by more than 2% of the present one. Late lines, and those in the log at the start, count from their own times, and a reset or a change of product doesn't end it. Meanwhile the highest feed and every forecast are unknown, and the margin and the times go on as usual. Only a change of feed is waited for. **Other changes, such as to the heat, aren't waited for,** so don't rely on a forecast until the outlet has caught up with them.
+
+**A trial** shows the forecast for any whole rate from 0 to 1,000,000, in a panel of its own, and as `[◆]` on the chart. It follows new readings and a change of product.
+
 [NOTES.md](NOTES.md) has the assumptions that a plant should check, and the smaller rules.
 
 ## What's proved
@@ -79,9 +100,17 @@ These hold for every call that returns. They start from the lines as they were p
 - The water that leaves in the powder and the air equals the water that enters. The feed brings all that isn't solids, the powder takes what its moisture allows, rounded down, and the outlet air takes the rest.
 - The outlet humidity is that air's vapor pressure over the saturation pressure, rounded up. The saturation pressure and the weather's share of water are only tested.
 
-**The suggested feed**
+**The suggested feed, without fixed heat**
 - At that rate, and at every lower one, the margin with the present readings is zero or more. No higher whole rate in the feed's range has such a margin.
 - No rate is suggested when there's no margin, or when the air is over the limit with no feed. Otherwise there is one.
+
+**Forecasts, and the suggested feed with fixed heat**
+- A forecast's outlet is the one that the formula above gives, rounded down, or the present one without fixed heat. There's a forecast just when that's inside the curve's range, and its margin is the ordinary one for that rate and outlet.
+- A forecast for the present feed is the present outlet and margin.
+- Every whole rate from the lowest to the highest is safe, and the next one at either end isn't, or is out of the feed's range.
+- That run begins at or below the present feed rounded up, and no other such run is longer, or as long and lower. There's none just when no rate up to there is safe.
+- Forecasts are offered just when there's a real margin and the dryer isn't settling, and start from that margin's readings and product.
+- The dryer is settling just when the feed has a value, and one that counted in the last `settle_seconds` differs from it by more than 2% of it. Once the clock has been set back, that's only tested.
 
 **The readings**
 - Each sensor's held reading is replaced by a new one, unless that's older or more than the gap ahead of the clock. A held one that's ahead of the clock at all is replaced even by an older one. No reading is lost or made up on its way from the parser.
@@ -96,14 +125,17 @@ These hold for every call that returns. They start from the lines as they were p
 - If the clock hasn't been set back since the start or the last reset, nothing was passed over, and every line was read within the gap of its own time, the three times are exactly what judging every moment afresh would give.
 
 **The screen**
-- It's given the proved margin and the proved feed rate to show. The verdict is "over the line" just when that margin is negative, and "unknown" just when there's none. The proof stops at the text of those two rows.
+- It's given the proved margin and the proved feed rate to show, and with fixed heat the outlet there and the lowest rate. The verdict is "over the line" just when that margin is negative, and "unknown" just when there's none. The proof stops at the text of those two rows.
+- No key changes the readings, the times or the trail, except by choosing a product or resetting the times. Forecasts start from the same figures whatever the trial is.
 - The code that runs the screen never touches a file itself. That it keeps going while the log's disk hangs is only tested.
 
 ## What's only tested
-- That the humidity is physically right. The vapor pressure is compared with steam tables, and the balance with a textbook version and a case worked by hand. It hasn't been compared with a real dryer.
+- That the humidity is physically right. The vapor pressure is compared with steam tables, and the balance with a textbook version and a case worked by hand. Neither it nor the heat balance has been compared with a real dryer.
 - Reading the plant's file, following the log through its rotations and backlogs, parsing it, taking a batch's lines in order, and that updates keep coming with the clock's time.
 - That a run with late lines ends with the same times as a second run that read them on time. The proofs are each about one run, so drawn cases compare the two, and compare the times with a slow model.
-- How the screen is drawn: its colors, whether it says "under" or "close to" the line, the panels and their rounding of the times, the reason for an unknown margin, the notices at the foot, the chart, the trail and the keys.
+- A trial's keys, its panel and its mark, and that new readings give the same margin, highest feed, trail and times with a trial as without one.
+- That keys are answered promptly. With a feed of 600,000 kg/h they took about 1 ms. The slowest case that was found took about 0.1 s, with a curve of 25,001 points that zigzags between 0 and 100 %RH.
+- How the screen is drawn: its colors, whether it says "under" or "close to" the line, the panels and their rounding of the times, the reason for an unknown margin or feed, the note that the curve's range stops the feed, the notices at the foot, the chart, the trail and the keys.
 
 ## What's checked at run time
 - The ranges of the readings and the order of a curve's points, as they're read.

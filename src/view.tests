@@ -467,7 +467,7 @@ test "a trial follows new readings and a change of product, and a dialog keeps i
   var app = drying(gentle, heated_plant())
   _ = screen_after(edit app, "t9000\r")
   run_until(edit app, 1, Conditions { ..gentle, outlet_temperature: 70 })
-  expect trial_after(edit app, "r{escape}") == tried("9,000", "70.00", signed(real_margin(app)))
+  expect trial_after(edit app, "r{escape}ry") == tried("9,000", "70.00", signed(real_margin(app)))
   before = real_margin(app)
   expect trial_after(edit app, "p{down}\r") == tried("9,000", "70.00", signed(real_margin(app)))
   expect real_margin(app) != before
