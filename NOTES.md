@@ -1,7 +1,7 @@
 # Notes
 
 ## Open questions about the spec
-**Should the dryer count as settling after a stretch in which the feed had no value?** It doesn't, since the ticket speaks only of values that were held. If the feed is 8,000, unreadable for longer than `settle_seconds`, and then 9,000, there's a forecast at once, though the feed may only just have risen. The same goes for lines that were passed over, and for a log that has only just begun. The alternative is to wait `settle_seconds` after each of those.
+**With fixed heat, what should be suggested if the run of safe rates has no multiple of `feed_step` in it?** The screen says "none", and why. With a run from 7,053 to 10,457 and a step of 6,000, the multiples within a step of it are 6,000 and 12,000, and neither is safe. A shorter run may have a multiple, but it isn't offered, since a suggestion has to be less than one step from the figure without a step. The alternative is to choose the longest run among those that have a multiple.
 
 The owner has settled these assumptions:
 1. **The plant holds its outlet temperature when the feed changes, unless its file has `fixed_heat`.** Then the outlet is forecast by a heat balance, and rounded down to a hundredth. Either way, a forecast keeps every other present reading, and the screen says which temperature the figure is for.
@@ -10,10 +10,11 @@ The owner has settled these assumptions:
 4. **The plant says how far apart is too far,** with one limit for all sensors. The same limit applies between each reading and the clock.
 5. **The readings come from a file that the plant's logger adds lines to.** The airflow is all the air that enters the dryer, with the weather's moisture in it. Dehumidifiers, direct gas firing and leaks aren't allowed for.
 6. **A late line corrects the unknown time after a line that was too far ahead, or a part that was passed over,** from its own time. If the bad line is read at second 3, and at second 10 its sensor's line for second 6 is read, 3 seconds are unknown.
+7. **Only feed values that were held start the settling.** A change that's hidden in a stretch with no value isn't waited for. README.md gives that limit.
 
 ## Rules that must always hold
 1. Readings that are too far apart in time, or too old, are never combined into one margin.
-2. Without fixed heat, if I run the suggested feed rate, or any lower one, with the present readings, I'm not over the line. It's rounded down, and one more kg/h would be over.
+2. Without fixed heat, if I run the suggested feed rate, or any lower one, with the present readings, I'm not over the line. It's rounded down, and one more kg/h would be over, or one more step if the plant has a `feed_step`.
 3. Outside the curve's range, the margin and the feed rate are unknown. The curve is never extended.
 4. All the water that enters the dryer leaves it, in the powder or in the outlet air.
 5. Time over the line is neither lost nor made up. Time with no margin is counted as unknown, and never as safe.
@@ -22,10 +23,12 @@ The owner has settled these assumptions:
 8. A corrected moment never combines readings that were too far apart, or uses a reading before it was taken or read, whichever came first.
 9. A reading that's ahead of the clock never shuts out a later line of its sensor that's within the gap of the clock.
 10. There's never a margin from a sensor's old value when its last line was too far ahead, or may have been passed over.
-11. With fixed heat, every whole rate from the lowest shown to the highest is safe, and the next one at either end isn't, or is out of the feed's range. A rate is safe if its forecast outlet is inside the curve's range, and its forecast margin is zero or more.
+11. With fixed heat, every whole rate from the lowest shown to the highest is safe. Without a `feed_step`, the next one at either end isn't, or is out of the feed's range. A rate is safe if its forecast outlet is inside the curve's range, and its forecast margin is zero or more.
 12. A forecast for the present feed is the present outlet and margin, whenever it's known.
 13. A trial never changes the real margin, the highest feed, the trail or the times.
 14. Whenever the real margin is unknown or the dryer is settling, the highest feed and every forecast are unknown.
+15. With a `feed_step`, every suggested rate is a multiple of it, and less than one step from the figure without it. The highest is rounded down, and the lowest up.
+16. The step never changes the margin, the trail, the times, the settling, or the forecast for a given rate.
 
 ## Other rules
 - Readings are rounded to the nearest hundredth. After that, the outlet humidity is rounded up and the limit down, so the margin errs by a few hundredths of a point on the safe side.
@@ -46,7 +49,9 @@ The owner has settled these assumptions:
 - The trail has only the points that the screen showed in the last ten minutes, and starts again when the product changes. A point that's off the chart is an arrow at its edge.
 - For settling, a feed value is held from when its line counts until the next one does, however old it gets, or until the feed has no value. A line that's ignored, or is replaced from its own start, was never held. The wait ends exactly `settle_seconds` after the last value that differs.
 - Setting the clock back neither ends the settling nor starts it again. Setting it forward shortens it.
-- The highest feed is said to be at the end of the curve's range if one more kg/h would take the outlet outside it.
+- The highest feed is said to be at the end of the curve's range if one more kg/h would take the outlet outside it. With a step, that's judged before the highest is rounded.
+- Zero is a multiple of every step, so the highest feed is 0 kg/h if only rates below the first step are safe.
+- A `feed_step` is written as plain digits, like the other whole numbers, so `250.0` and `"250"` are refused. So is `null`.
 - A trial's rate is typed as digits, with or without commas between the thousands. One that's refused is cleared, and asked for again. Pressing t ends the trial before it. While it asks, every letter is typed into the answer, even q.
 - A trial takes the place of the water panel, and the close-up widens to hold its mark. It outlasts a reset and an unknown margin.
 - A name that doesn't fit is cut short with an ellipsis. The list of products shows 45 characters of each, and the top row puts the dryer's name first.
