@@ -22,7 +22,7 @@ pub type Demo {
 
 pub fn settings() -> Plant {
   sample = plant.parse(plant_json) catch e { panic("the sample plant isn't valid: {e}") }
-  Plant { ..sample, dryer: "DEMO with made-up readings", fixed_heat: none }
+  Plant { ..sample, dryer: "DEMO with made-up readings", fixed_heat: none, feed_step: none }
 }
 
 pub fn Demo.new(now: Moment) -> Demo { Demo { start: now } }

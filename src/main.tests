@@ -6,7 +6,7 @@ import tasks
 import unix { FakeTerminal }
 import extra/tui
 import ./balance { Conditions }
-import ./samples { log_of, ordinary, plant_json, plant_json_with }
+import ./samples { log_of, ordinary, plant_json, plant_json_with, plant_json_with_step }
 
 with Env = FakeEnv { vars: Map(), arguments: ["plant.json", "log.csv", "--product", "Skim milk"] },
   Fs, Disk, FileInfo, FileControl = disk_with_plant(),
@@ -190,6 +190,13 @@ test "fixed heat with a part that's missing or wrong stops it from starting" {
   )
   Fs.files["plant.json"] = plant_json_with(fixed_heat)
   expect main() == 2 and Log.lines[0].contains(words)
+}
+
+test "a feed step that isn't a whole number from 1 to 10,000 stops it from starting" {
+  run_as_written()
+  step = each("0", "10001", "2.5", "-250", "250.0", `"250"`, "true", "[250]", "null")
+  Fs.files["plant.json"] = plant_json_with_step(step)
+  expect main() == 2 and Log.lines[0].contains("feed_step")
 }
 
 test "a product that the plant doesn't have stops it from starting" {

@@ -3,6 +3,7 @@ import json { Json }
 import ./heat { FixedHeat }
 import ./latest { Gap }
 import ./margin { Name, Product }
+import ./pump { FeedStep }
 import ./settling { Period }
 import ./units { Percent }
 
@@ -11,6 +12,7 @@ pub data Plant is Json {
   max_gap_seconds: GapSeconds,
   warning_margin: Percent = 1,    // A smaller margin than this is shown as close to the line.
   fixed_heat: FixedHeat? = none,  // Without this, the plant holds its outlet temperature.
+  feed_step: FeedStep? = none,    // Without this, the pump can be set to any whole rate.
   products: Products,
 }
 
@@ -25,7 +27,16 @@ fn has_distinct_names(products: [Product]) -> Bool {
 }
 
 // A misspelled setting is refused, so that it can't quietly take its default.
-pub fn parse(contents: [u8]) -> Plant { json.decode_strict<Plant>(contents) }
+pub fn parse(contents: [u8]) -> Plant {
+  plant = json.decode_strict<Plant>(contents)
+
+  // The decoder takes a null step for one that was left out.
+  if plant.feed_step is none and json.parse(contents).root().get("feed_step") is some(step) {
+    fail step.error("can't be null")
+  }
+
+  plant
+}
 
 pub fn Plant.max_gap(self) -> Gap { Gap(Duration.from_seconds(@max_gap_seconds)) }
 

@@ -1,4 +1,4 @@
-import ./samples { plant_json, plant_json_with, skim }
+import ./samples { plant_json, plant_json_with, plant_json_with_step, skim }
 
 // Returns what's said of the sample plant, once `from` is changed to `to`.
 fn refusal(from: Str, to: Str) -> Text {
@@ -46,4 +46,10 @@ test "fixed heat may be left out, and is read up to the ends of its ranges" {
     == FixedHeat { feed_temperature: 0, settle_seconds: 3600 }
   expect parse(plant_json_with(`{"feed_temperature": 100, "settle_seconds": 0}`)).fixed_heat
     == FixedHeat { feed_temperature: 100, settle_seconds: 0 }
+}
+
+test "the feed's step may be left out, and is read up to the ends of its range" {
+  expect parse(plant_json).feed_step is none
+  step = each(1, 250, 10_000)
+  expect parse(plant_json_with_step("{step}")).feed_step == step
 }

@@ -72,6 +72,11 @@ pub fn plant_json_with(fixed_heat: Str) -> List<u8> {
   plant_json.replace(`"products"`, `"fixed_heat": ` + fixed_heat + `, "products"`)
 }
 
+// The sample plant's file, with this JSON as its `feed_step`.
+pub fn plant_json_with_step(feed_step: Str) -> List<u8> {
+  plant_json.replace(`"products"`, `"feed_step": ` + feed_step + `, "products"`)
+}
+
 pub fn log_of(conditions: Conditions, time: Moment) -> Text {
   readings_of(conditions, time)
     .map(each_reading => "{time},{each_reading.sensor.name},{each_reading.value else 0}\n")
