@@ -7,6 +7,7 @@ import ./forecast { Outlook, Prospect }
 import ./latest { Unusable }
 import ./panels
 import ./plot
+import ./pump { FeedStep }
 import ./safe_run
 import ./trial { Question }
 import ./trial_panel
@@ -172,12 +173,14 @@ fn describe(fault: Unusable) -> Text {
 
 fn feed_advice(app: App, status: Status, prospect: Prospect) -> Text {
   claim match prospect {
-    _ if app.plant.fixed_heat is none => result == held_outlet_advice(status)
+    _ if app.plant.fixed_heat is none =>
+      result == held_outlet_advice(status, app.plant.feed_step else 1)
     :known(outlook) => result == fixed_heat_advice(outlook)
     else => result.starts_with("unknown")
   }
 
-  if app.plant.fixed_heat is none { return held_outlet_advice(status) }
+  step = app.plant.feed_step else 1
+  if app.plant.fixed_heat is none { return held_outlet_advice(status, step) }
   match prospect {
     :settling => "unknown. The dryer is settling after a change of feed"
     :no_margin => "unknown"
@@ -201,10 +204,10 @@ fn fixed_heat_advice(outlook: Outlook) -> Text {
   "{highest}{stop}, lowest {run.lowest.with_commas()}"
 }
 
-fn held_outlet_advice(status: Status) -> Text {
+fn held_outlet_advice(status: Status, step: FeedStep) -> Text {
   claim match status.assessment() {
     some(known) if known.suggestion() is :up_to(rate) =>
-      result.starts_with("{rate.with_commas()} kg/h")
+      result.starts_with("{pump.setting_at_or_below(rate, step).with_commas()} kg/h")
     some(known) if known.suggestion() is :no_feed_will_do => result.starts_with("none")
     else => result == "unknown"
   }
@@ -213,8 +216,10 @@ fn held_outlet_advice(status: Status) -> Text {
   match known.suggestion() {
     :unknown => "unknown"
     :no_feed_will_do => "none. The air is over the line even with no feed"
-    :up_to(rate) =>
-      "{rate.with_commas()} kg/h, with the outlet held at {known.position.temperature} °C"
+    :up_to(rate) => {
+      setting = pump.setting_at_or_below(rate, step)
+      "{setting.with_commas()} kg/h, with the outlet held at {known.position.temperature} °C"
+    }
   }
 }
 

@@ -519,3 +519,27 @@ test "a trial with no forecast has no mark" {
   run_until(edit app, 1, gentle)
   expect not screen(app).contains("[")
 }
+
+fn stepped(feed_step: FeedStep?, settings: Plant = heated_plant()) -> Plant {
+  Plant { ..settings, feed_step }
+}
+
+test "with a step and a held outlet, the highest feed is rounded down to a setting" {
+  (step, highest): (FeedStep?, Str) =
+    each((250, "11,000"), (10_000, "10,000"), (8, "11,032"), (1, "11,032"), (none, "11,032"))
+  expect headlines(drying(gentle, stepped(step, plant.parse(plant_json)))) == [
+    "UNDER THE LINE   Margin +2.19 %RH",
+    "Highest feed: {highest} kg/h, with the outlet held at 80.00 °C",
+  ]
+}
+
+test "a step can round the highest feed down to zero, or from the top of the feed's range" {
+  (conditions, advice): (Conditions, Str) = each(
+    (Conditions { ..gentle, airflow: 1000 }, "0 kg/h"),
+    (Conditions { ..gentle, solids: 80, airflow: 10_000_000 }, "999,900 kg/h"),
+    (Conditions { ..gentle, weather_temperature: 45, weather_humidity: 100 }, "none. The air"),
+    (Conditions { ..gentle, outlet_temperature: 95.01 }, "unknown"),
+  )
+  expect headlines(drying(conditions, stepped(300, plant.parse(plant_json))))[1]
+    .starts_with("Highest feed: {advice}")
+}
