@@ -10,3 +10,8 @@ pub fn setting_at_or_below(rate: WholeFeedRate, step: FeedStep) -> WholeFeedRate
 
   rate.round_down(step)
 }
+
+// Returns none if that would be beyond the feed's range.
+pub fn setting_at_or_above(rate: WholeFeedRate, step: FeedStep) -> WholeFeedRate? {
+  WholeFeedRate.of(rate.round_up(step))
+}

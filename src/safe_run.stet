@@ -4,6 +4,7 @@ must only panic explicitly
 
 import ./forecast { Outlook }
 import ./margin { WholeFeedRate }
+import ./pump { FeedStep }
 import ./units { FeedRate, max_feed }
 
 pub data Run { lowest: WholeFeedRate, highest: WholeFeedRate }
@@ -88,4 +89,12 @@ fn last_alike(outlook: Outlook, first: WholeFeedRate) -> WholeFeedRate {
 // Whether one more kg/h would take the outlet outside the curve's range.
 pub fn Run.is_stopped_by_range(self, outlook: Outlook) -> Bool {
   @highest < max_feed and outlook.forecast(FeedRate(@highest + 1)) is none
+}
+
+// Returns the part of this run from the pump's first setting in it to its last, or none if it has
+// no setting. Both ends move inward, since the rates just outside a run aren't safe.
+pub fn Run.narrowed_to(self, step: FeedStep) -> Run? {
+  lowest = try pump.setting_at_or_above(@lowest, step)
+  highest = pump.setting_at_or_below(@highest, step)
+  if lowest <= highest { Run { lowest, highest } } else { none }
 }

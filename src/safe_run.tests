@@ -129,3 +129,32 @@ test "the search agrees with judging every rate" (seed: Int) {
   outlook = draw_outlook(edit rng)
   expect longest(outlook) == longest_one_by_one(outlook)
 }
+
+test "a run is narrowed to the pump's settings in it, if it has any" {
+  run = Run { lowest: 7053, highest: 10_457 }
+  expect run.narrowed_to(1) == run
+  expect run.narrowed_to(400) == Run { lowest: 7200, highest: 10_400 }
+  expect run.narrowed_to(7053) == Run { lowest: 7053, highest: 7053 }
+  expect run.narrowed_to(each(6000, 7052)) is none
+  expect Run { lowest: 0, highest: max_feed }.narrowed_to(300)
+    == Run { lowest: 0, highest: 999_900 }
+  expect Run { lowest: 999_901, highest: max_feed }.narrowed_to(300) is none
+}
+
+// A slow model of the suggestion with a step, which keeps the run's multiples.
+fn settings_one_by_one(outlook: Outlook, step: Int) -> Run? {
+  run = try longest_one_by_one(outlook)
+  var settings = List<Int>()
+  for rate in run.lowest..=run.highest {
+    if rate % step == 0 { settings.push(rate) }
+  }
+
+  Run { lowest: try settings.first(), highest: try settings.last() }
+}
+
+test "narrowing agrees with trying every rate of the run" (seed: Int) {
+  var rng = random.new(seed)
+  outlook = draw_outlook(edit rng)
+  step = 1 + rng.below([10, 300, 10_000][rng.below(3)])
+  expect longest(outlook)?.narrowed_to(step) == settings_one_by_one(outlook, step)
+}

@@ -175,7 +175,7 @@ fn feed_advice(app: App, status: Status, prospect: Prospect) -> Text {
   claim match prospect {
     _ if app.plant.fixed_heat is none =>
       result == held_outlet_advice(status, app.plant.feed_step else 1)
-    :known(outlook) => result == fixed_heat_advice(outlook)
+    :known(outlook) => result == fixed_heat_advice(outlook, app.plant.feed_step else 1)
     else => result.starts_with("unknown")
   }
 
@@ -184,22 +184,24 @@ fn feed_advice(app: App, status: Status, prospect: Prospect) -> Text {
   match prospect {
     :settling => "unknown. The dryer is settling after a change of feed"
     :no_margin => "unknown"
-    :known(outlook) => fixed_heat_advice(outlook)
+    :known(outlook) => fixed_heat_advice(outlook, step)
   }
 }
 
 // With the longest figures, this just fits in 80 columns.
-fn fixed_heat_advice(outlook: Outlook) -> Text {
-  claim match safe_run.longest(outlook) {
+fn fixed_heat_advice(outlook: Outlook, step: FeedStep) -> Text {
+  claim match safe_run.longest(outlook)?.narrowed_to(step) {
     some(run) => outlook.forecast(FeedRate(run.highest)) is some(top)
       and result.starts_with("{run.highest.with_commas()} kg/h at {top.position.temperature} °C")
       and result.ends_with(", lowest {run.lowest.with_commas()}")
     none => result.starts_with("none")
   }
 
-  run = safe_run.longest(outlook) else return "none. No rate up to the present feed is safe"
+  whole = safe_run.longest(outlook) else return "none. No rate up to the present feed is safe"
+  run = whole.narrowed_to(step)
+    else return "none. The longest run of safe rates has no pump setting"
   top = outlook.forecast(FeedRate(run.highest)) else panic("a safe rate is inside the curve")
-  stop: Str = if run.is_stopped_by_range(outlook) { " (end of curve's range)" } else { "" }
+  stop: Str = if whole.is_stopped_by_range(outlook) { " (end of curve's range)" } else { "" }
   highest = "{run.highest.with_commas()} kg/h at {top.position.temperature} °C"
   "{highest}{stop}, lowest {run.lowest.with_commas()}"
 }

@@ -350,7 +350,7 @@ test "the longest advice fits in 80 columns" {
   }
 
   large = Conditions { ..gentle, feed: 600_000, airflow: 10_000_000, outlet_temperature: 120 }
-  advice = headlines(drying(large, heated_plant(hot)))[1]
+  advice = headlines(drying(large, stepped(each(none, 2500), heated_plant(hot))))[1]
   expect " {advice}".char_count() == 79 and not advice.ends_with("…")
 }
 
@@ -542,4 +542,34 @@ test "a step can round the highest feed down to zero, or from the top of the fee
   )
   expect headlines(drying(conditions, stepped(300, plant.parse(plant_json))))[1]
     .starts_with("Highest feed: {advice}")
+}
+
+test "with a step and fixed heat, both ends are settings, and the outlet is the highest one's" {
+  large = Conditions { ..gentle, feed: 600_000, airflow: 10_000_000 }
+  (conditions, step, points, advice): (Conditions, FeedStep, Str, Str) = each(
+    (gentle, 400, "+2.19", "10,400 kg/h at 69.60 °C, lowest 7,200"),
+    (gentle, 1, "+2.19", "10,457 kg/h at 69.18 °C, lowest 7,053"),
+    (gentle, 9000, "+2.19", "9,000 kg/h at 80.00 °C, lowest 9,000"),
+    (gentle, 6000, "+2.19", "none. The longest run of safe rates has no pump setting"),
+    (large, 2500, "+2.85", "725,000 kg/h at 66.96 °C, lowest 462,500"),
+  )
+  expect headlines(drying(conditions, stepped(step)))
+    == ["UNDER THE LINE   Margin {points} %RH", "Highest feed: {advice}"]
+}
+
+test "with a step, it says that the curve's range stops the highest just where it does without" {
+  expect headlines(drying(gentle, stepped(100, heated_plant(skim_from_70))))[1]
+    == "Highest feed: 10,300 kg/h at 70.33 °C (end of curve's range), lowest 7,100"
+
+  // The next setting, 12,000, is outside the curve, but it's the line that stops the run.
+  expect headlines(drying(gentle, stepped(3000)))[1]
+    == "Highest feed: 9,000 kg/h at 80.00 °C, lowest 9,000"
+}
+
+test "with a step, the feed's readings are taken as they are" {
+  var app = drying(gentle, stepped(400))
+  run_until(edit app, 5, Conditions { ..gentle, feed: 9100 })
+  expect app.prospect() is :known(_) and shows(screen(app), "Feed 9,100.00 kg/h")
+  run_until(edit app, 6, Conditions { ..gentle, feed: 10_457 })
+  expect headlines(app) == ["CLOSE TO THE LINE   Margin +0.61 %RH", settling]
 }
