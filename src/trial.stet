@@ -3,9 +3,11 @@ must only panic explicitly
 
 import ./forecast { Prospect }
 import ./margin { Position, WholeFeedRate }
+import ./pump { FeedStep }
 import ./units { FeedRate, max_feed }
 
-const step = 100
+// How far the arrows move a trial if the pump has no step.
+const nudge = 100
 
 pub type Trial = asking(Question) | trying(WholeFeedRate)
 
@@ -29,6 +31,12 @@ fn parse_rate(typed: Str) -> WholeFeedRate? {
   if typed.has(',') and typed != rate.with_commas() { none } else { rate }
 }
 
-pub fn raised(rate: WholeFeedRate) -> WholeFeedRate { min(rate + step, max_feed) }
+pub fn raised(rate: WholeFeedRate, feed_step: FeedStep?) -> WholeFeedRate {
+  step = feed_step else return min(rate + nudge, max_feed)
+  if rate == max_feed { rate } else { pump.setting_at_or_above(rate + 1, step) else rate }
+}
 
-pub fn lowered(rate: WholeFeedRate) -> WholeFeedRate { max(rate - step, 0) }
+pub fn lowered(rate: WholeFeedRate, feed_step: FeedStep?) -> WholeFeedRate {
+  step = feed_step else return max(rate - nudge, 0)
+  if rate == 0 { rate } else { pump.setting_at_or_below(rate - 1, step) }
+}

@@ -4,10 +4,11 @@ import extra/tui { Style }
 import ./forecast { Prospect }
 import ./margin { WholeFeedRate }
 import ./plot
+import ./pump { FeedStep }
 import ./trial { Question, Trial }
 import ./units { FeedRate, signed }
 
-pub fn show(edit state: Trial?, prospect: Prospect) {
+pub fn show(edit state: Trial?, prospect: Prospect, feed_step: FeedStep?) {
   match state {
     some(:asking(question)) => {
       state = ask(question)
@@ -19,8 +20,8 @@ pub fn show(edit state: Trial?, prospect: Prospect) {
         for line in findings(rate, prospect) { ui.label(line) }
       })
 
-      if ui.is_pressed(:up) { state = :trying(trial.raised(rate)) }
-      if ui.is_pressed(:down) { state = :trying(trial.lowered(rate)) }
+      if ui.is_pressed(:up) { state = :trying(trial.raised(rate, feed_step)) }
+      if ui.is_pressed(:down) { state = :trying(trial.lowered(rate, feed_step)) }
       if ui.is_pressed(:escape) { state = none }
     }
     none => {}

@@ -48,7 +48,7 @@ pub fn show(edit app: App) {
     ui.column(width: :fill, () => {
       chart(app, status, prospect)
       if app.trial is none { panels.water_balance(status) }
-      trial_panel.show(edit app.trial, prospect)
+      trial_panel.show(edit app.trial, prospect, app.plant.feed_step)
     })
 
     ui.column(width: :fixed(panels.width), () => {

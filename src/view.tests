@@ -573,3 +573,21 @@ test "with a step, the feed's readings are taken as they are" {
   run_until(edit app, 6, Conditions { ..gentle, feed: 10_457 })
   expect headlines(app) == ["CLOSE TO THE LINE   Margin +0.61 %RH", settling]
 }
+
+test "with a step, a trial is of the rate that was typed, and the arrows go to settings" {
+  var app = drying(gentle, stepped(250))
+  expect trial_after(edit app, "t9100\r") == tried("9,100", "79.24", "+2.21")
+  expect trial_after(edit app, up) == tried("9,250", "78.11", "+2.19")
+  expect trial_after(edit app, down) == tried("9,000", "80.00", "+2.19")
+  expect trial_after(edit app, down) == tried("8,750", "81.89", "+2.43")
+  expect trial_after(edit app, "t9100\r{down}") == tried("9,000", "80.00", "+2.19")
+}
+
+test "a trial stays where it is if there's no setting beyond it" {
+  var app = drying(gentle, stepped(300, each(heated_plant(), plant.parse(plant_json))))
+  expect trial_after(edit app, "t999950\r{up}").starts_with("TRIAL of 999,950 kg/h")
+  expect trial_after(edit app, down).starts_with("TRIAL of 999,900 kg/h")
+  expect trial_after(edit app, up).starts_with("TRIAL of 999,900 kg/h")
+  expect trial_after(edit app, "t50\r{down}").starts_with("TRIAL of 0 kg/h")
+  expect trial_after(edit app, down).starts_with("TRIAL of 0 kg/h")
+}
