@@ -591,3 +591,26 @@ test "a trial stays where it is if there's no setting beyond it" {
   expect trial_after(edit app, "t50\r{down}").starts_with("TRIAL of 0 kg/h")
   expect trial_after(edit app, down).starts_with("TRIAL of 0 kg/h")
 }
+
+test "a step changes nothing on the screen but the suggested feed" (seed: Int, step: FeedStep) {
+  var rng = random.new(seed)
+  settings = if rng.below(2) == 0 {
+    heated_plant(settle_seconds: 1)
+  } else {
+    plant.parse(plant_json)
+  }
+
+  var app = drying(gentle, stepped(step, settings)), without = drying(gentle, settings)
+  feeds: List<FeedRate> = [9000, 9100.25, 11_457]
+  for second in 1..=4 {
+    conditions = Conditions { ..gentle, feed: feeds[rng.below(3)] }
+    run_until(edit app, second, conditions)
+    run_until(edit without, second, conditions)
+    keys = "t{6000 + rng.below(6000)}\r"
+    rows = screen_after(edit app, keys).lines()
+    expected = screen_after(edit without, keys).lines()
+    expect rows[..2] == expected[..2] and rows[3..] == expected[3..]
+    expect app.trail == without.trail and app.watch.tally == without.watch.tally
+    expect app.prospect() == without.prospect()
+  }
+}

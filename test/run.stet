@@ -197,15 +197,36 @@ fn advise_a_large_dryer() {
 }
 
 // The search is slowest when every hundredth of a degree starts a new run.
+fn zigzag_curve() -> List<Text> {
+  List.filled_by(25_001, at => point(F64(at - 5000) / 100.0, if at % 2 == 0 { 0 } else { 100 }))
+}
+
 fn advise_with_the_most_runs() {
-  save_plant(
-    List.filled_by(25_001, at => point(F64(at - 5000) / 100.0, if at % 2 == 0 { 0 } else { 100 })),
-    fixed_heat,
-  )
+  save_plant(zigzag_curve(), fixed_heat)
   io.save("log.csv", large_dryer(1_000_000))
   while_running((terminal, edit screen) => {
     wait_for(terminal, edit screen, "970,447 kg/h")
     step_a_trial(terminal, edit screen, feed: 1_000_000, keys: 10, time_limit: 20s)
+  })
+}
+
+fn advise_a_large_pump() {
+  points = [point(60.0, 30), point(70.0, 22), point(80.0, 15), point(95.0, 7.5)]
+  save_plant(points, fixed_heat + `"feed_step":2500,`)
+  io.save("log.csv", large_dryer(600_000))
+  while_running((terminal, edit screen) => {
+    wait_for(terminal, edit screen, "725,000 kg/h at 66.96 °C, lowest 462,500")
+    terminal.add("t999999\r\x1b[A".bytes)
+    wait_for(terminal, edit screen, "TRIAL of 1,000,000 kg/h")
+  })
+}
+
+// None of its runs is as long as a step, and the longest has no setting in it.
+fn advise_the_largest_step_with_the_most_runs() {
+  save_plant(zigzag_curve(), fixed_heat + `"feed_step":10000,`)
+  io.save("log.csv", large_dryer(1_000_000))
+  while_running((terminal, edit screen) => {
+    wait_for(terminal, edit screen, "none. The longest run of safe rates has no pump setting")
   })
 }
 
@@ -217,4 +238,6 @@ fn main() {
   skip_half_of_the_largest_batch()
   advise_a_large_dryer()
   advise_with_the_most_runs()
+  advise_a_large_pump()
+  advise_the_largest_step_with_the_most_runs()
 }
