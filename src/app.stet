@@ -4,6 +4,7 @@ import ./forecast { Outlook, Prospect }
 import ./plant { Plant }
 import ./latest { Gap, Latest }
 import ./ledger { Tally }
+import ./pump { FeedStep }
 import ./reading { Problem, Reading, Sensor }
 import ./trail { Trail }
 import ./trial { Trial }
@@ -93,6 +94,18 @@ pub fn App.prospect(self) -> Prospect {
 
 pub proof fn a_trial_changes_no_prospect(app: App, trial: Trial?) {
   claim App { ..app, trial }.prospect() == app.prospect()
+}
+
+// The watch has the margin, the times and the settling, and every forecast is made from a prospect.
+pub proof fn a_step_changes_no_watch_or_prospect(app: App, feed_step: FeedStep?, now: Moment) {
+  spec stepped = Plant { ..app.plant.value, feed_step }
+  claim every product: Size? {
+    if (product else 0) < stepped.products.size {
+      identical(App.new(stepped, product, now).watch, App.new(app.plant.value, product, now).watch)
+    }
+  }
+
+  claim App { ..app, plant: Frozen.of(stepped) }.prospect() == app.prospect()
 }
 
 // The readings in these lines, in order.

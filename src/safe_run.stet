@@ -4,7 +4,7 @@ must only panic explicitly
 
 import ./forecast { Outlook }
 import ./margin { WholeFeedRate }
-import ./pump { FeedStep }
+import ./pump { FeedStep, is_setting }
 import ./units { FeedRate, max_feed }
 
 pub data Run { lowest: WholeFeedRate, highest: WholeFeedRate }
@@ -94,7 +94,25 @@ pub fn Run.is_stopped_by_range(self, outlook: Outlook) -> Bool {
 // Returns the part of this run from the pump's first setting in it to its last, or none if it has
 // no setting. Both ends move inward, since the rates just outside a run aren't safe.
 pub fn Run.narrowed_to(self, step: FeedStep) -> Run? {
+  claim (result is none) == every rate in @lowest..=@highest { not is_setting(rate, step) }
+  claim if result is some(run) {
+    is_setting(run.lowest, step)
+      and is_setting(run.highest, step)
+      and @lowest <= run.lowest < @lowest + step
+      and @highest - step < run.highest <= @highest
+      and run.lowest <= run.highest
+  }
+
   lowest = try pump.setting_at_or_above(@lowest, step)
   highest = pump.setting_at_or_below(@highest, step)
   if lowest <= highest { Run { lowest, highest } } else { none }
+}
+
+// An operator who runs either suggested setting, or any rate between them, isn't over the line.
+pub proof fn suggested_settings_are_safe(outlook: Outlook, step: FeedStep) {
+  claim if longest(outlook)?.narrowed_to(step) is some(run) {
+    outlook.is_safe(run.lowest)
+      and outlook.is_safe(run.highest)
+      and every rate in run.lowest..=run.highest { outlook.is_safe(rate) }
+  }
 }

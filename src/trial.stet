@@ -3,7 +3,7 @@ must only panic explicitly
 
 import ./forecast { Prospect }
 import ./margin { Position, WholeFeedRate }
-import ./pump { FeedStep }
+import ./pump { FeedStep, is_setting }
 import ./units { FeedRate, max_feed }
 
 // How far the arrows move a trial if the pump has no step.
@@ -32,11 +32,20 @@ fn parse_rate(typed: Str) -> WholeFeedRate? {
 }
 
 pub fn raised(rate: WholeFeedRate, feed_step: FeedStep?) -> WholeFeedRate {
+  claim if feed_step is some(step) {
+    (is_setting(result, step) and rate < result <= rate + step)
+      or (result == rate and every higher in rate + 1..=max_feed { not is_setting(higher, step) })
+  }
+
   step = feed_step else return min(rate + nudge, max_feed)
   if rate == max_feed { rate } else { pump.setting_at_or_above(rate + 1, step) else rate }
 }
 
 pub fn lowered(rate: WholeFeedRate, feed_step: FeedStep?) -> WholeFeedRate {
+  claim if feed_step is some(step) {
+    is_setting(result, step) and (rate - step <= result < rate or result == rate == 0)
+  }
+
   step = feed_step else return max(rate - nudge, 0)
   if rate == 0 { rate } else { pump.setting_at_or_below(rate - 1, step) }
 }
