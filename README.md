@@ -27,7 +27,7 @@ The shaded side is sticky, and rows of `?` are temperatures that the curve doesn
 |-|-|
 | p | Choose the product, with the arrows and Enter |
 | z | Go in close on the point and its trail, or back out |
-| t | Try a feed rate: type it and press Enter. Up and down move it by 100, and Esc ends the trial |
+| t | Try a feed rate: type it and press Enter. Up and down move it by 100, or to the next multiple of `feed_step`, and Esc ends the trial |
 | r, then y | Set the times back to zero |
 | q | Quit |
 | + - w | In the demo only: raise or lower the feed, and cut off the weather station |
@@ -37,6 +37,7 @@ The shaded side is sticky, and rows of `?` are temperatures that the curve doesn
 - `max_gap_seconds` (1 to 86,400) is how far readings may be from each other and from the clock.
 - `warning_margin` (1 if it's left out) is the margin, in points of %RH, below which the screen says "close to the line".
 - `fixed_heat` may be left out. It's for a dryer whose outlet cools as its feed rises, as in `"fixed_heat": {"feed_temperature": 70, "settle_seconds": 120}`. Both parts are required: 0 to 100 °C, and a whole number from 0 to 3,600.
+- `feed_step` may be left out. It's for a feed pump that's set in steps, as in `"feed_step": 250`, and is a whole number of kg/h from 1 to 10,000.
 - Each of the `products` has a `name`, a `powder_moisture` (0 to 15% by mass) and a `curve` of two or more points in order of temperature. A point gives an outlet `temperature` in °C, and the relative `humidity` above which the powder sticks there. Numbers have two decimal places at most.
 
 **The log** is a file that the plant's logger adds lines of `time,sensor,value` to. The time is RFC 3339, with its zone. Each sensor has to report at least once in every `max_gap_seconds`. To rotate the log, rename it and start a new one. If it's emptied in place, lines that were written just before may be missed.
@@ -85,9 +86,17 @@ The forecast's margin is the ordinary one for that rate and T. A rate is safe if
 
 It adds "(end of curve's range)" if that's what stops the highest.
 
-**The dryer is settling** while any feed value that was held in the last `settle_seconds` differs from the present one by more than 2% of the present one. Late lines, and those in the log at the start, count from their own times, and a reset or a change of product doesn't end it. Meanwhile the highest feed and every forecast are unknown, and the margin and the times go on as usual. Only a change of feed is waited for. **Other changes, such as to the heat, aren't waited for,** so don't rely on a forecast until the outlet has caught up with them.
+**With a `feed_step`, every suggested rate is a multiple of it,** with or without fixed heat. The highest is rounded down and the lowest up, and the outlet is the one for the rate shown. With a step of 400, that row is:
 
-**A trial** shows the forecast for any whole rate from 0 to 1,000,000, in a panel of its own, and as `[◆]` on the chart. It follows new readings and a change of product.
+     Highest feed: 10,400 kg/h at 69.60 °C, lowest 7,200
+
+If the run has no multiple in it, the screen says "none", and why. The note about the curve's range goes by the run before it's rounded. The feed's readings are taken as they are, and needn't be multiples.
+
+**The dryer is settling** while any feed value that was held in the last `settle_seconds` differs from the present one by more than 2% of the present one. Late lines, and those in the log at the start, count from their own times, and a reset or a change of product doesn't end it. Meanwhile the highest feed and every forecast are unknown, and the margin and the times go on as usual. Only a change of feed is waited for. **Other changes, such as to the heat, aren't waited for,** so don't rely on a forecast until the outlet has caught up with them. The settling has two more limits:
+- **A change of feed that the program didn't see isn't waited for.** That's one hidden in an unreadable stretch longer than `settle_seconds`, in lines that were passed over, or before the log began. If the feed is 8,000, unreadable for that long, and then 9,000, there's a forecast at once.
+- **A feed meter that's noisy by more than 2% keeps the dryer settling,** so the logger should average it.
+
+**A trial** shows the forecast for any whole rate from 0 to 1,000,000, in a panel of its own, and as `[◆]` on the chart. It follows new readings and a change of product. With a `feed_step`, a typed rate is still tried as it's typed. Up and down go to the next multiple, or leave the rate as it is if there's none in that range.
 
 [NOTES.md](NOTES.md) has the assumptions that a plant should check, and the smaller rules.
 
@@ -100,17 +109,24 @@ These hold for every call that returns. They start from the lines as they were p
 - The water that leaves in the powder and the air equals the water that enters. The feed brings all that isn't solids, the powder takes what its moisture allows, rounded down, and the outlet air takes the rest.
 - The outlet humidity is that air's vapor pressure over the saturation pressure, rounded up. The saturation pressure and the weather's share of water are only tested.
 
-**The suggested feed, without fixed heat**
+**The suggested feed, without fixed heat,** before it's rounded to any step
 - At that rate, and at every lower one, the margin with the present readings is zero or more. No higher whole rate in the feed's range has such a margin.
 - No rate is suggested when there's no margin, or when the air is over the limit with no feed. Otherwise there is one.
 
-**Forecasts, and the suggested feed with fixed heat**
+**Forecasts, and the suggested feed with fixed heat,** before it's rounded to any step
 - A forecast's outlet is the one that the formula above gives, rounded down, or the present one without fixed heat. There's a forecast just when that's inside the curve's range, and its margin is the ordinary one for that rate and outlet.
 - A forecast for the present feed is the present outlet and margin.
 - Every whole rate from the lowest to the highest is safe, and the next one at either end isn't, or is out of the feed's range.
 - That run begins at or below the present feed rounded up, and no other such run is longer, or as long and lower. There's none just when no rate up to there is safe.
 - Forecasts are offered just when there's a real margin and the dryer isn't settling, and start from that margin's readings and product.
 - The dryer is settling just when the feed has a value, and one that counted in the last `settle_seconds` differs from it by more than 2% of it. Once the clock has been set back, that's only tested.
+
+**The pump's step**
+- Every suggested rate is a multiple of the step, and less than one step from the figure without it.
+- Without fixed heat, the suggested rate and every lower multiple have a margin of zero or more, and no higher multiple has.
+- With fixed heat, the lowest, the highest and every whole rate between them are safe. The step takes the suggestion away just when the run has no multiple in it.
+- The next rate up or down for a trial is the nearest multiple that way, or the same rate just when there's none from 0 to 1,000,000. That the arrows ask for it is only tested.
+- The program starts with the same margin, times and settling whatever the step is, and from the same state it offers the same forecasts. That later readings count the same is only tested.
 
 **The readings**
 - Each sensor's held reading is replaced by a new one, unless that's older or more than the gap ahead of the clock. A held one that's ahead of the clock at all is replaced even by an older one. No reading is lost or made up on its way from the parser.
@@ -134,6 +150,7 @@ These hold for every call that returns. They start from the lines as they were p
 - Reading the plant's file, following the log through its rotations and backlogs, parsing it, taking a batch's lines in order, and that updates keep coming with the clock's time.
 - That a run with late lines ends with the same times as a second run that read them on time. The proofs are each about one run, so drawn cases compare the two, and compare the times with a slow model.
 - A trial's keys, its panel and its mark, and that new readings give the same margin, highest feed, trail and times with a trial as without one.
+- That new readings give the same margin, trail, times, settling and forecasts with a step as without one.
 - That keys are answered promptly. With a feed of 600,000 kg/h they took about 1 ms. The slowest case that was found took about 0.1 s, with a curve of 25,001 points that zigzags between 0 and 100 %RH.
 - How the screen is drawn: its colors, whether it says "under" or "close to" the line, the panels and their rounding of the times, the reason for an unknown margin or feed, the note that the curve's range stops the feed, the notices at the foot, the chart, the trail and the keys.
 
