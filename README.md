@@ -101,13 +101,15 @@ If the run has no multiple in it, the screen says "none", and why. The note abou
 [NOTES.md](NOTES.md) has the assumptions that a plant should check, and the smaller rules.
 
 ## What's proved
-These hold for every call that returns. They start from the lines as they were parsed, the plant's file as it was read, and the time that the clock gave.
+The proofs start from the lines as they were parsed, the plant's file as it was read, and the time that the clock gave. They don't rule out a crash or a hang. Every margin, rate and forecast also rests on two formulas that are only tested: the saturation pressure, and the water that the weather brings in.
+
+Below, the gap is `max_gap_seconds`, and an update is one look at the log and the clock, about four times a second.
 
 **The margin**
-- There's a margin exactly when a product is chosen, every sensor's held reading has a value, those readings are all within the gap of each other and of the time of the last update, and the outlet temperature is inside the curve's range.
+- There's a margin exactly when a product is chosen, every sensor's latest reading has a value, those readings are all within the gap of each other and of the time of the last update, and the outlet temperature is inside the curve's range.
 - It's the limit less the outlet humidity. The limit is on the straight line between the curve's two nearest points, rounded down.
 - The water that leaves in the powder and the air equals the water that enters. The feed brings all that isn't solids, the powder takes what its moisture allows, rounded down, and the outlet air takes the rest.
-- The outlet humidity is that air's vapor pressure over the saturation pressure, rounded up. The saturation pressure and the weather's share of water are only tested.
+- The outlet humidity is that air's vapor pressure over the saturation pressure, rounded up.
 
 **The suggested feed, without fixed heat,** before it's rounded to any step
 - At that rate, and at every lower one, the margin with the present readings is zero or more. No higher whole rate in the feed's range has such a margin.
@@ -126,23 +128,24 @@ These hold for every call that returns. They start from the lines as they were p
 - Without fixed heat, the suggested rate and every lower multiple have a margin of zero or more, and no higher multiple has.
 - With fixed heat, the lowest, the highest and every whole rate between them are safe. The step takes the suggestion away just when the run has no multiple in it.
 - The next rate up or down for a trial is the nearest multiple that way, or the same rate just when there's none from 0 to 1,000,000. That the arrows ask for it is only tested.
-- The program starts with the same margin, times and settling whatever the step is, and from the same state it offers the same forecasts. That later readings count the same is only tested.
+- The step never changes the margin, the trail, the times, the settling or a forecast. Only part of that is proved: the program starts the same with any step, and gives the same forecasts from the same readings, product and settling. That the step has no effect on how the log's lines are taken in is only tested.
 
 **The readings**
-- Each sensor's held reading is replaced by a new one, unless that's older or more than the gap ahead of the clock. A held one that's ahead of the clock at all is replaced even by an older one. No reading is lost or made up on its way from the parser.
+- A sensor's new line is kept as its latest reading, unless it's older than that reading, or more than the gap ahead of the clock. A reading that's still ahead of the clock is replaced even by an older line. Every line that's parsed is put to this rule.
 - A line that's more than the gap ahead leaves its sensor with no value, from when it's read until a later line of that sensor counts.
-- Once the log's reader reports that a part was passed over, a sensor has a value only from a line that came after that part. That the reader reports it is only tested.
+- Once the log's reader reports that a part was passed over, a sensor has a value only from a line that came after that part. That the reader reports it, and that values aren't dropped like this at other times, is only tested.
 - A reading that's kept counts from when it was taken or read, whichever came first, but never from before its sensor's last one did. A product counts from the last update before it was chosen. Neither changes an earlier moment's readings or product.
 
 **The times**
 - Over, under and unknown add up to the time counted since the start or the last reset, whatever the lines say and whatever the clock does.
-- A moment counts as over or under just when its own readings are within the gap of it and of each other, and give a margin that says so against its own product. Otherwise it's unknown. [src/moments.stet](src/moments.stet) says this in full.
-- Each update counts the new moments that way, once each, and corrects those within the gap. A moment stays as it was counted once it has been further back than that, or the clock has been set back past it.
+- Each moment counts as over or under by the margin from the readings and the product that it had. It's unknown if they give no margin, as when the readings are more than the gap from it or from each other. [src/moments.stet](src/moments.stet) says this in full.
+- Each update counts the new moments that way, once each, and corrects those within the gap. Older moments stay as they were counted, and so do those that the clock was set back past.
 - If the clock hasn't been set back since the start or the last reset, nothing was passed over, and every line was read within the gap of its own time, the three times are exactly what judging every moment afresh would give.
 
 **The screen**
-- It's given the proved margin and the proved feed rate to show, and with fixed heat the outlet there and the lowest rate. The verdict is "over the line" just when that margin is negative, and "unknown" just when there's none. The proof stops at the text of those two rows.
-- No key changes the readings, the times or the trail, except by choosing a product or resetting the times. Forecasts start from the same figures whatever the trial is.
+- The margin's row and the highest feed's row give the proved figures, with the outlet and the lowest rate if there's fixed heat. The verdict is "over the line" just when that margin is negative, and "unknown" just when there's none. The proof covers the text of those two rows, and not how it's drawn.
+- Apart from the demo's own keys, no key changes the readings, the times or the trail, except by choosing a product or resetting the times. Which keys do those two things is only tested, so it isn't proved that a trial's keys never do.
+- Forecasts start from the same figures whatever rate is being tried.
 - The code that runs the screen never touches a file itself. That it keeps going while the log's disk hangs is only tested.
 
 ## What's only tested
