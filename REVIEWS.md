@@ -45,3 +45,42 @@ These follow the written rules, or are gaps that README.md or NOTES.md names, bu
 - **The screen:** a trial on top of a trial or under a dialog, a rate of 300 digits, control characters in a name, sizes from 1 by 1 to 300 by 100, and the ends of the readings' ranges. With a feed of 1,000,000 and an outlet that barely moves with it, a key took 0.06 s at most.
 
 A disk that hangs and a change of the computer's clock weren't tried.
+
+## 2027-01-07, of fc0871d
+This second review looked where the first didn't. One rare bug was found, which spoils the times and not the margin. The code hasn't changed, so the bug above is still open. Everything was seen in the built program, on a terminal, with the same plant and readings as above. A tracer shifted the program's clock, or delayed its calls on the log, where a case needed that.
+
+### Bug: a suspension that begins during a read loses time over the line
+**Input.** Run `tmp/main sample/plant.json readings.csv --product "Skim milk"` with README.md's readings in the log. Stop it just as it looks at the log, by giving its process id to this script:
+
+    import ctypes, os, signal, sys
+    libc = ctypes.CDLL(None); fd = libc.inotify_init()
+    libc.inotify_add_watch(fd, b"readings.csv", 0x20); os.read(fd, 999)  # waits for an open
+    os.kill(int(sys.argv[1]), signal.SIGSTOP)
+
+Log a set each second for two minutes with a feed of 12,000, which is -1.03. Then log one with 10,000, and send SIGCONT.
+
+**The right answer** is 0:02:00 over the line, and none unknown. NOTES.md says that lines which piled up during a suspension are counted by their own times, however long ago that was. The disk was healthy, and the same stop between two looks gives those times.
+
+**What it did.** In three runs of four it counted 0:00:30 over and 0:01:02 unknown, and took the rest as under the line. The foot said for a moment that the disk wasn't answering, and then nothing.
+
+It takes bad luck. With a gap of 2 s and 5 ms added to each call on the log, as on a network share, 2 of 15 stops at random moments did it. None of 5 did on a local disk, and none of 10 by Ctrl-Z, even with 20 ms added. A paused virtual machine or a sleeping computer might meet it, but neither was tried.
+
+### For the owner to decide
+These follow the written rules, or are gaps that README.md or NOTES.md names. The worst come first.
+
+1. **Time that was passed over can count as under the line.** With a gap of a day, the program was held up for 8 hours, while a set with a feed of 12,000 was logged each second. It showed 3:42:40 over, 4:17:23 under and none unknown, though the log was over the line throughout. The foot did say that a part was passed over. Should that part be unknown?
+2. **Lines are ignored with no notice after the logger's clock steps back.** With a gap of an hour, it went back ten minutes, and logged a feed of 12,000. The screen stayed at +1.10, and only the readings' ages showed anything. By the rule, that lasts the whole ten minutes. Should ignored lines be counted at the foot?
+3. **A feed line that's dated ahead can hide the settling at a start.** Take README.md's fixed heat and a gap of an hour. The log had a feed of 10,457, one more such line dated 15 minutes ahead, ten minutes of 9,000, and 10,457 again 2 s before the start. The screen at once suggested 11,098. Without the misdated line, it was settling. README.md doesn't list this among the settling's limits.
+4. **Deleting a wrong line from the log doesn't withdraw it.** Solids of 40 were followed by a mistaken 48, and the log was replaced by a copy without that line. The screen stayed at +1.10, while a second program on the same file showed -0.68. Unlike the first review's bug, this follows the rule that an older line is ignored.
+5. **Emptying the log in place also loses the next line, if the logger keeps its position.** The file then begins with zero bytes. A feed of 12,000 was counted as skipped for its time, and the screen stayed at +1.10. README.md warns only of lines written just before.
+6. **Keys can take about a second,** where README.md's slowest case is 0.1 s.
+   - With 60 ms added to each call on the log, they took 1.0 to 1.4 s, with no notice.
+   - With a gap of a day, 23 hours of ten sets a second, and the morning's solids line repeated with each set, they took 0.6 to 1.0 s. It used a whole core and 410 MB. At one set a second, they took 0.03 s at most.
+7. **Long text can push out what matters at 80 columns.** A dryer's name of 84 characters hides the product altogether. A log's path of 74 characters hides why it can't be read.
+
+### What else was tried, with nothing found
+- **The clock:** set back by 10 s, by an hour and to 1970, and forward by 100 s and by ten years, with the dryer settling.
+- **The disk:** a read that hung for 12 s and recovered, and up to 400 ms added to every call.
+- **The log's path:** its folder renamed, removed, made later or reached by a link that's repointed, chains of links, a dangling link, and a file that becomes a link.
+- **The plant's file and the arguments:** repeated keys, nulls, exponents, huge numbers, a byte order mark, deep nesting, text after the end, a pipe, and missing or swapped arguments.
+- **The screen:** 24,000 drawn keys and pastes, with resizes, drawn curves and readings at the ends of their ranges. Also the chart's point near the line and the curve's ends, and closing the terminal.
