@@ -119,14 +119,40 @@ test "a backlog that's passed over doesn't leave an old value in the margin" {
   })
 }
 
-test "a long log that's there at the start gives a margin, and no notice" {
+fn foot(screen: Str) -> Str { screen.lines()[22].trim() }
+
+fn rename_over_log(contents: Str) {
+  Fs.files["copy.csv"] = copy contents.bytes
+  io.rename("copy.csv", "log.csv") catch e { panic("{e}") }
+}
+
+test "a long log at the start gives a margin and no notice, and so does a copy that adds to it" {
   set_time_limit(120s)
   log = List.filled_by(22_001, at => log_of(ordinary, Clock.now() - 1s * (22_000 - at))).join("")
-  expect log.size > 4 << 20
-  Fs.files["log.csv"] = log.into_bytes()
+  expect log.size > 5 << 20
+  Fs.files["log.csv"] = copy log.bytes
   while_running(() => {
     screen = next_screen()
-    expect screen.contains("UNDER THE LINE   Margin +1.10 %RH") and screen.lines()[22].is_blank()
+    expect screen.contains("UNDER THE LINE   Margin +1.10 %RH") and foot(screen) == ""
+
+    rename_over_log(log + log_of(Conditions { ..ordinary, feed: 12_000 }, Clock.now()))
+    after_copy = next_screen()
+    expect after_copy.contains("OVER THE LINE   Margin -1.03 %RH") and foot(after_copy) == ""
+    expect after_copy.contains("Unknown            0:00:00")
+  })
+}
+
+test "a corrected copy that's renamed over the log is read" {
+  set_time_limit(120s)
+  solids = "{Clock.now()},solids,48.00\n"
+  log = solids + log_of(ordinary, Clock.now()).replace(solids, "").repeat(each(30, 3000))
+  Fs.files["log.csv"] = copy log.bytes
+  while_running(() => {
+    expect next_screen().contains("Margin +1.10 %RH")
+    rename_over_log(log.replace("solids,48", "solids,40"))
+    screen = next_screen()
+    expect screen.contains("OVER THE LINE   Margin -0.68 %RH")
+    expect screen.contains("Highest feed: 9,456 kg/h") and foot(screen) == ""
   })
 }
 
