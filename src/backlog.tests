@@ -61,3 +61,54 @@ test "each sensor has the value of its last line, unless that may have been pass
     expect Sensor.all.map(sensor => app.watch.latest.by_sensor.get(sensor)?.value) == known
   }
 }
+
+// This is far more than the few lines that a look compares to notice a log that's been emptied.
+const long_backlog = 20_000
+
+// Every value of a sensor is as wide as every other, so that a correction moves no line.
+fn draw_line(edit rng: random.Rng, sensor: Sensor) -> Text {
+  "{eight},{sensor.name},{rng.below(40) + if sensor is :pressure { 1000 } else { 10 }}\n"
+}
+
+fn is_in_backlog(lines: [Text], at: Size) -> Bool {
+  lines[at..].sum(line => line.size) < long_backlog
+}
+
+test "whatever a copy corrects within the limit, no sensor keeps its old value" (seed: Int) {
+  var rng = random.new(seed), lines = List<Text>()
+  var follower = Follower.new(long_backlog), app = App.new(plant.parse(plant_json), 0, eight)
+  for sensor in Sensor.all { lines.push(draw_line(edit rng, sensor)) }
+  Fs.files["log"] = lines.join("").into_bytes()
+  for _ in 0..6 {
+    look(edit follower, edit app)
+    for sensor in Sensor.all {
+      at = lines.find_last_where(line => line.contains(sensor.name)) else panic("each has a line")
+      value = app.watch.latest.by_sensor.get(sensor)?.value
+      if is_in_backlog(lines, at) or value is not none {
+        expect value is some(held) and lines[at].ends_with(",{held.units / 100}\n")
+      }
+    }
+
+    // One sensor's lines push the others' further back.
+    busy = Sensor.all[rng.below(7)]
+    for _ in 0..rng.below(250) { lines.push(draw_line(edit rng, busy)) }
+    if rng.chance(0.3) {
+      Fs.files["log"] = lines.join("").into_bytes()
+      continue
+    }
+
+    wrong = Sensor.all[rng.below(7)]
+    at = lines.find_last_where(line => line.contains(wrong.name)) else panic("each has a line")
+    if is_in_backlog(lines, at) { lines[at] = draw_line(edit rng, wrong) }
+
+    // The follower may have to tell the copy from a log that it no longer has open.
+    if rng.chance(0.2) {
+      Disk.size.answer_next(:failed(:other))
+      Disk.size.answer_next(:failed(:other))
+      expect look(edit follower, edit app) fails io.Error { .. }
+    }
+
+    Fs.files["copy"] = lines.join("").into_bytes()
+    io.rename("copy", "log")
+  }
+}
