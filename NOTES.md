@@ -22,7 +22,7 @@ The owner has settled these assumptions:
 7. Over, under and unknown always add up to the time counted since the start or the last reset.
 8. A corrected moment never combines readings that were too far apart, or uses a reading before it was taken or read, whichever came first.
 9. A reading that's ahead of the clock never shuts out a later line of its sensor that's within the gap of the clock.
-10. There's never a margin from a sensor's old value when its last line was too far ahead, or may have been passed over.
+10. There's never a margin from a sensor's old value when its last line was too far ahead, or may have been passed over. Nor is there when a copy that's renamed over the log has corrected that value in its last 4 MiB.
 11. With fixed heat, every whole rate from the lowest shown to the highest is safe. Without a `feed_step`, the next one at either end isn't, or is out of the feed's range. A rate is safe if its forecast outlet is inside the curve's range, and its forecast margin is zero or more.
 12. A forecast for the present feed is the present outlet and margin, whenever it's known.
 13. A trial never changes the real margin, the highest feed, the trail or the times.
@@ -37,7 +37,8 @@ The owner has settled these assumptions:
 - A value that's unreadable or out of range makes the margin unknown until that sensor gives a good one. A stopped fan is such a case.
 - A line that doesn't begin with a time and a sensor, or names another sensor, is skipped, and counted at the foot of the screen. Blank lines and a `time,sensor,value` header aren't counted.
 - Of a sensor's two lines with the same time, the later line wins.
-- A line isn't read until its line break is written. A log that's missing is reported and waited for, and one that's replaced or emptied is read from its start.
+- A line isn't read until its line break is written. A log that's missing is reported and waited for, and one that's replaced or emptied is read from its start, unless the replacement only adds lines.
+- A copy's lines follow the usual rules, so only a sensor's last line can be corrected. Deleting that line, or dating it earlier, doesn't withdraw its value.
 - A log that's moved away or removed is still followed, until something is written to its replacement. So a rotation loses no lines, unless the log is emptied in place, or a file comes and goes between two looks.
 - If a read of the log takes over a second, as on a network share that has hung, the screen says so and carries on, so the readings get too old as usual. Lines that it held up are late lines, and correct only as far back as the gap.
 - A long log that was missing at the start, or that replaces another, gives the notice that part of it was passed over. One that was only unreadable at the start doesn't.

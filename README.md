@@ -42,6 +42,8 @@ The shaded side is sticky, and rows of `?` are temperatures that the curve doesn
 
 **The log** is a file that the plant's logger adds lines of `time,sensor,value` to. The time is RFC 3339, with its zone. Each sensor has to report at least once in every `max_gap_seconds`. To rotate the log, rename it and start a new one. If it's emptied in place, lines that were written just before may be missed.
 
+**To correct a value,** make a copy of the log, and rename that over it. A corrected copy is read from its start, and one that only adds lines is read from where the log had got to. **A correction that's made in place, or before the last 4 MiB, may go unread.**
+
 | Sensor | Meaning | Range |
 |-|-|-|
 | `feed` | Concentrate fed, kg/h | 0 to 1,000,000 |

@@ -6,7 +6,8 @@ import ./excerpt { Excerpt }
 // freeze while a year's log went by.
 const max_backlog_bytes = 4 << 20
 
-const remembered_bytes = 4096
+// While it's the same file, a look compares only this much with what it has read.
+const spot_check_bytes = 4096
 
 // The file that was last written to, and two empty ones that have taken its place in turn.
 const max_open_files = 3
@@ -16,7 +17,8 @@ pub type Follower {
   // The files that the logger may still write to, wherever they've been moved. The oldest is first.
   files: List<io.File> = [],
   offset: Size = 0,  // All that's before this has been read or passed over.
-  // The bytes before `offset`. If they've changed, it's a new log, whatever its size or its inode.
+  // Up to `max_backlog` bytes before `offset`. If they've changed, it's a new log, whatever its
+  // size or its inode.
   last_bytes: List<u8> = [],
   // What the first read passes over isn't reported, since it's from before the watch began.
   is_first_read: Bool = true,
@@ -29,15 +31,13 @@ pub fn Follower.new(max_backlog: Size = max_backlog_bytes) -> Follower { Followe
 pub fn Follower.read_new(edit self, path: Path, edit found: Excerpt) {
   newest = open_log(path) catch e {
     if e.reason is :missing { @is_first_read = false }
-    @read_open_files(edit found)
+    @read_files(none, edit found)
     fail e
   }
 
-  @files.push(newest)
-  @read_open_files(edit found) catch _ {
+  @read_files(newest, edit found) catch _ {
     // On a network share, a file that was removed can't be read. That mustn't hold up the new one.
-    @files.push(open_log(path))
-    @read_open_files(edit found)
+    @read_files(open_log(path), edit found)
   }
 
   @is_first_read = false
@@ -49,29 +49,40 @@ fn open_log(path: Path) -> io.File {
   file
 }
 
-// A file that's there twice gives nothing the second time. A failure closes them all.
-fn Follower.read_open_files(edit self, edit found: Excerpt) {
+// Reads the open files and then `newest`. A file that's there twice gives nothing the second time.
+// A failure closes them all.
+fn Follower.read_files(edit self, take newest: io.File?, edit found: Excerpt) {
   var files = replace(edit @files, [])
+  already_open = files.size
+  if take newest is some(file) { files.push(file) }
 
   // The logger is done with a file once it has written to a later one, so look for that first.
   stats = files.map(file => file.stat())
   last_written = stats.find_last_where(stat => stat.size > 0) else 0
   for at, file in take files {
-    if at <= last_written { @read_from(file, edit found) }
-    is_repeat = at > last_written and stats[at].is_same_file(stats[at - 1])
-    if at >= last_written and not is_repeat { @files.push(file) }
+    is_same_file = if at == 0 { already_open > 0 } else { stats[at].is_same_file(stats[at - 1]) }
+    if at <= last_written {
+      @start_again_if_changed(file, is_same_file)
+      @read_from(file, edit found)
+    }
+
+    if at == last_written or (at > last_written and not is_same_file) { @files.push(file) }
   }
 
   if @files.size > max_open_files { _ = @files.remove(1) }
 }
 
+// Another file than the one that was last read may be a copy of it, with a correction anywhere.
+fn Follower.start_again_if_changed(edit self, file: io.File, is_same_file: Bool) {
+  expected = @last_bytes.last_items(if is_same_file { spot_check_bytes } else { @max_backlog })
+  if file.read_exact(@offset - expected.size, expected.size) != expected {
+    (@offset, @last_bytes) = (0, [])
+  }
+}
+
 // A line that's still being written is left for later, since half of a number is also a number.
 fn Follower.read_from(edit self, file: io.File, edit found: Excerpt) {
   size = file.size()
-  if file.read_exact(@offset - @last_bytes.size, @last_bytes.size) != @last_bytes {
-    (@offset, @last_bytes) = (0, [])
-  }
-
   start = max(@offset, size - @max_backlog)
   if start >= size { return }
   unread = file.read_exact(start, size - start) else fail file.error(:changed)
@@ -87,7 +98,7 @@ fn Follower.read_from(edit self, file: io.File, edit found: Excerpt) {
   first = if is_mid_line { min(unread.find_or_end('\n') + 1, unread.size) } else { 0 }
   end = if unread.find_last('\n') is some(at) { at + 1 } else { first }
   found.lines.extend(unread[first..end])
-  @last_bytes.extend(unread[..end].last_items(remembered_bytes))
-  @last_bytes = copy @last_bytes.last_items(remembered_bytes)
+  @last_bytes.extend(unread[..end])
+  @last_bytes.remove_range(0, max(@last_bytes.size - @max_backlog, 0))
   @offset = start + end
 }
