@@ -38,10 +38,9 @@ fn while_running(script: concurrent fn()) {
   expect exit_code == 0 and Terminal.mode is :normal
 }
 
-fn log_now(conditions: Conditions) {
-  lines = log_of(conditions, Clock.now())
-  Fs.files.get_or_insert("log.csv", []).extend(lines)
-}
+fn write(lines: Str) { Fs.files.get_or_insert("log.csv", []).extend(lines) }
+
+fn log_now(conditions: Conditions) { write(log_of(conditions, Clock.now())) }
 
 test "the screen follows the log, and is unknown once the logger stops" {
   log_now(ordinary)
@@ -153,6 +152,21 @@ test "a corrected copy that's renamed over the log is read" {
     screen = next_screen()
     expect screen.contains("OVER THE LINE   Margin -0.68 %RH")
     expect screen.contains("Highest feed: 9,456 kg/h") and foot(screen) == ""
+  })
+}
+
+test "a line that's cut short doesn't hide the one that's written onto its end" {
+  log_now(ordinary)
+  while_running(() => {
+    write("{Clock.now()},pressure,10")
+    expect next_screen().contains("Margin +1.10 %RH")
+    log_now(Conditions { ..ordinary, feed: 12_000 })
+    screen = next_screen()
+    expect screen.contains("UNKNOWN   Feed had a damaged line")
+    expect screen.contains("Highest feed: unknown") and foot(screen).starts_with("Skipped 1 line.")
+
+    write("{Clock.now()},feed,12000\n")
+    expect next_screen().contains("OVER THE LINE   Margin -1.03 %RH")
   })
 }
 

@@ -119,6 +119,35 @@ test "a sensor whose last line is too far ahead is named, whatever else is wrong
   expect shows(screen(app), "Airflow ! unknown") and shows(screen(app), "Skipped 1 line.")
 }
 
+const feed_with_no_zone = "2027-01-07T08:00:01,feed,12000\n"
+const feed_after_zero_bytes = "\x00".repeat(300) + "2027-01-07T08:00:01Z,feed,12000\n"
+
+test "a sensor whose last line is damaged is named, and the line is counted" {
+  var app = drying(ordinary)
+  app.update(each(Text(feed_with_no_zone), feed_after_zero_bytes), eight + 1s)
+  expect headlines(app) == ["UNKNOWN   Feed had a damaged line", "Highest feed: unknown"]
+  expect shows(screen(app), "Feed ! unknown")
+  expect shows(screen(app), "Skipped 1 line. The last: its time isn't like")
+}
+
+test "a damaged line costs nothing if its sensor's next line is read with it" {
+  var app = drying(ordinary)
+  damaged = each(Text(feed_with_no_zone), feed_after_zero_bytes)
+  app.update(damaged + "2027-01-07T08:00:01Z,feed,10000\n", eight + 2s)
+  app.update("", eight + 5s)
+  expect headlines(app)[0] == "UNDER THE LINE   Margin +1.10 %RH"
+  expect app.watch.tally == ledger.Tally { under: 5s } and app.skipped?.count == 1
+}
+
+test "another sensor's line is only counted, and the header isn't even that" {
+  var app = drying(ordinary)
+  app.update("time,sensor,value\n", eight)
+  expect screen(app) == screen(drying(ordinary))
+  app.update("2027-01-07T08:00:01Z,inlet_temperature,180\n", eight + 1s)
+  expect headlines(app)[0] == "UNDER THE LINE   Margin +1.10 %RH"
+  expect shows(screen(app), "Skipped 1 line. The last: its sensor is unknown")
+}
+
 test "skipped lines and a failure come before the notice that part of the log was passed over" {
   var app = drying(ordinary)
   app.update("2027-01-07T09:00:00Z,feed,10000\n", eight)
