@@ -1,7 +1,9 @@
 // A logger that writes in batches. Set N is a line from each sensor, dated second N.
+import random
 import ./balance { Conditions }
 import ./ledger { Tally }
 import ./samples { eight, log_of, ordinary, plant_json }
+import ./units { Number }
 
 const sticky = Conditions { ..ordinary, feed: 12_000 }
 const whole_milk = 1
@@ -224,4 +226,50 @@ test "a line that's ignored doesn't make up for a part that was passed over" {
   app.run_until(5)
   expect app.watch.status() == :unusable(:passed_over(:feed))
   expect app.watch.tally == Tally { under: 2s, unknown: 3s }
+}
+
+fn draw_value(edit rng: random.Rng, sensor: Sensor) -> Number {
+  Number(rng.below(50) + if sensor is :pressure { 1000 } else { 1 })
+}
+
+// A logger may put its fields in quotes, and end its lines with CR LF.
+fn draw_line(edit rng: random.Rng, time: Str, sensor: Sensor, value: Number) -> Text {
+  quote: Str = if rng.chance(0.3) { `"` } else { "" }
+  fields = [Text(time), Text(sensor.name), "{value}"].map(field => "{quote}{field}{quote}")
+  fields.join(",") + if rng.chance(0.3) { "\r" } else { "" }
+}
+
+test "however a line's beginning is damaged, it's counted and its sensor has no value" (seed: Int) {
+  var rng = random.new(seed), app = App.new(plant.parse(plant_json), 0, eight)
+  var known = List<Number?>.filled(7, none), damaged_count = 0
+  for second in 1..=10 {
+    time = "{at(second)}"
+    var batch = ""
+    for _ in 0..rng.below(12) {
+      sensor = Sensor.all[rng.below(7)]
+      value = draw_value(edit rng, sensor)
+      whole = draw_line(edit rng, time, sensor, value)
+      line = match rng.below(10) {
+        0 => "\x00".repeat(1 + rng.below(300)) + whole
+        1 => draw_line(edit rng, time[..rng.below(time.size)], sensor, value)
+        2 => Text(whole[1 + rng.below(whole.find_or_end(',') + 1)..])
+        3 => {
+          other = Sensor.all[rng.below(7)]
+          before = draw_line(edit rng, time, other, draw_value(edit rng, other))
+          stump = before[..1 + rng.below(before.size)]
+          if stump.count(",") == 2 { known[Int(other)] = none }
+          stump + whole
+        }
+        else => whole
+      }
+
+      known[Int(sensor)] = if line == whole { value } else { none }
+      if line != whole { damaged_count += 1 }
+      batch.add("{line}\n")
+    }
+
+    app.update(batch, at(second))
+    expect Sensor.all.map(sensor => app.watch.latest.by_sensor.get(sensor)?.value) == known
+    expect (app.skipped?.count else 0) == damaged_count
+  }
 }
