@@ -9,7 +9,7 @@ The owner has settled these assumptions:
 3. **The curve's range is its span of temperatures,** ends included. Inside that span, air that's damper than every point of the curve is over the line, and not unknown.
 4. **The plant says how far apart is too far,** with one limit for all sensors. The same limit applies between each reading and the clock.
 5. **The readings come from a file that the plant's logger adds lines to.** The airflow is all the air that enters the dryer, with the weather's moisture in it. Dehumidifiers, direct gas firing and leaks aren't allowed for.
-6. **A late line corrects the unknown time after a line that was too far ahead, or a part that was passed over,** from its own time. If the bad line is read at second 3, and at second 10 its sensor's line for second 6 is read, 3 seconds are unknown.
+6. **A late line corrects the unknown time after a line that was too far ahead or damaged, or a part that was passed over,** from its own time. If the bad line is read at second 3, and at second 10 its sensor's line for second 6 is read, 3 seconds are unknown.
 7. **Only feed values that were held start the settling.** A change that's hidden in a stretch with no value isn't waited for. README.md gives that limit.
 
 ## Rules that must always hold
@@ -22,7 +22,7 @@ The owner has settled these assumptions:
 7. Over, under and unknown always add up to the time counted since the start or the last reset.
 8. A corrected moment never combines readings that were too far apart, or uses a reading before it was taken or read, whichever came first.
 9. A reading that's ahead of the clock never shuts out a later line of its sensor that's within the gap of the clock.
-10. There's never a margin from a sensor's old value when its last line was too far ahead, or may have been passed over. Nor is there when a copy that's renamed over the log has corrected that value in its last 4 MiB.
+10. There's never a margin from a sensor's old value when its last line was too far ahead or damaged, or may have been passed over. Nor is there when a copy that's renamed over the log has corrected that value in its last 4 MiB.
 11. With fixed heat, every whole rate from the lowest shown to the highest is safe. Without a `feed_step`, the next one at either end isn't, or is out of the feed's range. A rate is safe if its forecast outlet is inside the curve's range, and its forecast margin is zero or more.
 12. A forecast for the present feed is the present outlet and margin, whenever it's known.
 13. A trial never changes the real margin, the highest feed, the trail or the times.
@@ -36,6 +36,7 @@ The owner has settled these assumptions:
 - With several products and no `--product`, the screen asks for one, and is unknown until it's chosen.
 - A value that's unreadable or out of range makes the margin unknown until that sensor gives a good one. A stopped fan is such a case.
 - A line that doesn't begin with a time and a sensor, or names another sensor, is skipped, and counted at the foot of the screen. Blank lines and a `time,sensor,value` header aren't counted.
+- A damaged line that begins with a good time and a sensor is also that sensor's reading, with no value. It's counted once. A comma inside quotes doesn't end a field, unless the line isn't valid CSV.
 - Of a sensor's two lines with the same time, the later line wins.
 - A line isn't read until its line break is written. A log that's missing is reported and waited for, and one that's replaced or emptied is read from its start, unless the replacement only adds lines.
 - A copy's lines follow the usual rules, so only a sensor's last line can be corrected. Deleting that line, or dating it earlier, doesn't withdraw its value.
@@ -43,7 +44,7 @@ The owner has settled these assumptions:
 - If a read of the log takes over a second, as on a network share that has hung, the screen says so and carries on, so the readings get too old as usual. Lines that it held up are late lines, and correct only as far back as the gap.
 - A long log that was missing at the start, or that replaces another, gives the notice that part of it was passed over. One that was only unreadable at the start doesn't.
 - That notice shares the foot's one row with any skipped lines or failure, and follows them, so a narrow screen may cut it off.
-- A sensor whose last line was too far ahead, or may have been passed over, is listed as unknown, and is named before a sensor with another fault. If both happened to it, the reason says that it's ahead of the clock.
+- A sensor whose last line was too far ahead or damaged, or may have been passed over, is listed as unknown, and is named before a sensor with another fault. If several of those happened to it, the reason is its last bad line's.
 - The times count from the start of the program or the last reset, and aren't saved. They carry on through a change of product. Time over the line is shown rounded up to a second, and the others down.
 - Lines that piled up while the program was suspended are counted by their own times, however long ago that was and however the sensors are interleaved. They correct the time before the suspension only as far back as the gap from the clock.
 - The times follow the computer's clock, so setting it forward adds time, which is unknown once the readings are too old. If it's set back, the stretch that it repeats is counted a second time, and late lines correct only that second pass. Readings that this leaves too far ahead count again from the moment that the clock is within the gap of them.

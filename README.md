@@ -71,6 +71,8 @@ So a wrong date inside a batch can still spoil that batch's times: that sensor's
 
 **A line that's more than the gap ahead** is skipped, and counted at the foot of the screen. From when it's read, the margin and the feed rate are unknown until a later line of that sensor is kept, and the reason names the sensor. The later line counts from its own time as usual, so if the two are read together, the skipped one changes neither the margin nor the times.
 
+**A damaged line** is one whose last field but one names a sensor, and that isn't that sensor's own `time,sensor,value` line with a good time. It may have no time zone, or follow zero bytes or a line that was cut short. It's counted at the foot as skipped, and that sensor has no value until its next kept line, just as after a line that's too far ahead. **Other damage can hide a reading,** as when the sensor's name is garbled or a whole line is lost. Then the sensor's old value counts until it's too old.
+
 **If more than 4 MiB of the log is unread,** only the last 4 MiB is read, and the lines that are passed over correct nothing. A sensor with no kept line in the part that's read makes the margin unknown from then until its next kept line, and the reason names it. The foot says that part of the log was passed over, until the times are next reset. A long log that's already there at the first read gives no such notice.
 
 ## Forecasts

@@ -242,7 +242,7 @@ fn App.add_lines(edit self, lines: [u8], now: Moment) {
     invariant (@watch.changed_from else now) >= min(old @watch.changed_from else now, now)
       or any new in done { new.time <= (@watch.changed_from else now) }
 
-    @add_line(line, now) catch problem {
+    if @add_line(line, now) is some(problem) {
       @skipped = Skipped { count: (@skipped?.count else 0) + 1, last_reason: problem }
     }
 
@@ -259,7 +259,8 @@ spec fn is_same_apart_from_readings(after: Watch, before: Watch) -> Bool {
     and after.is_on_time == before.is_on_time
 }
 
-fn App.add_line(edit self, line: [u8], now: Moment) {
+// Returns why the line counts as skipped, if it does.
+fn App.add_line(edit self, line: [u8], now: Moment) -> Problem? {
   claim every new in readings_in([line]) { Watch.add(_, new, now) called }
   claim parsed(line) is not none or identical(@watch, old @watch)
   claim is_same_apart_from_readings(@watch, old @watch)
@@ -272,5 +273,12 @@ fn App.add_line(edit self, line: [u8], now: Moment) {
       }
   }
 
-  if reading.parse(line) is some(new) { @watch.add(new, now) }
+  found = reading.examine(line)
+  var problem = found.problem
+  if found.reading is some(new) {
+    @watch.add(new, now) catch refusal { problem = refusal }
+  }
+
+  if found.damaged is some(sensor) { @watch.withdraw(sensor, :damaged(sensor), now) }
+  problem
 }

@@ -23,6 +23,7 @@ pub type Unusable =
   | faulty(Sensor)
   | too_old(Sensor)
   | too_far_ahead(Sensor)
+  | damaged(Sensor)
   | passed_over(Sensor)
 
 pub data Combined {

@@ -40,6 +40,39 @@ pub table Problem | message: Str {
   from_the_future | "its time is ahead of this clock"
 }
 
+// All that can be learned from one line, which may be what's left of two.
+pub data Line {
+  reading: Reading? = none,  // What it begins with.
+  damaged: Sensor? = none,   // The sensor whose reading it ends with, if that can't be used.
+  problem: Problem? = none,
+}
+
+// A line is damaged if its last field but one names a sensor, and it isn't that sensor's own
+// time,sensor,value line with a good time.
+pub fn examine(line: [u8]) -> Line {
+  reading = parse(line) catch problem {
+    return Line { damaged: sensor_at_end(fields_of(line)), problem }
+  }
+
+  // Nearly every line is like this, and needn't be split again.
+  if reading is not none and line.count(byte => byte == ',') <= 2 { return Line { reading } }
+
+  fields = fields_of(line)
+  damaged = sensor_at_end(fields) else return Line { reading }
+  if reading is not none and fields.size == 3 { return Line { reading } }
+  Line { reading, damaged, problem: :malformed }
+}
+
+// Damage may have left a quote open, and then every comma ends a field.
+fn fields_of(line: [u8]) -> List<Text> {
+  text = line.trim().utf8_lossy()
+  cells_of(text) else text.split(',').map(field => Text(field.trim().trim_chars(`"`)))
+}
+
+fn sensor_at_end(fields: [Text]) -> Sensor? {
+  Sensor.from_name((try fields.get(fields.size - 2)).trim())
+}
+
 // Returns none for a blank line or the header.
 pub fn parse(line: [u8]) -> Reading? {
   text = line.trim().utf8_lossy()

@@ -42,8 +42,38 @@ test "other lines say what's wrong with them" {
   expect parse("2027-01-07T08:00:00Z,{each("fan", "Feed")},1") fails :unknown_sensor
 }
 
+test "a line is damaged if it ends with a sensor and a value, and isn't that sensor's own" {
+  line = each(
+    "feed,1",
+    ", feed ,\r",
+    "time,sensor,valueTIME,feed,1",
+    "TIME,feed,1TIME,feed,1",
+    "TIME,pressure,1013\rTIME,feed,1",
+    "TIME,fan,feed,1",
+    `noon,feed,"10,000"`,
+    `"TIME","pressure","10"TIME","feed","1"`,
+    `"TIME","pres"TIME","feed","1"`,
+  )
+  found = examine(line.replace("TIME", "{eight}"))
+  expect found.damaged == :feed and found.problem is not none
+}
+
+test "a sensor's own line isn't damaged by a bad value, and nor is a line that names no sensor" {
+  rest = each("feed", "feed,", "feed,10,000", `feed,"1`, `feed,"a,solids,b"`, "fan,1", "Feed,1")
+  expect examine("{eight},{rest}").damaged is none
+  expect examine(each("", "time,sensor,value")) == Line {}
+}
+
+test "a line that was cut short is still its own sensor's reading, with no value" {
+  expect examine("{eight},pressure,10{eight},feed,12000") == Line {
+    reading: Reading { sensor: :pressure, time: eight, value: none },
+    damaged: :feed,
+    problem: :malformed,
+  }
+}
+
 test "no bytes make it panic" (start: Bool, rest: List<u8>) {
-  _ = parse(concat([if start { "2027-01-07T08:00:00Z,feed," } else { "" }, rest])) catch _ { none }
+  _ = examine(concat([if start { "2027-01-07T08:00:00Z,feed," } else { "" }, rest]))
 }
 
 test "whatever follows a time and a sensor, the line is that sensor's reading" (

@@ -167,6 +167,7 @@ fn describe(fault: Unusable) -> Text {
     :faulty(sensor) => "{sensor.title} is unreadable or out of range"
     :too_old(sensor) => "{sensor.title} is too old to combine with the rest"
     :too_far_ahead(sensor) => "{sensor.title} is dated ahead of this clock"
+    :damaged(sensor) => "{sensor.title} had a damaged line"
     :passed_over(sensor) => "{sensor.title} may have had a line passed over"
   }
 }

@@ -348,7 +348,7 @@ pub fn Watch.pass_over(edit self, now: Moment) {
 }
 
 // The log has overtaken the sensor's value, so it has none from `now` until its next kept reading.
-fn Watch.withdraw(edit self, sensor: Sensor, reason: Unusable, now: Moment) {
+pub fn Watch.withdraw(edit self, sensor: Sensor, reason: Unusable, now: Moment) {
   claim @latest.has_withdrawn(old @latest, sensor)
 
   spec start = max(now, (old @history).last_read(sensor) else now)
