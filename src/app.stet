@@ -1,11 +1,13 @@
 // The state behind the screen. This module knows nothing about drawing or files.
+part proofs/app
+
 import ./excerpt { Excerpt }
 import ./forecast { Outlook, Prospect }
 import ./plant { Plant }
 import ./latest { Gap, Latest }
 import ./ledger { Tally }
 import ./pump { FeedStep }
-import ./reading { Problem, Reading, Sensor }
+import ./reading { Line, Problem, Reading, Sensor }
 import ./trail { Trail }
 import ./trial { Trial }
 import ./watch { Watch }
@@ -108,77 +110,14 @@ pub proof fn a_step_changes_no_watch_or_prospect(app: App, feed_step: FeedStep?,
   claim App { ..app, plant: Frozen.of(stepped) }.prospect() == app.prospect()
 }
 
-// The readings in these lines, in order.
-spec fn readings_in(lines: [[u8]]) -> [Reading] { lines.filter_map(line => parsed(line)) }
-
-spec fn parsed(line: [u8]) -> Reading? {
-  opaque
-
-  if reading.parse(line) returns some(new) { new } else { none }
-}
-
-// Whether the held reading is between `given` and the clock, unless `given` is too far ahead.
-spec fn is_up_to_date(latest: Latest, given: Reading, now: Moment) -> Bool {
-  given.time > now + latest.max_gap
-    or (latest.by_sensor.get(given.sensor) is some(held) and given.time <= held.time <= now)
-}
-
-// Whether one of the sensor's readings is ahead of the clock, and near enough to be kept.
-spec fn has_one_ahead(given: [Reading], sensor: Sensor, max_gap: Gap, now: Moment) -> Bool {
-  any new in given { new.sensor == sensor and now < new.time <= now + max_gap }
-}
-
-spec fn is_heeded(latest: Latest, last: Reading, now: Moment) -> Bool {
-  if last.time > now + latest.max_gap { return latest.by_sensor.get(last.sensor)?.value is none }
-  latest.by_sensor.get(last.sensor) is some(held) and (held == last or last.time < held.time <= now)
-}
-
-spec fn heeds_last_lines(latest: Latest, given: [Reading], now: Moment) -> Bool {
-  every sensor: Sensor {
-    if given.find_last_where(new => new.sensor == sensor) is some(at) {
-      is_heeded(latest, given[at], now)
-    }
-  }
-}
-
-// Whether each reading of `after` was in `before`, is one of those given, or has lost its value to
-// one that's too far ahead.
-spec fn comes_from(after: Latest, before: Latest, given: [Reading], now: Moment) -> Bool {
-  every sensor: Sensor {
-    after.by_sensor.get(sensor) == before.by_sensor.get(sensor)
-      or (after.by_sensor.get(sensor) is some(held) and given.has(held))
-      or (after.by_sensor.get(sensor)?.value is none
-        and any new in given { new.sensor == sensor and new.time > now + before.max_gap })
-  }
+// Takes in an unbroken run of lines, and then moves on to `now`.
+pub fn App.update(edit self, lines: [u8], now: Moment) {
+  @catch_up([Excerpt { lines: copy lines }], now)
 }
 
 // Takes in what has been read from the log, and then moves on to `now`.
-pub fn App.catch_up(edit self, found: Excerpt, now: Moment) {
-  spec given = readings_in(found.lines.parts('\n'))
-  claim @watch.tally.total() == (old @watch.tally).total() + max(now - old @watch.now, 0s)
-  claim heeds_last_lines(@watch.latest, given, now)
-  claim App.update(_, found.lines, now) called
-  claim if found.earlier_lines is some(earlier) {
-    every new in readings_in(earlier.parts('\n')) { Watch.add(_, new, now) called }
-  }
-
-  // No value outlives a part of the log that was passed over.
-  claim if found.earlier_lines is not none {
-    every _, held in @watch.latest.by_sensor { held.value is none or given.has(held) }
-  }
-
-  if found.earlier_lines is some(earlier) {
-    @add_lines(earlier, now)
-    @watch.pass_over(now)
-    @has_passed_over = true
-  }
-
-  @update(found.lines, now)
-}
-
-// Takes in an unbroken run of the log's lines, and then moves on to `now`.
-pub fn App.update(edit self, lines: [u8], now: Moment) {
-  spec given = readings_in(lines.parts('\n'))
+pub fn App.catch_up(edit self, found: [Excerpt], now: Moment) {
+  spec given = entries_in(found)
   claim @watch.now == now and @watch.product == old @watch.product
   claim @watch.latest.max_gap == old @watch.latest.max_gap and @watch.started == old @watch.started
 
@@ -186,92 +125,75 @@ pub fn App.update(edit self, lines: [u8], now: Moment) {
   claim @watch.tally.total() == (old @watch.tally).total() + max(now - old @watch.now, 0s)
 
   // Every reading goes to the watch, and has been counted by the end.
-  claim every new in given { Watch.add(_, new, now) called }
+  claim every entry in given {
+    entry?.reading is not some(new) or Watch.add(_, new, now) called
+  }
+
   claim @watch.changed_from is none
 
   // If they're all within the gap, the times stay exact. The claims on Watch say what that means.
   claim if old @watch.is_on_time
       and old @watch.changed_from is none
       and now >= old @watch.now
-      and every new in given { (old @watch).is_in_reach(new.time, now) } {
+      and every entry in given {
+        entry is some(line)
+          and (line.reading is not some(new) or (old @watch).is_in_reach(new.time, now))
+      } {
     @watch.is_on_time
   }
 
-  // If a sensor's last line is too far ahead, the sensor has no value. Otherwise that line is held,
-  // unless the clock has reached a later one.
-  claim heeds_last_lines(@watch.latest, given, now)
+  claim has_taken_in(@watch.latest, old @watch.latest, given, now)
 
-  // A sensor goes back to an older reading only from one that's ahead, and none is made up.
-  spec gap = old @watch.latest.max_gap
-  claim every new in given {
-    is_up_to_date(@watch.latest, new, now) or has_one_ahead(given, new.sensor, gap, now)
-  }
-
-  claim comes_from(@watch.latest, old @watch.latest, given, now)
-
-  @add_lines(lines, now)
+  @take_in(found, now)
   @watch.tick(now)
   @trail.record(now, @watch.status().assessment()?.position)
 }
 
-fn App.add_lines(edit self, lines: [u8], now: Moment) {
-  spec given = readings_in(lines.parts('\n'))
-  spec gap = old @watch.latest.max_gap
-  claim is_same_apart_from_readings(@watch, old @watch)
-  claim every new in given { Watch.add(_, new, now) called }
-  claim heeds_last_lines(@watch.latest, given, now)
-  claim every new in given {
-    is_up_to_date(@watch.latest, new, now) or has_one_ahead(given, new.sensor, gap, now)
+fn App.take_in(edit self, found: [Excerpt], now: Moment) {
+  spec given = entries_in(found)
+  claim every entry in given {
+    entry?.reading is not some(new) or Watch.add(_, new, now) called
   }
 
-  claim comes_from(@watch.latest, old @watch.latest, given, now)
-  claim (@watch.changed_from else now) >= min(old @watch.changed_from else now, now)
-    or any new in given { new.time <= (@watch.changed_from else now) }
+  claim has_added(@watch, old @watch, given, now)
 
-  spec var done: [Reading] = []
-  for line in lines.split('\n') {
-    invariant done + readings_in(_rest.remaining()) == given
-    invariant is_same_apart_from_readings(@watch, old @watch)
-    invariant every new in done { Watch.add(_, new, now) called }
-    invariant heeds_last_lines(@watch.latest, done, now)
-    invariant every new in done {
-      is_up_to_date(@watch.latest, new, now) or has_one_ahead(done, new.sensor, gap, now)
+  spec var done: [Line?] = []
+  for at, excerpt in found {
+    invariant done == entries_in(found[..at]) and has_added(@watch, old @watch, done, now)
+    invariant every entry in done {
+      entry?.reading is not some(new) or Watch.add(_, new, now) called
     }
 
-    invariant comes_from(@watch.latest, old @watch.latest, done, now)
-    invariant (@watch.changed_from else now) >= min(old @watch.changed_from else now, now)
-      or any new in done { new.time <= (@watch.changed_from else now) }
-
-    if @add_line(line, now) is some(problem) {
-      @skipped = Skipped { count: (@skipped?.count else 0) + 1, last_reason: problem }
+    if excerpt.follows_skip {
+      spec before = @watch
+      @watch.pass_over(now)
+      @has_passed_over = true
+      proof one_more_entry(@watch, before, old @watch, done, none, now)
+      spec done = done + [none]
     }
 
-    spec done = done + readings_in([line])
+    for line in excerpt.lines.split('\n') {
+      invariant done + entries_of(_rest.remaining()) == entries_in(found[..at + 1])
+      invariant has_added(@watch, old @watch, done, now)
+      invariant every entry in done {
+        entry?.reading is not some(new) or Watch.add(_, new, now) called
+      }
+
+      spec before = @watch
+      if @add_line(line, now) is some(problem) {
+        @skipped = Skipped { count: (@skipped?.count else 0) + 1, last_reason: problem }
+      }
+
+      proof one_more_entry(@watch, before, old @watch, done, entry_of(line), now)
+      spec done = done + [entry_of(line)]
+    }
   }
-}
-
-spec fn is_same_apart_from_readings(after: Watch, before: Watch) -> Bool {
-  after.now == before.now
-    and after.product == before.product
-    and after.tally == before.tally
-    and after.latest.max_gap == before.latest.max_gap
-    and after.started == before.started
-    and after.is_on_time == before.is_on_time
 }
 
 // Returns why the line counts as skipped, if it does.
 fn App.add_line(edit self, line: [u8], now: Moment) -> Problem? {
-  claim every new in readings_in([line]) { Watch.add(_, new, now) called }
-  claim parsed(line) is not none or identical(@watch, old @watch)
-  claim is_same_apart_from_readings(@watch, old @watch)
-  claim if parsed(line) is some(new) {
-    (@watch.changed_from else now) >= min(old @watch.changed_from else now, min(new.time, now))
-      and if new.time > now + @watch.latest.max_gap {
-        @watch.latest.has_withdrawn(old @watch.latest, new.sensor)
-      } else {
-        @watch.latest.has_taken(old @watch.latest, new, now)
-      }
-  }
+  claim entry_of(line)?.reading is not some(new) or Watch.add(_, new, now) called
+  claim has_added_one(@watch, old @watch, entry_of(line), now)
 
   found = reading.examine(line)
   var problem = found.problem
@@ -281,4 +203,90 @@ fn App.add_line(edit self, line: [u8], now: Moment) -> Problem? {
 
   if found.damaged is some(sensor) { @watch.withdraw(sensor, :damaged(sensor), now) }
   problem
+}
+
+// An entry for each line, in order, with none for each part that was passed over.
+spec fn entries_in(found: [Excerpt]) -> [Line?] {
+  last = found.last() else return []
+  skip: [Line?] = if last.follows_skip { [none] } else { [] }
+  entries_in(found[..found.size - 1]) + skip + entries_of(last.lines.parts('\n'))
+}
+
+spec fn entries_of(lines: [[u8]]) -> [Line?] { lines.map(line => entry_of(line)) }
+
+spec fn entry_of(line: [u8]) -> Line? {
+  opaque
+
+  // A proof can't see that the parser never panics, so this leaves that out.
+  if reading.examine(line) returns _ { reading.examine(line) } else { Line {} }
+}
+
+// Whether the entry may hide a reading of the sensor.
+spec fn hides(entry: Line?, sensor: Sensor) -> Bool {
+  entry is not some(line) or line.damaged == sensor
+}
+
+// Whether the entry leaves the sensor with no value.
+spec fn withdraws(entry: Line?, sensor: Sensor, max_gap: Gap, now: Moment) -> Bool {
+  hides(entry, sensor)
+    or (entry?.reading is some(new) and new.sensor == sensor and new.time > now + max_gap)
+}
+
+spec fn has_taken_in(after: Latest, before: Latest, given: [Line?], now: Moment) -> Bool {
+  outlives_nothing(after, given, now)
+    and heeds_last_lines(after, given, now)
+    and is_up_to_date(after, given, now)
+    and comes_from(after, before, given, now)
+}
+
+// No value outlives a damaged line, one that's too far ahead, or a part that was passed over.
+spec fn outlives_nothing(latest: Latest, given: [Line?], now: Moment) -> Bool {
+  every sensor: Sensor {
+    every at in 0..given.size {
+      if withdraws(given[at], sensor, latest.max_gap, now)
+          and latest.by_sensor.get(sensor) is some(held)
+          and held.value is not none {
+        any later in at + 1..given.size { given[later]?.reading == held }
+      }
+    }
+  }
+}
+
+// Unless its value was withdrawn, a sensor's last line is held, or the clock has reached a later
+// one.
+spec fn heeds_last_lines(latest: Latest, given: [Line?], now: Moment) -> Bool {
+  every sensor: Sensor {
+    if given.find_last_where(entry => entry?.reading?.sensor == sensor or hides(entry, sensor))
+          is some(at)
+        and not withdraws(given[at], sensor, latest.max_gap, now) {
+      given[at]?.reading is some(last)
+        and latest.by_sensor.get(sensor) is some(held)
+        and (held == last or last.time < held.time <= now)
+    }
+  }
+}
+
+// A sensor goes back to an older reading only from one that's ahead of the clock.
+spec fn is_up_to_date(latest: Latest, given: [Line?], now: Moment) -> Bool {
+  every entry in given {
+    if entry?.reading is some(new) and new.time <= now + latest.max_gap {
+      (latest.by_sensor.get(new.sensor) is some(held) and new.time <= held.time <= now)
+        or any other in given {
+          other?.reading is some(ahead)
+            and ahead.sensor == new.sensor
+            and now < ahead.time <= now + latest.max_gap
+        }
+    }
+  }
+}
+
+// No reading is made up, and no value is dropped without a cause.
+spec fn comes_from(after: Latest, before: Latest, given: [Line?], now: Moment) -> Bool {
+  every sensor: Sensor {
+    after.by_sensor.get(sensor) == before.by_sensor.get(sensor)
+      or (after.by_sensor.get(sensor) is some(held)
+        and any entry in given { entry?.reading == held })
+      or (after.by_sensor.get(sensor)?.value is none
+        and any entry in given { withdraws(entry, sensor, before.max_gap, now) })
+  }
 }

@@ -205,13 +205,14 @@ test "a late line ends the unknown time at its own time" {
   expect app.watch.tally == Tally { under: 3s, unknown: 3s, over: 4s }
 }
 
+fn after_skip(lines: Str) -> Excerpt { Excerpt { lines: copy lines.bytes, follows_skip: true } }
+
 test "the lines on both sides of a part that's passed over count by their own times" {
   var app = started()
-  found = Excerpt {
-    earlier_lines: long_upset.sets(1, 25).into_bytes(),
-    lines: long_upset.sets(35, 100).into_bytes(),
-  }
-
+  found = [
+    Excerpt { lines: long_upset.sets(1, 25).into_bytes() },
+    after_skip(long_upset.sets(35, 100)),
+  ]
   app.catch_up(found, at(100))
   expect app.watch.status().margin() == 1.10 and app.has_passed_over
   expect app.watch.tally == Tally { over: 15s, under: 85s }
@@ -219,10 +220,7 @@ test "the lines on both sides of a part that's passed over count by their own ti
 
 test "a line that's ignored doesn't make up for a part that was passed over" {
   var app = started()
-  app.catch_up(
-    Excerpt { earlier_lines: some([]), lines: log_of(ordinary, at(-1)).into_bytes() },
-    at(2),
-  )
+  app.catch_up([after_skip(log_of(ordinary, at(-1)))], at(2))
   app.run_until(5)
   expect app.watch.status() == :unusable(:passed_over(:feed))
   expect app.watch.tally == Tally { under: 2s, unknown: 3s }

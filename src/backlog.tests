@@ -15,7 +15,7 @@ with Fs, Disk, FileInfo, FileControl = FakeDisk.new()
 const max_backlog = 200
 
 fn look(edit follower: Follower, edit app: App) {
-  var found = Excerpt {}
+  var found = List<Excerpt>()
   follower.read_new("log", edit found)
   app.catch_up(found, eight)
 }

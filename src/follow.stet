@@ -26,9 +26,9 @@ pub type Follower {
 
 pub fn Follower.new(max_backlog: Size = max_backlog_bytes) -> Follower { Follower { max_backlog } }
 
-// Adds the whole lines that are new since the last call to `found`, each with its line break. It
-// may add some and still fail, as when the log has been moved away.
-pub fn Follower.read_new(edit self, path: Path, edit found: Excerpt) {
+// Adds the whole lines that are new since the last call to `found`. It may add some and still fail,
+// as when the log has been moved away.
+pub fn Follower.read_new(edit self, path: Path, edit found: List<Excerpt>) {
   newest = open_log(path) catch e {
     if e.reason is :missing { @is_first_read = false }
     @read_files(none, edit found)
@@ -51,7 +51,7 @@ fn open_log(path: Path) -> io.File {
 
 // Reads the open files and then `newest`. A file that's there twice gives nothing the second time.
 // A failure closes them all.
-fn Follower.read_files(edit self, take newest: io.File?, edit found: Excerpt) {
+fn Follower.read_files(edit self, take newest: io.File?, edit found: List<Excerpt>) {
   var files = replace(edit @files, [])
   already_open = files.size
   if take newest is some(file) { files.push(file) }
@@ -81,23 +81,21 @@ fn Follower.start_again_if_changed(edit self, file: io.File, is_same_file: Bool)
 }
 
 // A line that's still being written is left for later, since half of a number is also a number.
-fn Follower.read_from(edit self, file: io.File, edit found: Excerpt) {
+fn Follower.read_from(edit self, file: io.File, edit found: List<Excerpt>) {
   size = file.size()
   start = max(@offset, size - @max_backlog)
   if start >= size { return }
   unread = file.read_exact(start, size - start) else fail file.error(:changed)
   has_skipped = start > @offset
-  if has_skipped {
-    @last_bytes.clear()
-    if not @is_first_read { found.pass_over() }
-  }
+  if has_skipped { @last_bytes.clear() }
 
   // After a skip, the first line may have lost its beginning, so it's dropped even if it's
   // unfinished.
   is_mid_line = has_skipped or (@last_bytes.last() is some(byte) and byte != '\n')
   first = if is_mid_line { min(unread.find_or_end('\n') + 1, unread.size) } else { 0 }
   end = if unread.find_last('\n') is some(at) { at + 1 } else { first }
-  found.lines.extend(unread[first..end])
+  follows_skip = has_skipped and not @is_first_read
+  found.push(Excerpt { lines: copy unread[first..end], follows_skip })
   @last_bytes.extend(unread[..end])
   @last_bytes.remove_range(0, max(@last_bytes.size - @max_backlog, 0))
   @offset = start + end

@@ -2,10 +2,12 @@ import system { FakeDisk }
 
 with Fs, Disk, FileInfo, FileControl = FakeDisk.new()
 
+fn text_of(found: [Excerpt]) -> Text { found.map(excerpt => excerpt.lines.utf8_lossy()).join("") }
+
 fn Follower.new_lines(edit self) -> Text {
-  var found = Excerpt {}
+  var found = List<Excerpt>()
   @read_new("log", edit found)
-  found.lines.utf8_lossy()
+  text_of(found)
 }
 
 // Returns what's read once the log holds `contents`.
@@ -69,9 +71,9 @@ test "a batch of 4 MiB is read whole, and a byte more loses its first line" {
 // Returns whether anything is reported as passed over once the log holds `contents`.
 fn Follower.passes_over(edit self, contents: Str) -> Bool {
   Fs.files["log"] = copy contents.bytes
-  var found = Excerpt {}
+  var found = List<Excerpt>()
   @read_new("log", edit found)
-  found.earlier_lines is not none
+  found.any(excerpt => excerpt.follows_skip)
 }
 
 test "a long log isn't reported if it was there at the first read, and a later backlog is once" {
@@ -127,9 +129,9 @@ test "however the writing is cut up, the lines come out as they went in" (pieces
 
 // Returns what's read, whether or not there's a log just now.
 fn Follower.look(edit self) -> Text {
-  var found = Excerpt {}
+  var found = List<Excerpt>()
   @read_new("log", edit found) catch io.Error { reason: :missing, .. } {}
-  found.lines.utf8_lossy()
+  text_of(found)
 }
 
 // A rotation moves the log away, and makes a new one. Until the logger reopens it, its lines still

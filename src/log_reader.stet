@@ -10,7 +10,7 @@ const patience = 1s
 const tray_changed = tasks.Notify.new()
 
 // The log's new lines, and why it can't be read, if it can't.
-pub data Batch { excerpt: Excerpt = Excerpt {}, failure: Text? = none }
+pub data Batch { excerpts: List<Excerpt> = [], failure: Text? = none }
 
 // Where the screen asks for a read, and the reader leaves what it found.
 locked port Tray = Handover { is_waiting, ask, deliver, collect }
@@ -28,7 +28,7 @@ fn Handover.ask(edit self) {
 
 // A read that ended late may have left lines that haven't been collected.
 fn Handover.deliver(edit self, take batch: Batch) {
-  @found.excerpt.append(batch.excerpt)
+  @found.excerpts.append(take batch.excerpts)
   (@found.failure, @is_asked) = (batch.failure, false)
   tray_changed.wake_all()
 }
@@ -44,7 +44,7 @@ pub fn serve(path: Path) {
     var follower = Follower.new()
     while tray_changed.wait_until(() => Tray.is_waiting()) {
       var batch = Batch {}
-      follower.read_new(path, edit batch.excerpt) catch e { batch.failure = "{e}" }
+      follower.read_new(path, edit batch.excerpts) catch e { batch.failure = "{e}" }
       Tray.deliver(batch)
     }
   }) catch cores.Interrupted(_) {}

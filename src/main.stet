@@ -10,8 +10,7 @@ import terminal
 import extra/term_ui as ui
 import ./app { App }
 import ./demo { Demo }
-import ./excerpt { Excerpt }
-import ./log_reader { Batch }
+import ./log_reader
 import ./plant { Plant }
 import ./view
 
@@ -65,13 +64,17 @@ fn start(options: Options) -> State {
 
 // Time moves on even if the log can't be read, so that the last readings get too old.
 fn poll(edit state: State) {
-  batch = match edit state.source {
-    :log => log_reader.next_batch()
-    :demo(dryer) => Batch { excerpt: Excerpt { lines: dryer.read_new(Clock.now()).into_bytes() } }
+  match edit state.source {
+    :log => {
+      batch = log_reader.next_batch()
+      state.app.log_failure = batch.failure
+      state.app.catch_up(batch.excerpts, Clock.now())
+    }
+    :demo(dryer) => {
+      now = Clock.now()
+      state.app.update(dryer.read_new(now), now)
+    }
   }
-
-  state.app.log_failure = batch.failure
-  state.app.catch_up(batch.excerpt, Clock.now())
 }
 
 fn show(edit state: State) {

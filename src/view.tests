@@ -151,7 +151,7 @@ test "another sensor's line is only counted, and the header isn't even that" {
 test "skipped lines and a failure come before the notice that part of the log was passed over" {
   var app = drying(ordinary)
   app.update("2027-01-07T09:00:00Z,feed,10000\n", eight)
-  app.catch_up(Excerpt { earlier_lines: some([]) }, eight)
+  app.catch_up([Excerpt { follows_skip: true }], eight)
   expect headlines(app)[0] == "UNKNOWN   Feed is dated ahead of this clock"
   expect shows(screen(app), "Feed solids ! unknown")
   expect shows(
