@@ -170,6 +170,22 @@ test "a line that's cut short doesn't hide the one that's written onto its end" 
   })
 }
 
+test "lines that are older than their sensors' last are counted, unless the log began with them" {
+  Fs.files["plant.json"] = plant_json.replace(`"max_gap_seconds": 30`, `"max_gap_seconds": 3600`)
+  older = log_of(Conditions { ..ordinary, feed: 12_000 }, Clock.now() - 10m)
+  was_there = each(false, true)
+  log_now(ordinary)
+  if was_there { write(older) }
+  while_running(() => {
+    expect foot(next_screen()) == ""
+    if not was_there { write(older) }
+    screen = next_screen()
+    expect screen.contains("UNDER THE LINE   Margin +1.10 %RH")
+    notice = "Skipped 7 lines. The last: it was older than its sensor's last reading"
+    expect foot(screen) == if was_there { "" } else { notice }
+  })
+}
+
 test "a log that's missing is reported until it appears" {
   while_running(() => {
     expect next_screen().contains(`Can't read the log: "log.csv": no such file`)
