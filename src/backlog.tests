@@ -112,3 +112,45 @@ test "whatever a copy corrects within the limit, no sensor keeps its old value" 
     io.rename("copy", "log")
   }
 }
+
+// A rotation's new log is first seen either empty or with lines in it.
+type Step = append | extend_copy | replace | rotate | rewrite | empty | fail_to_read
+
+test "each line that's added to the log is either kept or counted at the foot" (
+  steps: List<Step>,
+  seed: Int,
+) {
+  var rng = random.new(seed), log = "", newest = Map<Sensor, Moment>(), ignored = 0
+  var follower = Follower.new(), app = App.new(plant.parse(plant_json), 0, eight)
+  for at, step in [Step.rewrite] + steps {
+    match step {
+      :append | :extend_copy => {}
+      :replace | :rewrite => log = ""
+      :rotate | :empty => {
+        if step is :rotate { io.rename("log", "old") }
+        (Fs.files["log"], log) = ([], "")
+        look(edit follower, edit app)
+      }
+      :fail_to_read => {
+        Disk.size.answer_next(:failed(:other))
+        Disk.size.answer_next(:failed(:other))
+        expect look(edit follower, edit app) fails io.Error { .. }
+      }
+    }
+
+    // No two batches are alike, so a new log is never a copy of the last one.
+    for _ in 0..1 + rng.below(12) {
+      (sensor, time) = (Sensor.all[rng.below(7)], eight - 1h + 1s * (at + rng.below(9)))
+      log.add("{time},{sensor.name},{at}\n")
+      is_older = time < (newest.get(sensor) else time)
+      if is_older and step is not (:replace | :rewrite) { ignored += 1 }
+      if not is_older { newest[sensor] = time }
+    }
+
+    is_renamed = step is :extend_copy | :replace
+    Fs.files[if is_renamed { "copy" } else { "log" }] = copy log.bytes
+    if is_renamed { io.rename("copy", "log") }
+    look(edit follower, edit app)
+    expect (app.skipped?.count else 0) == ignored
+  }
+}
