@@ -36,6 +36,7 @@ The owner has settled these assumptions:
 - With several products and no `--product`, the screen asks for one, and is unknown until it's chosen.
 - A value that's unreadable or out of range makes the margin unknown until that sensor gives a good one. A stopped fan is such a case.
 - A line that doesn't begin with a time and a sensor, or names another sensor, is skipped, and counted at the foot of the screen. Blank lines and a `time,sensor,value` header aren't counted.
+- Lines that a copy adds to the log are new lines, so they're counted as skipped if they're too old. So are those in a log that was empty when it was first seen. A replacement's lines that are skipped for another reason are counted again.
 - A damaged line that begins with a good time and a sensor is also that sensor's reading, with no value. It's counted once. A comma inside quotes doesn't end a field, unless the line isn't valid CSV.
 - Of a sensor's two lines with the same time, the later line wins.
 - A line isn't read until its line break is written. A log that's missing is reported and waited for, and one that's replaced or emptied is read from its start, unless the replacement only adds lines.

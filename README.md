@@ -65,7 +65,7 @@ With the last command above running, this gives a margin of +1.10 %RH for 30 sec
 
 Correction reaches back `max_gap_seconds` from the clock, and no further: earlier moments stay as they were counted. So have the logger write at least that often, with each sensor's own lines in order of time, and no more than 4 MiB (about 100,000 lines) at once.
 
-**If a line is dated ahead of the clock** by no more than the gap, it counts from when it's read. Until the clock reaches its time, that sensor's next line replaces it, even if it's older. The same goes after the computer's clock is set back. The new line counts from its own time, but never from before the one that it replaces began to count. Once the clock has reached a reading's time, an older line is ignored, and corrects nothing.
+**If a line is dated ahead of the clock** by no more than the gap, it counts from when it's read. Until the clock reaches its time, that sensor's next line replaces it, even if it's older. The same goes after the computer's clock is set back. The new line counts from its own time, but never from before the one that it replaces began to count. Once the clock has reached a reading's time, an older line is ignored, and corrects nothing. It's counted at the foot as skipped, unless the log already held it when it was first read, at the start or as a replacement.
 
 So a wrong date inside a batch can still spoil that batch's times: that sensor's later lines may be ignored, or count only from when the batch was read.
 

@@ -180,7 +180,7 @@ fn App.take_in(edit self, found: [Excerpt], now: Moment) {
       }
 
       spec before = @watch
-      if @add_line(line, now) is some(problem) {
+      if @add_line(line, excerpt.was_there, now) is some(problem) {
         @skipped = Skipped { count: (@skipped?.count else 0) + 1, last_reason: problem }
       }
 
@@ -190,15 +190,26 @@ fn App.take_in(edit self, found: [Excerpt], now: Moment) {
   }
 }
 
-// Returns why the line counts as skipped, if it does.
-fn App.add_line(edit self, line: [u8], now: Moment) -> Problem? {
+// Returns why the line counts as skipped, if it does. A log that's new to the program may repeat
+// lines from the last one, so what `was_there` isn't counted for being old.
+fn App.add_line(edit self, line: [u8], was_there: Bool, now: Moment) -> Problem? {
   claim entry_of(line)?.reading is not some(new) or Watch.add(_, new, now) called
   claim has_added_one(@watch, old @watch, entry_of(line), now)
+
+  // No reading that's added to the log is ignored without notice.
+  claim if entry_of(line)?.reading is some(new) and not was_there and result is none {
+    @watch.latest.by_sensor.get(new.sensor) == new or hides(entry_of(line), new.sensor)
+  }
 
   found = reading.examine(line)
   var problem = found.problem
   if found.reading is some(new) {
-    @watch.add(new, now) catch refusal { problem = refusal }
+    is_kept = @watch.add(new, now) catch refusal {
+      problem = refusal
+      false
+    }
+
+    if not is_kept and not was_there and problem is none { problem = :out_of_order }
   }
 
   if found.damaged is some(sensor) { @watch.withdraw(sensor, :damaged(sensor), now) }

@@ -22,7 +22,11 @@ pub type Follower {
   last_bytes: List<u8> = [],
   // What the first read passes over isn't reported, since it's from before the watch began.
   is_first_read: Bool = true,
+  is_new_log: Bool = true,  // This log has only just been found, and is still to be read.
 }
+
+// What's known of a file before it's read.
+type Known = last_read | was_empty | never_seen
 
 pub fn Follower.new(max_backlog: Size = max_backlog_bytes) -> Follower { Follower { max_backlog } }
 
@@ -62,8 +66,17 @@ fn Follower.read_files(edit self, take newest: io.File?, edit found: List<Excerp
   for at, file in take files {
     is_same_file = if at == 0 { already_open > 0 } else { stats[at].is_same_file(stats[at - 1]) }
     if at <= last_written {
-      @start_again_if_changed(file, is_same_file)
+      known: Known = if is_same_file {
+        :last_read
+      } else if at < already_open {
+        :was_empty
+      } else {
+        :never_seen
+      }
+
+      @start_again_if_changed(file, known)
       @read_from(file, edit found)
+      @is_new_log = false
     }
 
     if at == last_written or (at > last_written and not is_same_file) { @files.push(file) }
@@ -73,10 +86,12 @@ fn Follower.read_files(edit self, take newest: io.File?, edit found: List<Excerp
 }
 
 // Another file than the one that was last read may be a copy of it, with a correction anywhere.
-fn Follower.start_again_if_changed(edit self, file: io.File, is_same_file: Bool) {
-  expected = @last_bytes.last_items(if is_same_file { spot_check_bytes } else { @max_backlog })
-  if file.read_exact(@offset - expected.size, expected.size) != expected {
-    (@offset, @last_bytes) = (0, [])
+fn Follower.start_again_if_changed(edit self, file: io.File, known: Known) {
+  expected =
+    @last_bytes.last_items(if known is :last_read { spot_check_bytes } else { @max_backlog })
+  has_changed = file.read_exact(@offset - expected.size, expected.size) != expected
+  if has_changed or (@offset == 0 and known is :never_seen) {
+    (@offset, @last_bytes, @is_new_log) = (0, [], known is not :was_empty)
   }
 }
 
@@ -95,7 +110,7 @@ fn Follower.read_from(edit self, file: io.File, edit found: List<Excerpt>) {
   first = if is_mid_line { min(unread.find_or_end('\n') + 1, unread.size) } else { 0 }
   end = if unread.find_last('\n') is some(at) { at + 1 } else { first }
   follows_skip = has_skipped and not @is_first_read
-  found.push(Excerpt { lines: copy unread[first..end], follows_skip })
+  found.push(Excerpt { lines: copy unread[first..end], follows_skip, was_there: @is_new_log })
   @last_bytes.extend(unread[..end])
   @last_bytes.remove_range(0, max(@last_bytes.size - @max_backlog, 0))
   @offset = start + end

@@ -38,6 +38,7 @@ pub table Problem | message: Str {
   bad_time        | "its time isn't like 2027-01-07T08:00:00Z"
   unknown_sensor  | "its sensor is unknown"
   from_the_future | "its time is ahead of this clock"
+  out_of_order    | "it was older than its sensor's last reading"
 }
 
 // All that can be learned from one line, which may be what's left of two.

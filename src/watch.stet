@@ -279,8 +279,10 @@ pub fn Watch.tick(edit self, now: Moment) {
   (@now, @tally) = (now, @ledger.tally())
 }
 
-// The reading is counted at the next tick, so the order of the sensors in a batch doesn't matter.
-pub fn Watch.add(edit self, new: Reading, now: Moment) {
+// Returns whether the reading was kept. It's counted at the next tick, so the order of the sensors
+// in a batch doesn't matter.
+pub fn Watch.add(edit self, new: Reading, now: Moment) -> ignorable Bool {
+  claim (succeeds and result) == (old @latest).would_keep(new, now)
   claim @tally == old @tally and @now == old @now
   claim @product == old @product and @latest.max_gap == old @latest.max_gap
   claim fails == (new.time - now > @latest.max_gap)
@@ -318,11 +320,12 @@ pub fn Watch.add(edit self, new: Reading, now: Moment) {
     fail problem
   }
 
-  if not is_kept { return }
+  if not is_kept { return false }
   from = @history.add(new, now)
   if new.sensor is :feed { @settling.hold(new.value, from, now) }
   proof same_verdicts(@history, old @history, @latest.max_gap, from)
   @changed_from = min(from, @changed_from else from)
+  true
 }
 
 // Part of the log was passed over, and may have had a line from any sensor.
