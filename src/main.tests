@@ -22,9 +22,11 @@ fn disk_with_plant() -> FakeDisk {
   disk
 }
 
-// Returns what the terminal shows a second from now.
-fn next_screen() -> Text {
-  _ = tasks.sleep(1s)
+fn next_screen() -> Text { screen_in(1s) }
+
+// Returns what the terminal shows after `delay`.
+fn screen_in(delay: Duration) -> Text {
+  _ = tasks.sleep(delay)
   var pane = tui.Pane.new(80, 24, 0)
   _ = pane.push(Stdout.out)
   pane.frame(0).text()
@@ -115,6 +117,30 @@ test "a backlog that's passed over doesn't leave an old value in the margin" {
     expect after_solids.contains("Unknown            0:00:04")
     expect after_solids.contains(passed_over_notice)
     expect not next_screen().contains(passed_over_notice)
+  })
+}
+
+test "the time of a backlog that's passed over is unknown" {
+  set_time_limit(120s)
+  sim.set_max_delay(0ms)  // The times are whole seconds only if a read takes no time.
+  Fs.files["plant.json"] = plant_json.replace(`"max_gap_seconds": 30`, `"max_gap_seconds": 86400`)
+  start = Clock.now()
+  var batch = ""
+  for second in 1..=20 {
+    set = log_of(Conditions { ..ordinary, feed: 12_000 }, start + 1s * second)
+    batch.add(set.repeat(if second == 10 { (5 << 20) / set.size } else { 1 }))
+  }
+
+  log_now(ordinary)
+  while_running(() => {
+    _ = tasks.sleep(19.9s)
+    write(batch)
+    screen = screen_in(200ms)
+    expect screen.contains("OVER THE LINE   Margin -1.03 %RH")
+      and foot(screen) == passed_over_notice
+    expect screen.contains("Under the line     0:00:00")
+    expect screen.contains("Over the line      0:00:10")
+    expect screen.contains("Unknown            0:00:10")
   })
 }
 
