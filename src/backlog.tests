@@ -3,21 +3,22 @@ import io
 import random
 import system { FakeDisk }
 import ./app { App }
+import ./balance { Conditions }
 import ./excerpt { Excerpt }
 import ./follow { Follower }
-import ./plant
+import ./plant { Plant }
 import ./reading { Sensor }
-import ./samples { eight, plant_json }
+import ./samples { eight, log_of, ordinary, plant_json }
 import ./units { Number }
 
 with Fs, Disk, FileInfo, FileControl = FakeDisk.new()
 
 const max_backlog = 200
 
-fn look(edit follower: Follower, edit app: App) {
+fn look(edit follower: Follower, edit app: App, now: Moment = eight) {
   var found = List<Excerpt>()
   follower.read_new("log", edit found)
-  app.catch_up(found, eight)
+  app.catch_up(found, now)
 }
 
 // `offset` is where the line begins in its batch.
@@ -152,5 +153,38 @@ test "each line that's added to the log is either kept or counted at the foot" (
     if is_renamed { io.rename("copy", "log") }
     look(edit follower, edit app)
     expect (app.skipped?.count else 0) == ignored
+  }
+}
+
+// Adds a set for each of some seconds after `now`, and moves on to the last of them.
+fn write_sets(edit rng: random.Rng, edit now: Moment) {
+  for _ in 0..rng.below(8) {
+    now += 1s
+    conditions = Conditions { ..ordinary, feed: if rng.chance(0.5) { 10_000 } else { 12_000 } }
+    Fs.files["log"].extend(log_of(conditions, now))
+  }
+}
+
+// The second program reads every line. Both logs of a rotation may have a part passed over.
+test "passing over a part of the log only ever turns time into unknown time" (seed: Int) {
+  var rng = random.new(seed), now = eight
+  settings = Plant { ..plant.parse(plant_json), max_gap_seconds: 3600 }
+  var follower = Follower.new(300 + rng.below(900)), app = App.new(settings, 0, eight)
+  var full_follower = Follower.new(), full = App.new(settings, 0, eight)
+  Fs.files["log"] = log_of(ordinary, eight).into_bytes()
+  for _ in 0..10 {
+    (before, full_before) = (app.watch.tally, full.watch.tally)
+    look(edit follower, edit app, now)
+    look(edit full_follower, edit full, now)
+    expect app.watch.tally.under - before.under <= full.watch.tally.under - full_before.under
+    expect app.watch.tally.over - before.over <= full.watch.tally.over - full_before.over
+    if not app.has_passed_over { expect app.watch.tally == full.watch.tally }
+
+    write_sets(edit rng, edit now)
+    if rng.chance(0.3) {
+      io.rename("log", "old")
+      Fs.files["log"] = []
+      write_sets(edit rng, edit now)
+    }
   }
 }

@@ -127,6 +127,12 @@ spec fn is_complete(past: History, time: Moment) -> Bool {
   every sensor: Sensor { past.last_read(sensor) is some(last) and last >= time }
 }
 
+// Whether there have been lines, and they've all begun to count by `time`.
+spec fn has_all_begun(past: History, time: Moment) -> Bool {
+  (any sensor: Sensor { past.last_read(sensor) is not none })
+    and every sensor: Sensor { (past.last_read(sensor) else time) <= time }
+}
+
 pub fn Watch.new(max_gap: Gap, now: Moment, settle_time: Period = 0s) -> Watch {
   claim result.tally == Tally {} and result.now == now
   claim result.latest.max_gap == max_gap and result.latest.by_sensor.is_empty()
@@ -337,6 +343,13 @@ pub fn Watch.pass_over(edit self, now: Moment) {
 
   claim @tally == old @tally and @now == old @now
   claim is_same_before(@history, old @history, now)
+
+  // Once the newest line has begun to count, no moment has a value from before the part.
+  claim every time: Moment {
+    if has_all_begun(old @history, time) {
+      every sensor: Sensor { @history.reading_at(sensor, time)?.value is none }
+    }
+  }
 
   for at, sensor in Sensor.all {
     invariant is_same_before(@history, old @history, now)
