@@ -1,7 +1,7 @@
 # Notes
 
 ## Open questions about the spec
-**With fixed heat, what should be suggested if the run of safe rates has no multiple of `feed_step` in it?** The screen says "none", and why. With a run from 7,053 to 10,457 and a step of 6,000, the multiples within a step of it are 6,000 and 12,000, and neither is safe. A shorter run may have a multiple, but it isn't offered, since a suggestion has to be less than one step from the figure without a step. The alternative is to choose the longest run among those that have a multiple.
+**Should the settling wait from the end of a part that was passed over?** The feed has no value from the newest line before that part, and only values that were held are waited for. So if the feed is 8,000 up to second 0, and 9,000 from second 10 with the lines between passed over, the wait runs from second 0. If that newest line was the only one with 8,000, there's no wait. The alternative is to hold the old value through that part, for the settling alone.
 
 The owner has settled these assumptions:
 1. **The plant holds its outlet temperature when the feed changes, unless its file has `fixed_heat`.** Then the outlet is forecast by a heat balance, and rounded down to a hundredth. Either way, a forecast keeps every other present reading, and the screen says which temperature the figure is for.
@@ -11,6 +11,7 @@ The owner has settled these assumptions:
 5. **The readings come from a file that the plant's logger adds lines to.** The airflow is all the air that enters the dryer, with the weather's moisture in it. Dehumidifiers, direct gas firing and leaks aren't allowed for.
 6. **A late line corrects the unknown time after a line that was too far ahead or damaged, or a part that was passed over,** from its own time. If the bad line is read at second 3, and at second 10 its sensor's line for second 6 is read, 3 seconds are unknown.
 7. **Only feed values that were held start the settling.** A change that's hidden in a stretch with no value isn't waited for. README.md gives that limit.
+8. **With fixed heat, nothing is suggested if the longest run of safe rates has no multiple of `feed_step` in it,** even if a shorter run has one.
 
 ## Rules that must always hold
 1. Readings that are too far apart in time, or too old, are never combined into one margin.
@@ -29,6 +30,7 @@ The owner has settled these assumptions:
 14. Whenever the real margin is unknown or the dryer is settling, the highest feed and every forecast are unknown.
 15. With a `feed_step`, every suggested rate is a multiple of it, and less than one step from the figure without it. The highest is rounded down, and the lowest up.
 16. The step never changes the margin, the trail, the times, the settling, or the forecast for a given rate.
+17. As far back as late lines correct, time that was passed over never counts as under the line. It begins when the newest line before that part began to count, whichever sensor's that was.
 
 ## Other rules
 - Readings are rounded to the nearest hundredth. After that, the outlet humidity is rounded up and the limit down, so the margin errs by a few hundredths of a point on the safe side.

@@ -73,7 +73,7 @@ So a wrong date inside a batch can still spoil that batch's times: that sensor's
 
 **A damaged line** is one whose last field but one names a sensor, and that isn't that sensor's own `time,sensor,value` line with a good time. It may have no time zone, or follow zero bytes or a line that was cut short. It's counted at the foot as skipped, and that sensor has no value until its next kept line, just as after a line that's too far ahead. **Other damage can hide a reading,** as when the sensor's name is garbled or a whole line is lost. Then the sensor's old value counts until it's too old.
 
-**If more than 4 MiB of the log is unread,** only the last 4 MiB is read, and the lines that are passed over correct nothing. A sensor with no kept line in the part that's read makes the margin unknown from then until its next kept line, and the reason names it. The foot says that part of the log was passed over, until the times are next reset. A long log that's already there at the first read gives no such notice.
+**If more than 4 MiB of the log is unread,** only the last 4 MiB is read. Each sensor has no value from when the newest line before the part that's passed over began to count, until its own next kept line. That corrects the times as far back as late lines do. A sensor with no kept line in the part that's read leaves the margin unknown, and the reason names it. The foot says that part of the log was passed over, until the times are next reset. A long log that's already there at the first read gives no such notice.
 
 ## Forecasts
 **A forecast** for a feed rate keeps the other present readings. Without `fixed_heat`, and in the demo, it keeps the outlet temperature too. With it, the outlet is the temperature T, rounded down to a hundredth, at which this heat is the same as at present:

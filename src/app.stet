@@ -212,7 +212,8 @@ fn App.add_line(edit self, line: [u8], was_there: Bool, now: Moment) -> Problem?
     if not is_kept and not was_there and problem is none { problem = :out_of_order }
   }
 
-  if found.damaged is some(sensor) { @watch.withdraw(sensor, :damaged(sensor), now) }
+  prove has_added_one(@watch, old @watch, Line { reading: found.reading }, now)
+  if found.damaged is some(sensor) { @watch.add_damaged(sensor, now) }
   problem
 }
 

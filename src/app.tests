@@ -215,7 +215,7 @@ test "the lines on both sides of a part that's passed over count by their own ti
   ]
   app.catch_up(found, at(100))
   expect app.watch.status().margin() == 1.10 and app.has_passed_over
-  expect app.watch.tally == Tally { over: 15s, under: 85s }
+  expect app.watch.tally == Tally { over: 5s, unknown: 10s, under: 85s }
 }
 
 test "a line that's ignored doesn't make up for a part that was passed over" {
@@ -223,7 +223,24 @@ test "a line that's ignored doesn't make up for a part that was passed over" {
   app.catch_up([after_skip(log_of(ordinary, at(-1)))], at(2))
   app.run_until(5)
   expect app.watch.status() == :unusable(:passed_over(:feed))
-  expect app.watch.tally == Tally { under: 2s, unknown: 3s }
+  expect app.watch.tally == Tally { unknown: 5s }
+}
+
+test "a part that's passed over corrects only as far back as the gap" {
+  var app = started()
+  app.run_until(39)
+  app.catch_up([after_skip(long_upset.sets(38, 40))], at(40))
+  expect app.watch.tally == Tally { under: 12s, unknown: 28s }
+}
+
+test "a part that's passed over reaches back to the newest line, whatever else was withdrawn" {
+  var app = started(max_gap_seconds: 3600)
+  app.run_until(5, feed_line(10_000, 3000))  // This counts from when it's read.
+  app.run_until(8, "noon,solids,48\n")
+  others = log_of(ordinary, at(6)).replace("{at(6)},solids,48.00\n", "")
+  app.catch_up([after_skip(others)], at(10))
+  expect app.watch.status() == :unusable(:damaged(:solids))
+  expect app.watch.tally == Tally { under: 5s, unknown: 5s }
 }
 
 fn draw_value(edit rng: random.Rng, sensor: Sensor) -> Number {

@@ -89,13 +89,13 @@ pub fn History.add(edit self, new: Reading, now: Moment) -> Moment {
 }
 
 // Returns when `held` stops having a value. A late reading may still take effect before that.
-pub fn History.withdraw(edit self, held: Reading, now: Moment) -> Moment {
-  claim result == max(now, (old self).last_read(held.sensor) else now)
+pub fn History.withdraw(edit self, held: Reading, time: Moment) -> Moment {
+  claim result == max(time, (old self).last_read(held.sensor) else time)
   claim @log == old @log + [Change { from: result, event: :read(held.without_value()) }]
   claim every sensor: Sensor { @last_read(sensor) == (old self).last_read(sensor) }
   claim @last_chosen() == (old self).last_chosen() and @kept_from == old @kept_from
 
-  @overwrite(held.without_value(), now)
+  @overwrite(held.without_value(), time)
 }
 
 // Returns when `new` takes effect, which is never before its sensor's last reading did.
@@ -200,6 +200,17 @@ pub fn History.complete_until(self) -> Moment? {
 
   times = Sensor.all.filter_map(sensor => @counted_from.get(sensor))
   if times.size == Sensor.all.size { times.min() } else { none }
+}
+
+// Returns when the newest reading took effect, if there has been one.
+pub fn History.newest_from(self) -> Moment? {
+  claim every sensor: Sensor {
+    @last_read(sensor) is not some(last) or (result is some(time) and last <= time)
+  }
+
+  claim result is none or any sensor: Sensor { @last_read(sensor) == result }
+
+  Sensor.all.filter_map(sensor => @counted_from.get(sensor)).max()
 }
 
 pub fn History.forget_before(edit self, time: Moment) {

@@ -113,8 +113,8 @@ test "a backlog that's passed over doesn't leave an old value in the margin" {
     after_solids = next_screen()
     expect after_solids.contains("OVER THE LINE   Margin -0.68 %RH")
     expect after_solids.contains("Over the line      0:00:04")
-    expect after_solids.contains("Under the line     0:00:02")
-    expect after_solids.contains("Unknown            0:00:04")
+    expect after_solids.contains("Under the line     0:00:00")
+    expect after_solids.contains("Unknown            0:00:06")
     expect after_solids.contains(passed_over_notice)
     expect not next_screen().contains(passed_over_notice)
   })

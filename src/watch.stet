@@ -322,7 +322,7 @@ pub fn Watch.add(edit self, new: Reading, now: Moment) -> ignorable Bool {
   claim (@changed_from else end_of_time) >= min(old @changed_from else end_of_time, earliest)
 
   is_kept = @latest.add(new, now) catch problem {
-    @withdraw(new.sensor, :too_far_ahead(new.sensor), now)
+    @withdraw(new.sensor, :too_far_ahead(new.sensor), now, now)
     fail problem
   }
 
@@ -334,7 +334,24 @@ pub fn Watch.add(edit self, new: Reading, now: Moment) -> ignorable Bool {
   true
 }
 
-// Part of the log was passed over, and may have had a line from any sensor.
+// A line of the sensor's couldn't be read, so it has no value from `now` until its next kept one.
+pub fn Watch.add_damaged(edit self, sensor: Sensor, now: Moment) {
+  claim @latest.has_withdrawn(old @latest, sensor)
+  claim @tally == old @tally and @now == old @now
+  claim is_same_before(@history, old @history, now)
+  claim every time: Moment {
+    if time >= max(now, (old @history).last_read(sensor) else now) {
+      @history.reading_at(sensor, time)?.value is none
+    }
+  }
+
+  claim (@changed_from else end_of_time) >= min(old @changed_from else end_of_time, now)
+
+  @withdraw(sensor, :damaged(sensor), now, now)
+}
+
+// Part of the log was passed over. It may have had a line from any sensor, for any time since the
+// newest line before it.
 pub fn Watch.pass_over(edit self, now: Moment) {
   claim every sensor: Sensor {
     @latest.by_sensor.get(sensor)
@@ -342,7 +359,7 @@ pub fn Watch.pass_over(edit self, now: Moment) {
   }
 
   claim @tally == old @tally and @now == old @now
-  claim is_same_before(@history, old @history, now)
+  claim is_same_before(@history, old @history, min((old @history).newest_from() else now, now))
 
   // Once the newest line has begun to count, no moment has a value from before the part.
   claim every time: Moment {
@@ -351,23 +368,36 @@ pub fn Watch.pass_over(edit self, now: Moment) {
     }
   }
 
+  from = min(@history.newest_from() else now, now)  // The clock may have just been set back.
   for at, sensor in Sensor.all {
-    invariant is_same_before(@history, old @history, now)
+    invariant is_same_before(@history, old @history, from)
     invariant every other: Sensor {
       @latest.by_sensor.get(other)
         == (old @latest).by_sensor.get(other)
           .map(held => if Int(other) < at { held.without_value() } else { held })
     }
 
-    if not @latest.withdrawn.has(sensor) { @withdraw(sensor, :passed_over(sensor), now) }
+    invariant every other: Sensor { @history.last_read(other) == (old @history).last_read(other) }
+    invariant every other: Sensor {
+      every time: Moment {
+        if Int(other) < at and has_all_begun(old @history, time) {
+          @history.reading_at(other, time)?.value is none
+        }
+      }
+    }
+
+    @withdraw(sensor, @latest.withdrawn.get(sensor) else :passed_over(sensor), from, now)
   }
 }
 
-// The log has overtaken the sensor's value, so it has none from `now` until its next kept reading.
-pub fn Watch.withdraw(edit self, sensor: Sensor, reason: Unusable, now: Moment) {
+// The log has overtaken the sensor's value, so it has none from `since` until its next kept
+// reading.
+fn Watch.withdraw(edit self, sensor: Sensor, reason: Unusable, since: Moment, now: Moment) {
+  proved require since <= now
+
   claim @latest.has_withdrawn(old @latest, sensor)
 
-  spec start = max(now, (old @history).last_read(sensor) else now)
+  spec start = max(since, (old @history).last_read(sensor) else since)
   claim every other: Sensor {
     every time: Moment {
       @history.reading_at(other, time)
@@ -384,7 +414,7 @@ pub fn Watch.withdraw(edit self, sensor: Sensor, reason: Unusable, now: Moment) 
   prove @history.reading_at(sensor, end_of_time) == @latest.by_sensor.get(sensor)
   @latest.withdraw(sensor, reason)
   held = @latest.by_sensor.get(sensor) else return
-  from = @history.withdraw(held, now)
+  from = @history.withdraw(held, since)
   if sensor is :feed { @settling.hold(none, from, now) }
   proof same_verdicts(@history, old @history, @latest.max_gap, from)
   @changed_from = min(from, @changed_from else from)

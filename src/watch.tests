@@ -262,10 +262,12 @@ test "setting the clock back neither ends the settling nor starts it again" {
 
 test "a value is held no longer once the feed has none" {
   var watch = steady_at(8000)
-  match each(0..3) {
+  watch.add(Reading { sensor: :solids, time: eight, value: 48 }, eight)
+  match each(0..4) {
     0 => watch.add(Reading { sensor: :feed, time: eight, value: none }, eight)
     1 => watch.add(feed(8000, eight + 1h), eight) catch :from_the_future {}
-    else => watch.pass_over(eight)
+    2 => watch.add_damaged(:feed, eight)
+    else => watch.pass_over(eight + 3s)
   }
 
   watch.add(feed(9000, eight + 5s), eight + 5s)
@@ -375,7 +377,28 @@ data Second {
   is_final: Bool = false,
 }
 
-fn Model.look(edit self, readings: [Reading], now: Moment) {
+type Logged = line(Reading) | damaged(Sensor) | passed_over
+
+fn Model.withdraw(edit self, sensor: Sensor, from: Moment) {
+  @lines.push(UsedLine {
+    reading: Reading { sensor, time: from, value: none },
+    from,
+    is_kept: false,
+  })
+}
+
+fn Model.add(edit self, new: Reading, now: Moment) {
+  if new.time - now > gap { return @withdraw(new.sensor, now) }
+  var from = min(new.time, now)
+  if @lines.last_where(line => line.is_kept and line.reading.sensor == new.sensor) is some(held) {
+    if new.time < held.reading.time and held.reading.time <= now { return }
+    from = max(from, held.from)
+  }
+
+  @lines.push(UsedLine { reading: new, from })
+}
+
+fn Model.look(edit self, batch: [Logged], now: Moment) {
   // If the clock was set back, the seconds that it repeats are over, and their lines have been
   // read.
   for edit second in @seconds {
@@ -383,19 +406,15 @@ fn Model.look(edit self, readings: [Reading], now: Moment) {
   }
 
   for edit line in @lines { line.from = min(line.from, now) }
-  for new in readings {
-    if new.time - now > gap {
-      @lines.push(UsedLine { reading: new, from: now, is_kept: false })
-      continue
+  for logged in batch {
+    match logged {
+      :line(new) => @add(new, now)
+      :damaged(sensor) => @withdraw(sensor, now)
+      :passed_over => {
+        newest = @lines.filter(line => line.is_kept).map(line => line.from).max() else continue
+        for sensor in Sensor.all { @withdraw(sensor, newest) }
+      }
     }
-
-    var from = min(new.time, now)
-    if @lines.last_where(line => line.is_kept and line.reading.sensor == new.sensor) is some(held) {
-      if new.time < held.reading.time and held.reading.time <= now { continue }
-      from = max(from, held.from)
-    }
-
-    @lines.push(UsedLine { reading: new, from })
   }
 
   while @now < now {
@@ -463,7 +482,7 @@ fn Model.is_settling(self, settle_seconds: Int) -> Bool {
 }
 
 // Most lines are a little late. Some are later than the gap, and some are ahead of the clock.
-fn draw_batch(edit rng: random.Rng, now: Moment) -> List<Reading> {
+fn draw_batch(edit rng: random.Rng, now: Moment) -> List<Logged> {
   var batch = List<Reading>()
   for _ in 0..rng.below(30) {
     age = if rng.chance(0.95) { rng.below(gap_seconds) } else { rng.below(24) - 8 }
@@ -471,7 +490,25 @@ fn draw_batch(edit rng: random.Rng, now: Moment) -> List<Reading> {
   }
 
   if rng.chance(0.7) { batch.sort_by(new => (Int(new.sensor), new.time)) }
-  batch
+  var logged = batch.map(new => Logged.line(new))
+  while rng.chance(0.2) {
+    loss: Logged = if rng.chance(0.5) { :passed_over } else { :damaged(Sensor.all[rng.below(7)]) }
+    logged.insert(rng.below(logged.size + 1), loss)
+  }
+
+  logged
+}
+
+fn Watch.look(edit self, batch: [Logged], now: Moment) {
+  for logged in batch {
+    match logged {
+      :line(new) => @add(new, now) catch :from_the_future {}
+      :damaged(sensor) => @add_damaged(sensor, now)
+      :passed_over => @pass_over(now)
+    }
+  }
+
+  @tick(now)
 }
 
 test "the times agree with a slow model, whenever the lines come and whatever the clock does" (
@@ -487,11 +524,7 @@ test "the times agree with a slow model, whenever the lines come and whatever th
       }
 
     batch = if rng.chance(0.5) { draw_batch(edit rng, now) } else { [] }
-    for new in batch {
-      watch.add(new, now) catch :from_the_future {}
-    }
-
-    watch.tick(now)
+    watch.look(batch, now)
     model.look(batch, now)
     expect watch.tally == model.tally()
 
@@ -515,11 +548,7 @@ test "settling agrees with the slow model, whenever the lines come" (seed: Int) 
   for _ in 0..40 {
     now = watch.now + 1s * rng.below(if rng.chance(0.05) { 15 } else { 3 })
     batch = if rng.chance(0.5) { draw_batch(edit rng, now) } else { [] }
-    for new in batch {
-      watch.add(new, now) catch :from_the_future {}
-    }
-
-    watch.tick(now)
+    watch.look(batch, now)
     model.look(batch, now)
     if rng.chance(0.1) { watch.choose(hardy) }
     if rng.chance(0.1) { watch.reset_tally() }

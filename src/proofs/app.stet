@@ -25,8 +25,7 @@ spec fn has_added(after: Watch, before: Watch, given: [Line?], now: Moment) -> B
 spec fn has_added_one(after: Watch, before: Watch, entry: Line?, now: Moment) -> Bool {
   is_same_apart_from_readings(after, before)
     and has_taken_one(after.latest, before.latest, entry, now)
-    and (after.changed_from == before.changed_from
-      or (after.changed_from else now) >= now
+    and ((after.changed_from else now) >= min(before.changed_from else now, now)
       or reaches(entry, after.changed_from else now))
 }
 
