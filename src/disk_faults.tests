@@ -3,7 +3,7 @@ import extra/tui
 import server/scenarios { HostProcess, set_disk_fault, start_command, wait, write_file }
 import ./balance { Conditions }
 import ./main
-import ./samples { log_of, ordinary, plant_json }
+import ./samples { half_a_minute_over, log_of, ordinary, plant_json }
 import ./units { FeedRate }
 
 fn screen_of(program: HostProcess) -> Text {
@@ -12,8 +12,9 @@ fn screen_of(program: HostProcess) -> Text {
   pane.frame(0).text()
 }
 
-fn start_watching(log: Str) -> HostProcess {
-  write_file("plant.json", plant_json)
+fn start_watching(log: Str, gap_seconds: Int = 30) -> HostProcess {
+  setting = `"max_gap_seconds": `
+  write_file("plant.json", plant_json.replace("{setting}30", "{setting}{gap_seconds}"))
   write_file("log.csv", log)
   start_command(`plant.json log.csv --product "Skim milk"`, has_terminal: true)
 }
@@ -46,6 +47,28 @@ test "lines that piled up while the program was suspended are counted by their o
     write_file("log.csv", log_of(ordinary, start) + upset + log_of(ordinary, start + 25s))
     wait(4m)
     expect screen_of(program).contains("Over the line      0:00:15")
+  })
+}
+
+// A simulated read takes no time, so a moment's stall on each side of the pause keeps it under way.
+test "a suspension that begins as the log is opened loses no time over the line" with scenarios {
+  scenarios.run(main.main, autostart: false, () => {
+    log = log_of(ordinary, Clock.now())
+    program = start_watching(log, gap_seconds: 5)
+    wait(1.1s)
+    set_disk_fault(:stalled("log.csv"))
+    wait(200ms)
+    start = Clock.now()
+    scenarios.main_host().pause(30s)
+    wait(30s + 10ms)
+    write_file("log.csv", log + half_a_minute_over(start))
+    set_disk_fault(:ok)
+    wait(1s)
+    screen = screen_of(program)
+    expect screen.contains("UNDER THE LINE   Margin +1.10 %RH")
+    expect screen.contains("Over the line      0:00:30")
+    expect screen.contains("Unknown            0:00:00")
+    expect not program.terminal_output().contains("isn't answering")
   })
 }
 

@@ -82,3 +82,10 @@ pub fn log_of(conditions: Conditions, time: Moment) -> Text {
     .map(each_reading => "{time},{each_reading.sensor.name},{each_reading.value else 0}\n")
     .join("")
 }
+
+// A set that's over the line for each of 30 seconds from `start`, and then one that's under it.
+pub fn half_a_minute_over(start: Moment) -> Text {
+  sticky = Conditions { ..ordinary, feed: 12_000 }
+  List.filled_by(30, second => log_of(sticky, start + 1s * second)).join("")
+    + log_of(ordinary, start + 30s)
+}
