@@ -6,7 +6,9 @@ import tasks
 import unix { FakeTerminal }
 import extra/tui
 import ./balance { Conditions }
-import ./samples { log_of, ordinary, plant_json, plant_json_with, plant_json_with_step }
+import ./samples {
+  half_a_minute_over, log_of, ordinary, plant_json, plant_json_with, plant_json_with_step,
+}
 
 with Env = FakeEnv { vars: Map(), arguments: ["plant.json", "log.csv", "--product", "Skim milk"] },
   Fs, Disk, FileInfo, FileControl = disk_with_plant(),
@@ -86,6 +88,55 @@ test "a batch that's written just before the log is rotated is still counted" {
     log_now(ordinary)
     expect next_screen().contains("Over the line      0:00:15")
   })
+}
+
+// A place is just before or just after the program asks the time. A suspension anywhere else is
+// like one at the place before it, if the read that's under way sees the new lines, or else the
+// next.
+type Places = Int where 1 <= it <= 12
+
+// Suspends the program for half a minute over the line, after each of these numbers of places.
+type Suspensions { places: List<Int>, lost: Duration = 0s }
+
+fn Suspensions.pass_a_place(edit self) {
+  edit left = @places.first() else return
+  left -= 1
+  if left > 0 { return }
+  _ = @places.remove(0)
+  write(half_a_minute_over(Clock.now() + @lost))
+  @lost += 30s
+}
+
+Suspensions is Clock {
+  forward monotonic, monotonic_micros
+
+  fn now(edit self) -> Moment {
+    @pass_a_place()
+    time = Clock.now() + @lost
+    @pass_a_place()
+    time
+  }
+}
+
+test "the times are the same wherever suspensions begin" (first: Places, more: List<Places>) {
+  Fs.files["plant.json"] = plant_json.replace(`"max_gap_seconds": 30`, `"max_gap_seconds": 5`)
+  log_now(ordinary)
+  var state = start(cli.read<Options>("stickwatch"))
+  places = [Int(first)] + more.first_items(2).map(count => Int(count))
+  tasks.cancel_when(
+    () => with Clock = Suspensions { places } {
+      for _ in 0..places.sum() / 2 + 2 {
+        _ = tasks.sleep(poll_interval)
+        poll(edit state)
+        expect state.app.log_failure is none and state.app.skipped is none
+      }
+    },
+    () => log_reader.serve("log.csv"),
+  )
+
+  tally = state.app.watch.tally
+  expect tally.over == 30s * places.size and tally.unknown == 0s
+  expect state.app.watch.status().margin() == 1.10
 }
 
 const passed_over_notice = "Part of the log was passed over"
