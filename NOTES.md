@@ -31,6 +31,7 @@ The owner has settled these assumptions:
 15. With a `feed_step`, every suggested rate is a multiple of it, and less than one step from the figure without it. The highest is rounded down, and the lowest up.
 16. The step never changes the margin, the trail, the times, the settling, or the forecast for a given rate.
 17. As far back as late lines correct, time that was passed over never counts as under the line. It begins when the newest line before that part began to count, whichever sensor's that was.
+18. The times are the same wherever in the program's work a suspension begins.
 
 ## Other rules
 - Readings are rounded to the nearest hundredth. After that, the outlet humidity is rounded up and the limit down, so the margin errs by a few hundredths of a point on the safe side.
@@ -50,6 +51,7 @@ The owner has settled these assumptions:
 - A sensor whose last line was too far ahead or damaged, or may have been passed over, is listed as unknown, and is named before a sensor with another fault. If several of those happened to it, the reason is its last bad line's.
 - The times count from the start of the program or the last reset, and aren't saved. They carry on through a change of product. Time over the line is shown rounded up to a second, and the others down.
 - Lines that piled up while the program was suspended are counted by their own times, however long ago that was and however the sensors are interleaved. They correct the time before the suspension only as far back as the gap from the clock.
+- If the program is held up for over a tenth of a second during a look, it reads the log again before it counts that time, up to ten reads in a row. A shorter stop only makes lines that much later. A suspension doesn't count toward the second that a read may take, but a read that was already overdue stays so.
 - The times follow the computer's clock, so setting it forward adds time, which is unknown once the readings are too old. If it's set back, the stretch that it repeats is counted a second time, and late lines correct only that second pass. Readings that this leaves too far ahead count again from the moment that the clock is within the gap of them.
 - The trail has only the points that the screen showed in the last ten minutes, and starts again when the product changes. A point that's off the chart is an arrow at its edge.
 - For settling, a feed value is held from when its line counts until the next one does, however old it gets, or until the feed has no value. A line that's ignored, or is replaced from its own start, was never held. The wait ends exactly `settle_seconds` after the last value that differs.

@@ -7,6 +7,13 @@ import ./follow { Follower }
 // The screen waits this long for one read, and then carries on without it.
 const patience = 1s
 
+// While it waits, it wakes this often. A disk that hangs doesn't stop that, but a suspension does.
+const beat = 50ms
+
+// A computer that's too busy to keep the beat mustn't freeze the screen with one read after
+// another.
+const max_reads = 10
+
 const tray_changed = tasks.Notify.new()
 
 // The log's new lines, and why it can't be read, if it can't.
@@ -50,13 +57,40 @@ pub fn serve(path: Path) {
   }) catch cores.Interrupted(_) {}
 }
 
-// Has the log read now, so that lines which piled up are in before their time is counted. It
-// doesn't wait again for a read that's already overdue.
-pub fn next_batch() -> Batch {
+// Has the log read now, and returns it with the time that can be counted up to. Lines that piled up
+// have to be in before their time is counted, so the log is read again after a suspension.
+pub fn next_batch() -> (Batch, Moment) {
+  var excerpts = List<Excerpt>(), reads = 0
+  loop {
+    var pulse = Pulse { now: Clock.now() }
+    batch = read_once(edit pulse)
+    pulse.check()
+    excerpts.append(take batch.excerpts)
+    reads += 1
+    if not pulse.was_suspended or reads == max_reads {
+      return (Batch { excerpts, failure: batch.failure }, pulse.now)
+    }
+  }
+}
+
+// It doesn't wait again for a read that's already overdue. A suspension uses up only one beat.
+fn read_once(edit pulse: Pulse) -> Batch {
   if not Tray.is_waiting() {
     Tray.ask()
-    _ = tray_changed.wait_until(patience, () => not Tray.is_waiting())
+    for _ in 0..patience / beat {
+      if tray_changed.wait_until(beat, () => not Tray.is_waiting()) { break }
+      pulse.check()
+    }
   }
 
   Tray.collect()
+}
+
+// The time when it was last checked. It's the wall clock's, which runs on while a computer sleeps.
+type Pulse { now: Moment, was_suspended: Bool = false }
+
+fn Pulse.check(edit self) {
+  now = Clock.now()
+  if now - @now > beat * 2 { @was_suspended = true }
+  @now = now
 }

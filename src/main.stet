@@ -66,9 +66,9 @@ fn start(options: Options) -> State {
 fn poll(edit state: State) {
   match edit state.source {
     :log => {
-      batch = log_reader.next_batch()
+      (batch, now) = log_reader.next_batch()
       state.app.log_failure = batch.failure
-      state.app.catch_up(batch.excerpts, Clock.now())
+      state.app.catch_up(batch.excerpts, now)
     }
     :demo(dryer) => {
       now = Clock.now()
