@@ -87,12 +87,15 @@ fn Follower.read_files(edit self, take newest: io.File?, edit found: List<Excerp
 
 // Another file than the one that was last read may be a copy of it, with a correction anywhere.
 fn Follower.start_again_if_changed(edit self, file: io.File, known: Known) {
-  expected =
-    @last_bytes.last_items(if known is :last_read { spot_check_bytes } else { @max_backlog })
-  has_changed = file.read_exact(@offset - expected.size, expected.size) != expected
-  if has_changed or (@offset == 0 and known is :never_seen) {
+  compared = if known is :last_read { spot_check_bytes } else { @max_backlog }
+  if @has_changed(file, compared) or (@offset == 0 and known is :never_seen) {
     (@offset, @last_bytes, @is_new_log) = (0, [], known is not :was_empty)
   }
+}
+
+fn Follower.has_changed(self, file: io.File, compared: Size) -> Bool {
+  expected = @last_bytes.last_items(compared)
+  file.read_exact(@offset - expected.size, expected.size) != expected
 }
 
 // A line that's still being written is left for later, since half of a number is also a number.
@@ -101,6 +104,9 @@ fn Follower.read_from(edit self, file: io.File, edit found: List<Excerpt>) {
   start = max(@offset, size - @max_backlog)
   if start >= size { return }
   unread = file.read_exact(start, size - start) else fail file.error(:changed)
+
+  // If the program has just been suspended, the log may have been emptied and filled again.
+  if @has_changed(file, spot_check_bytes) { fail file.error(:changed) }
   has_skipped = start > @offset
   if has_skipped { @last_bytes.clear() }
 

@@ -187,3 +187,16 @@ test "an old log that can no longer be read doesn't hold up the new one" {
   Disk.size.answer_next(:failed(:other))
   expect follower.after("b,2\n") == "b,2\n"
 }
+
+// A suspension can put any amount of time between two calls on a file.
+test "a log that's rewritten in the middle of a read is still read from its start" {
+  var follower = Follower.new(), found = List<Excerpt>()
+  _ = follower.after("a,1\n")
+  file = open_log("log")
+  follower.start_again_if_changed(file, :last_read)
+  rewritten = "b,2\n".repeat(2000)
+  Fs.files["log"] = copy rewritten.bytes
+  follower.read_from(file, edit found) catch io.Error { reason: :changed, .. } {}
+  expect text_of(found) + follower.new_lines() == rewritten
+  expect follower.new_lines() == ""
+}
