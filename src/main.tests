@@ -139,6 +139,17 @@ test "the times are the same wherever suspensions begin" (first: Places, more: L
   expect state.app.watch.status().margin() == 1.10
 }
 
+test "the screen carries on even if it's suspended during every read" {
+  log_now(ordinary)
+  var state = start(cli.read<Options>("stickwatch"))
+  tasks.cancel_when(
+    () => with Clock = Suspensions { places: List.filled(100, 1) } { poll(edit state) },
+    () => log_reader.serve("log.csv"),
+  )
+
+  expect state.app.watch.tally.over > 0s and state.app.watch.now < Clock.now() + 30s * 100
+}
+
 const passed_over_notice = "Part of the log was passed over"
 
 test "a backlog that's passed over doesn't leave an old value in the margin" {

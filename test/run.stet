@@ -160,6 +160,38 @@ fn skip_half_of_the_largest_batch() {
   })
 }
 
+// The solids are at the start of nearly 4 MiB. The copy's other lines are old, and aren't counted.
+fn correct_the_start_of_the_largest_copy() {
+  save_plant(largest_curve())
+  start = Clock.now() - 1m
+  others = List
+    .filled_by(15_000, at => lines_at(start + 1ms * at, 10_000))
+    .map(set => set.filter(line => not line.contains("solids")).join(""))
+    .join("")
+  io.save("log.csv", "{start},solids,48\n" + others)
+  while_running((terminal, edit screen) => {
+    wait_for(terminal, edit screen, "UNDER THE LINE   Margin +1.10 %RH")
+    corrected = "{start},solids,40\n" + others
+    io.save("log.csv", corrected)
+    wait_for(terminal, edit screen, "OVER THE LINE   Margin -0.68 %RH")
+    io.save("log.csv", corrected + others)
+    wait_for(terminal, edit screen, "Skipped 89,994 lines. The last: it was older")
+  })
+}
+
+// In nearly 4 MiB, every line is written onto the end of one that was cut short.
+fn damage_all_of_the_largest_batch() {
+  save_plant(largest_curve())
+  io.save("log.csv", readings(feed: 10_000))
+  while_running((terminal, edit screen) => {
+    wait_for(terminal, edit screen, "UNDER THE LINE")
+    now = Clock.now()
+    io.append_lines("log.csv", "{now},pressure,10{now},feed,12000\n".repeat(53_000))
+    wait_for(terminal, edit screen, "UNKNOWN   Feed had a damaged line")
+    wait_for(terminal, edit screen, "Skipped 53,000 lines")
+  })
+}
+
 fn large_dryer(feed: Int) -> Text { readings(feed).replace("airflow,140000", "airflow,10000000") }
 
 // Each key comes with new readings, so that the highest feed is never the one from before.
@@ -236,6 +268,8 @@ fn main() {
   correct_the_times_from_the_largest_batch()
   pass_over_a_backlog_with_one_solids_line()
   skip_half_of_the_largest_batch()
+  correct_the_start_of_the_largest_copy()
+  damage_all_of_the_largest_batch()
   advise_a_large_dryer()
   advise_with_the_most_runs()
   advise_a_large_pump()
