@@ -65,6 +65,8 @@ With the last command above running, this gives a margin of +1.10 %RH for 30 sec
 
 Correction reaches back `max_gap_seconds` from the clock, and no further: earlier moments stay as they were counted. So have the logger write at least that often, with each sensor's own lines in order of time, and no more than 4 MiB (about 100,000 lines) at once.
 
+**If the program is suspended,** the lines that pile up are counted by their own times once it's continued.
+
 **If a line is dated ahead of the clock** by no more than the gap, it counts from when it's read. Until the clock reaches its time, that sensor's next line replaces it, even if it's older. The same goes after the computer's clock is set back. The new line counts from its own time, but never from before the one that it replaces began to count. Once the clock has reached a reading's time, an older line is ignored, and corrects nothing. It's counted at the foot as skipped, unless the log already held it when it was first read, at the start or as a replacement.
 
 So a wrong date inside a batch can still spoil that batch's times: that sensor's later lines may be ignored, or count only from when the batch was read.
@@ -136,8 +138,9 @@ Below, the gap is `max_gap_seconds`, and an update is one look at the log and th
 
 **The readings**
 - A sensor's new line is kept as its latest reading, unless it's older than that reading, or more than the gap ahead of the clock. A reading that's still ahead of the clock is replaced even by an older line. Every line that's parsed is put to this rule.
-- A line that's more than the gap ahead leaves its sensor with no value, from when it's read until a later line of that sensor counts.
-- Once the log's reader reports that a part was passed over, a sensor has a value only from a line that came after that part. That the reader reports it, and that values aren't dropped like this at other times, is only tested.
+- A line that's more than the gap ahead, or is found to be damaged, leaves its sensor with no value, from when it's read until a later line of that sensor counts. Telling which lines are damaged is only tested.
+- Once the log's reader reports that a part was passed over, a sensor has a value only from a line that came after that part. The old values end when the newest line before it began to count. That the reader reports it is only tested.
+- Taking in the log's lines drops a sensor's value for no other cause, unless the sensor's own line has no usable value.
 - A reading that's kept counts from when it was taken or read, whichever came first, but never from before its sensor's last one did. A product counts from the last update before it was chosen. Neither changes an earlier moment's readings or product.
 
 **The times**
@@ -154,7 +157,9 @@ Below, the gap is `max_gap_seconds`, and an update is one look at the log and th
 
 ## What's only tested
 - That the humidity is physically right. The vapor pressure is compared with steam tables, and the balance with a textbook version and a case worked by hand. Neither it nor the heat balance has been compared with a real dryer.
-- Reading the plant's file, following the log through its rotations and backlogs, parsing it, taking a batch's lines in order, and that updates keep coming with the clock's time.
+- Reading the plant's file, following the log through its rotations, corrected copies and backlogs, parsing it, taking a batch's lines in order, and that updates keep coming with the clock's time.
+- Which lines the foot counts as skipped.
+- That the times are the same wherever a suspension begins.
 - That a run with late lines ends with the same times as a second run that read them on time. The proofs are each about one run, so drawn cases compare the two, and compare the times with a slow model.
 - A trial's keys, its panel and its mark, and that new readings give the same margin, highest feed, trail and times with a trial as without one.
 - That new readings give the same margin, trail, times, settling and forecasts with a step as without one.
