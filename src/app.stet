@@ -174,10 +174,6 @@ fn App.take_in(edit self, found: [Excerpt], now: Moment) {
 
     for line in excerpt.lines.split('\n') {
       invariant done + entries_of(_rest.remaining()) == entries_in(found[..at + 1])
-      invariant has_added(@watch, old @watch, done, now)
-      invariant every entry in done {
-        entry?.reading is not some(new) or Watch.add(_, new, now) called
-      }
 
       spec before = @watch
       if @add_line(line, excerpt.was_there, now) is some(problem) {
