@@ -43,7 +43,7 @@ The owner has settled these assumptions:
 - A damaged line that begins with a good time and a sensor is also that sensor's reading, with no value. It's counted once. A comma inside quotes doesn't end a field, unless the line isn't valid CSV.
 - Of a sensor's two lines with the same time, the later line wins.
 - A line isn't read until its line break is written. A log that's missing is reported and waited for, and one that's replaced or emptied is read from its start, unless the replacement only adds lines.
-- A copy's lines follow the usual rules, so only a sensor's last line can be corrected. Deleting that line, or dating it earlier, doesn't withdraw its value.
+- A copy's lines follow the usual rules, so only a sensor's last line can be corrected. Deleting that line, or dating it earlier, doesn't withdraw its value. If a sensor's last line is damaged or too far ahead, the good line before it is a late line when the copy is read, so it corrects the unknown time up to then.
 - A log that's moved away or removed is still followed, until something is written to its replacement. So a rotation loses no lines, unless the log is emptied in place, or a file comes and goes between two looks.
 - If a read of the log takes over a second, as on a network share that has hung, the screen says so and carries on, so the readings get too old as usual. Lines that it held up are late lines, and correct only as far back as the gap.
 - A long log that was missing at the start, or that replaces another, gives the notice that part of it was passed over. One that was only unreadable at the start doesn't.
