@@ -1,8 +1,5 @@
 # Notes
 
-## Open questions about the spec
-**Should the settling wait from the end of a part that was passed over?** The feed has no value from the newest line before that part, and only values that were held are waited for. So if the feed is 8,000 up to second 0, and 9,000 from second 10 with the lines between passed over, the wait runs from second 0. If that newest line was the only one with 8,000, there's no wait. The alternative is to hold the old value through that part, for the settling alone.
-
 The owner has settled these assumptions:
 1. **The plant holds its outlet temperature when the feed changes, unless its file has `fixed_heat`.** Then the outlet is forecast by a heat balance, and rounded down to a hundredth. Either way, a forecast keeps every other present reading, and the screen says which temperature the figure is for.
 2. **The curve is the highest relative humidity of the outlet air at each outlet temperature,** with straight lines between the plant's points. The margin is that limit less the outlet humidity, in points of %RH.
@@ -10,7 +7,7 @@ The owner has settled these assumptions:
 4. **The plant says how far apart is too far,** with one limit for all sensors. The same limit applies between each reading and the clock.
 5. **The readings come from a file that the plant's logger adds lines to.** The airflow is all the air that enters the dryer, with the weather's moisture in it. Dehumidifiers, direct gas firing and leaks aren't allowed for.
 6. **A late line corrects the unknown time after a line that was too far ahead or damaged, or a part that was passed over,** from its own time. If the bad line is read at second 3, and at second 10 its sensor's line for second 6 is read, 3 seconds are unknown.
-7. **Only feed values that were held start the settling.** A change that's hidden in a stretch with no value isn't waited for. README.md gives that limit.
+7. **Only feed values that were held start the settling.** A change that's hidden in a stretch with no value isn't waited for, and the feed isn't held through a part that's passed over.
 8. **With fixed heat, nothing is suggested if the longest run of safe rates has no multiple of `feed_step` in it,** even if a shorter run has one.
 
 ## Rules that must always hold
