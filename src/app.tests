@@ -2,10 +2,11 @@
 import random
 import ./balance { Conditions }
 import ./ledger { Tally }
-import ./samples { eight, log_of, ordinary, plant_json }
+import ./samples {
+  at, draw_sensor, draw_value, eight, log_of, log_without_solids, ordinary, sample_plant, sticky,
+}
 import ./units { Number }
 
-const sticky = Conditions { ..ordinary, feed: 12_000 }
 const whole_milk = 1
 
 // The sets from `first` to `last` have these conditions, and the rest are ordinary.
@@ -22,10 +23,8 @@ fn Upset.sets(self, first: Int, last: Int) -> Text {
   lines
 }
 
-fn at(second: Int) -> Moment { eight + 1s * second }
-
 fn started(max_gap_seconds: Int = 30) -> App {
-  var app = App.new(Plant { ..plant.parse(plant_json), max_gap_seconds }, 0, eight)
+  var app = App.new(Plant { ..sample_plant(), max_gap_seconds }, 0, eight)
   app.update(log_of(ordinary, eight), eight)
   app
 }
@@ -154,7 +153,7 @@ test "an older line is ignored once the clock has reached its sensor's reading" 
 }
 
 test "a logger that's an hour fast gives no margin from an hour ago" {
-  var app = App.new(plant.parse(plant_json), 0, eight), log = ""
+  var app = App.new(sample_plant(), 0, eight), log = ""
   for second in -600..=3600 by 10 {
     log.add(log_of(if second < 3000 { ordinary } else { sticky }, at(second)))
   }
@@ -237,14 +236,9 @@ test "a part that's passed over reaches back to the newest line, whatever else w
   var app = started(max_gap_seconds: 3600)
   app.run_until(5, feed_line(10_000, 3000))  // This counts from when it's read.
   app.run_until(8, "noon,solids,48\n")
-  others = log_of(ordinary, at(6)).replace("{at(6)},solids,48.00\n", "")
-  app.catch_up([after_skip(others)], at(10))
+  app.catch_up([after_skip(log_without_solids(at(6)))], at(10))
   expect app.watch.status() == :unusable(:damaged(:solids))
   expect app.watch.tally == Tally { under: 5s, unknown: 5s }
-}
-
-fn draw_value(edit rng: random.Rng, sensor: Sensor) -> Number {
-  Number(rng.below(50) + if sensor is :pressure { 1000 } else { 1 })
 }
 
 // A logger may put its fields in quotes, and end its lines with CR LF.
@@ -255,13 +249,13 @@ fn draw_line(edit rng: random.Rng, time: Str, sensor: Sensor, value: Number) -> 
 }
 
 test "however a line's beginning is damaged, it's counted and its sensor has no value" (seed: Int) {
-  var rng = random.new(seed), app = App.new(plant.parse(plant_json), 0, eight)
+  var rng = random.new(seed), app = App.new(sample_plant(), 0, eight)
   var known = List<Number?>.filled(7, none), damaged_count = 0
   for second in 1..=10 {
     time = "{at(second)}"
     var batch = ""
     for _ in 0..rng.below(12) {
-      sensor = Sensor.all[rng.below(7)]
+      sensor = draw_sensor(edit rng)
       value = draw_value(edit rng, sensor)
       whole = draw_line(edit rng, time, sensor, value)
       line = match rng.below(10) {
@@ -269,7 +263,7 @@ test "however a line's beginning is damaged, it's counted and its sensor has no 
         1 => draw_line(edit rng, time[..rng.below(time.size)], sensor, value)
         2 => Text(whole[1 + rng.below(whole.find_or_end(',') + 1)..])
         3 => {
-          other = Sensor.all[rng.below(7)]
+          other = draw_sensor(edit rng)
           before = draw_line(edit rng, time, other, draw_value(edit rng, other))
           stump = before[..1 + rng.below(before.size)]
           if stump.count(",") == 2 { known[Int(other)] = none }

@@ -3,12 +3,11 @@ import io
 import random
 import system { FakeDisk }
 import ./app { App }
-import ./balance { Conditions }
 import ./excerpt { Excerpt }
 import ./follow { Follower }
 import ./plant { Plant }
 import ./reading { Sensor }
-import ./samples { eight, log_of, ordinary, plant_json }
+import ./samples { draw_sensor, draw_value, eight, log_of, ordinary, sample_plant, sticky }
 import ./units { Number }
 
 with Fs, Disk, FileInfo, FileControl = FakeDisk.new()
@@ -28,8 +27,8 @@ data Written { sensor: Sensor, value: Number, offset: Size }
 fn write_batch(edit rng: random.Rng, edit known: List<Number?>) {
   var batch = "", written = List<Written>()
   for _ in 0..rng.below(9) {
-    sensor = Sensor.all[rng.below(7)]
-    value = Number(rng.below(50) + if sensor is :pressure { 1000 } else { 1 })
+    sensor = draw_sensor(edit rng)
+    value = draw_value(edit rng, sensor)
     written.push(Written { sensor, value, offset: batch.size + 1 })
     batch.add("\n{eight},{sensor.name},{value}\n")
   }
@@ -47,7 +46,7 @@ test "each sensor has the value of its last line, unless that may have been pass
   seed: Int,
 ) {
   var rng = random.new(seed), known = List<Number?>.filled(7, none)
-  var follower = Follower.new(max_backlog), app = App.new(plant.parse(plant_json), 0, eight)
+  var follower = Follower.new(max_backlog), app = App.new(sample_plant(), 0, eight)
   Fs.files["log"] = []
   look(edit follower, edit app)
   for _ in 0..20 {
@@ -66,9 +65,13 @@ test "each sensor has the value of its last line, unless that may have been pass
 // This is far more than the few lines that a look compares to notice a log that's been emptied.
 const long_backlog = 20_000
 
-// Every value of a sensor is as wide as every other, so that a correction moves no line.
-fn draw_line(edit rng: random.Rng, sensor: Sensor) -> Text {
-  "{eight},{sensor.name},{rng.below(40) + if sensor is :pressure { 1000 } else { 10 }}\n"
+// Every value is as wide as every other, so that a correction moves no line.
+fn padded_line(sensor: Sensor, value: Number) -> Text {
+  "{eight},{sensor.name},{value.text().pad_start(7)}\n"
+}
+
+fn draw_padded_line(edit rng: random.Rng, sensor: Sensor) -> Text {
+  padded_line(sensor, draw_value(edit rng, sensor))
 }
 
 fn is_in_backlog(lines: [Text], at: Size) -> Bool {
@@ -77,8 +80,8 @@ fn is_in_backlog(lines: [Text], at: Size) -> Bool {
 
 test "whatever a copy corrects within the limit, no sensor keeps its old value" (seed: Int) {
   var rng = random.new(seed), lines = List<Text>()
-  var follower = Follower.new(long_backlog), app = App.new(plant.parse(plant_json), 0, eight)
-  for sensor in Sensor.all { lines.push(draw_line(edit rng, sensor)) }
+  var follower = Follower.new(long_backlog), app = App.new(sample_plant(), 0, eight)
+  for sensor in Sensor.all { lines.push(draw_padded_line(edit rng, sensor)) }
   Fs.files["log"] = lines.join("").into_bytes()
   for _ in 0..6 {
     look(edit follower, edit app)
@@ -86,21 +89,21 @@ test "whatever a copy corrects within the limit, no sensor keeps its old value" 
       at = lines.find_last_where(line => line.contains(sensor.name)) else panic("each has a line")
       value = app.watch.latest.by_sensor.get(sensor)?.value
       if is_in_backlog(lines, at) or value is not none {
-        expect value is some(held) and lines[at].ends_with(",{held.units / 100}\n")
+        expect value is some(held) and lines[at] == padded_line(sensor, held)
       }
     }
 
     // One sensor's lines push the others' further back.
-    busy = Sensor.all[rng.below(7)]
-    for _ in 0..rng.below(250) { lines.push(draw_line(edit rng, busy)) }
+    busy = draw_sensor(edit rng)
+    for _ in 0..rng.below(250) { lines.push(draw_padded_line(edit rng, busy)) }
     if rng.chance(0.3) {
       Fs.files["log"] = lines.join("").into_bytes()
       continue
     }
 
-    wrong = Sensor.all[rng.below(7)]
+    wrong = draw_sensor(edit rng)
     at = lines.find_last_where(line => line.contains(wrong.name)) else panic("each has a line")
-    if is_in_backlog(lines, at) { lines[at] = draw_line(edit rng, wrong) }
+    if is_in_backlog(lines, at) { lines[at] = draw_padded_line(edit rng, wrong) }
 
     // The follower may have to tell the copy from a log that it no longer has open.
     if rng.chance(0.2) {
@@ -122,7 +125,7 @@ test "each line that's added to the log is either kept or counted at the foot" (
   seed: Int,
 ) {
   var rng = random.new(seed), log = "", newest = Map<Sensor, Moment>(), ignored = 0
-  var follower = Follower.new(), app = App.new(plant.parse(plant_json), 0, eight)
+  var follower = Follower.new(), app = App.new(sample_plant(), 0, eight)
   for at, step in [Step.rewrite] + steps {
     match step {
       :append | :extend_copy => {}
@@ -141,7 +144,7 @@ test "each line that's added to the log is either kept or counted at the foot" (
 
     // No two batches are alike, so a new log is never a copy of the last one.
     for _ in 0..1 + rng.below(12) {
-      (sensor, time) = (Sensor.all[rng.below(7)], eight - 1h + 1s * (at + rng.below(9)))
+      (sensor, time) = (draw_sensor(edit rng), eight - 1h + 1s * (at + rng.below(9)))
       log.add("{time},{sensor.name},{at}\n")
       is_older = time < (newest.get(sensor) else time)
       if is_older and step is not (:replace | :rewrite) { ignored += 1 }
@@ -160,7 +163,7 @@ test "each line that's added to the log is either kept or counted at the foot" (
 fn write_sets(edit rng: random.Rng, edit now: Moment) {
   for _ in 0..rng.below(8) {
     now += 1s
-    conditions = Conditions { ..ordinary, feed: if rng.chance(0.5) { 10_000 } else { 12_000 } }
+    conditions = if rng.chance(0.5) { ordinary } else { sticky }
     Fs.files["log"].extend(log_of(conditions, now))
   }
 }
@@ -168,7 +171,7 @@ fn write_sets(edit rng: random.Rng, edit now: Moment) {
 // The second program reads every line. Both logs of a rotation may have a part passed over.
 test "passing over a part of the log only ever turns time into unknown time" (seed: Int) {
   var rng = random.new(seed), now = eight
-  settings = Plant { ..plant.parse(plant_json), max_gap_seconds: 3600 }
+  settings = Plant { ..sample_plant(), max_gap_seconds: 3600 }
   var follower = Follower.new(300 + rng.below(900)), app = App.new(settings, 0, eight)
   var full_follower = Follower.new(), full = App.new(settings, 0, eight)
   Fs.files["log"] = log_of(ordinary, eight).into_bytes()

@@ -3,7 +3,7 @@ import extra/tui
 import server/scenarios { HostProcess, set_disk_fault, start_command, wait, write_file }
 import ./balance { Conditions }
 import ./main
-import ./samples { half_a_minute_over, log_of, ordinary, plant_json }
+import ./samples { half_a_minute_over, log_of, ordinary, plant_json_with, sticky }
 import ./units { FeedRate }
 
 fn screen_of(program: HostProcess) -> Text {
@@ -13,8 +13,7 @@ fn screen_of(program: HostProcess) -> Text {
 }
 
 fn start_watching(log: Str, gap_seconds: Int = 30) -> HostProcess {
-  setting = `"max_gap_seconds": `
-  write_file("plant.json", plant_json.replace("{setting}30", "{setting}{gap_seconds}"))
+  write_file("plant.json", plant_json_with("max_gap_seconds", "{gap_seconds}"))
   write_file("log.csv", log)
   start_command(`plant.json log.csv --product "Skim milk"`, has_terminal: true)
 }
@@ -43,7 +42,7 @@ test "lines that piled up while the program was suspended are counted by their o
     wait(1.1s)
     scenarios.main_host().pause(5m)
     wait(2m)
-    upset = log_of(Conditions { ..ordinary, feed: 12_000 }, start + 10s)
+    upset = log_of(sticky, start + 10s)
     write_file("log.csv", log_of(ordinary, start) + upset + log_of(ordinary, start + 25s))
     wait(4m)
     expect screen_of(program).contains("Over the line      0:00:15")

@@ -7,7 +7,8 @@ import unix { FakeTerminal }
 import extra/tui
 import ./balance { Conditions }
 import ./samples {
-  half_a_minute_over, log_of, ordinary, plant_json, plant_json_with, plant_json_with_step,
+  half_a_minute_over, log_of, log_without_solids, ordinary, plant_json, plant_json_with,
+  sample_plant, sticky,
 }
 
 with Env = FakeEnv { vars: Map(), arguments: ["plant.json", "log.csv", "--product", "Skim milk"] },
@@ -50,7 +51,7 @@ test "the screen follows the log, and is unknown once the logger stops" {
   log_now(ordinary)
   while_running(() => {
     expect next_screen().contains("UNDER THE LINE   Margin +1.10 %RH")
-    log_now(Conditions { ..ordinary, feed: 12_000 })
+    log_now(sticky)
     expect next_screen().contains("OVER THE LINE   Margin -1.03 %RH")
     _ = tasks.sleep(27s)
     expect next_screen().contains("OVER THE LINE")
@@ -67,7 +68,7 @@ test "the first frame already has the log's readings" {
 }
 
 test "time over the line is counted by the clock, and shown" {
-  log_now(Conditions { ..ordinary, feed: 12_000 })
+  log_now(sticky)
   while_running(() => {
     _ = tasks.sleep(39.5s)
     screen = next_screen()
@@ -82,7 +83,7 @@ test "a batch that's written just before the log is rotated is still counted" {
   log_now(ordinary)
   while_running(() => {
     _ = tasks.sleep(20.1s)
-    upset = log_of(Conditions { ..ordinary, feed: 12_000 }, start + 2s)
+    upset = log_of(sticky, start + 2s)
     Fs.files["log.csv"].extend(upset + log_of(ordinary, start + 17s))
     io.rename("log.csv", "old.csv") catch e { panic("{e}") }
     log_now(ordinary)
@@ -119,7 +120,7 @@ Suspensions is Clock {
 }
 
 test "the times are the same wherever suspensions begin" (first: Places, more: List<Places>) {
-  Fs.files["plant.json"] = plant_json.replace(`"max_gap_seconds": 30`, `"max_gap_seconds": 5`)
+  Fs.files["plant.json"] = plant_json_with("max_gap_seconds", "5")
   log_now(ordinary)
   var state = start(cli.read<Options>("stickwatch"))
   places = [Int(first)] + more.first_items(2).map(count => Int(count))
@@ -155,9 +156,9 @@ const passed_over_notice = "Part of the log was passed over"
 test "a backlog that's passed over doesn't leave an old value in the margin" {
   set_time_limit(120s)
   sim.set_max_delay(0ms)  // The times are whole seconds only if a read takes no time.
-  Fs.files["plant.json"] = plant_json.replace(`"max_gap_seconds": 30`, `"max_gap_seconds": 86400`)
+  Fs.files["plant.json"] = plant_json_with("max_gap_seconds", "86400")
   start = Clock.now()
-  others = log_of(ordinary, start + 2s).replace("{start + 2s},solids,48.00\n", "")
+  others = log_without_solids(start + 2s)
   log_now(ordinary)
   Stdin.after(10.5s, "ry")
   while_running(() => {
@@ -185,11 +186,11 @@ test "a backlog that's passed over doesn't leave an old value in the margin" {
 test "the time of a backlog that's passed over is unknown" {
   set_time_limit(120s)
   sim.set_max_delay(0ms)  // The times are whole seconds only if a read takes no time.
-  Fs.files["plant.json"] = plant_json.replace(`"max_gap_seconds": 30`, `"max_gap_seconds": 86400`)
+  Fs.files["plant.json"] = plant_json_with("max_gap_seconds", "86400")
   start = Clock.now()
   var batch = ""
   for second in 1..=20 {
-    set = log_of(Conditions { ..ordinary, feed: 12_000 }, start + 1s * second)
+    set = log_of(sticky, start + 1s * second)
     batch.add(set.repeat(if second == 10 { (5 << 20) / set.size } else { 1 }))
   }
 
@@ -222,7 +223,7 @@ test "a long log at the start gives a margin and no notice, and so does a copy t
     screen = next_screen()
     expect screen.contains("UNDER THE LINE   Margin +1.10 %RH") and foot(screen) == ""
 
-    rename_over_log(log + log_of(Conditions { ..ordinary, feed: 12_000 }, Clock.now()))
+    rename_over_log(log + log_of(sticky, Clock.now()))
     after_copy = next_screen()
     expect after_copy.contains("OVER THE LINE   Margin -1.03 %RH") and foot(after_copy) == ""
     expect after_copy.contains("Unknown            0:00:00")
@@ -232,7 +233,7 @@ test "a long log at the start gives a margin and no notice, and so does a copy t
 test "a corrected copy that's renamed over the log is read" {
   set_time_limit(120s)
   solids = "{Clock.now()},solids,48.00\n"
-  log = solids + log_of(ordinary, Clock.now()).replace(solids, "").repeat(each(30, 3000))
+  log = solids + log_without_solids(Clock.now()).repeat(each(30, 3000))
   Fs.files["log.csv"] = copy log.bytes
   while_running(() => {
     expect next_screen().contains("Margin +1.10 %RH")
@@ -248,7 +249,7 @@ test "a line that's cut short doesn't hide the one that's written onto its end" 
   while_running(() => {
     write("{Clock.now()},pressure,10")
     expect next_screen().contains("Margin +1.10 %RH")
-    log_now(Conditions { ..ordinary, feed: 12_000 })
+    log_now(sticky)
     screen = next_screen()
     expect screen.contains("UNKNOWN   Feed had a damaged line")
     expect screen.contains("Highest feed: unknown") and foot(screen).starts_with("Skipped 1 line.")
@@ -259,8 +260,8 @@ test "a line that's cut short doesn't hide the one that's written onto its end" 
 }
 
 test "lines that are older than their sensors' last are counted, unless the log began with them" {
-  Fs.files["plant.json"] = plant_json.replace(`"max_gap_seconds": 30`, `"max_gap_seconds": 3600`)
-  older = log_of(Conditions { ..ordinary, feed: 12_000 }, Clock.now() - 10m)
+  Fs.files["plant.json"] = plant_json_with("max_gap_seconds", "3600")
+  older = log_of(sticky, Clock.now() - 10m)
   was_there = each(false, true)
   log_now(ordinary)
   if was_there { write(older) }
@@ -332,14 +333,14 @@ test "fixed heat with a part that's missing or wrong stops it from starting" {
     (`{"feed_temperature": 100.01, "settle_seconds": 120}`, "feed_temperature"),
     (`{"feed_temperature": 70, "settle_seconds": 120, "inlet": 180}`, "isn't allowed"),
   )
-  Fs.files["plant.json"] = plant_json_with(fixed_heat)
+  Fs.files["plant.json"] = plant_json_with("fixed_heat", fixed_heat)
   expect main() == 2 and Log.lines[0].contains(words)
 }
 
 test "a feed step that isn't a whole number from 1 to 10,000 stops it from starting" {
   run_as_written()
   step = each("0", "10001", "2.5", "-250", "250.0", `"250"`, "true", "[250]", "null")
-  Fs.files["plant.json"] = plant_json_with_step(step)
+  Fs.files["plant.json"] = plant_json_with("feed_step", step)
   expect main() == 2 and Log.lines[0].contains("feed_step")
 }
 
@@ -350,7 +351,7 @@ test "a product that the plant doesn't have stops it from starting" {
 }
 
 test "a product is assumed only if it's the plant's only one" {
-  var settings = plant.parse(plant_json)
+  var settings = sample_plant()
   expect first_product(settings, none) is none and first_product(settings, "Whole milk") == 1
   settings.products = [samples.skim]
   expect first_product(settings, none) == 0
@@ -361,7 +362,7 @@ test "the log is still followed while a dialog is open" {
   Stdin.after(500ms, "p")
   while_running(() => {
     expect next_screen().contains("Which product")
-    log_now(Conditions { ..ordinary, feed: 12_000 })
+    log_now(sticky)
     screen = next_screen()
     expect screen.contains("Which product") and screen.contains("OVER THE LINE")
   })

@@ -1,4 +1,4 @@
-import ./samples { ordinary, skim }
+import ./samples { ordinary, skim, sticky }
 
 fn margin_at(conditions: Conditions) -> Number? { assess(conditions, skim).margin() }
 
@@ -9,7 +9,7 @@ fn suggestion_at(conditions: Conditions) -> WholeFeedRate? {
 
 test "the margin is the limit less the humidity" {
   expect margin_at(ordinary) == 1.10
-  expect margin_at(Conditions { ..ordinary, feed: 12_000 }) == -1.03  // By hand, 16.028 %RH.
+  expect margin_at(sticky) == -1.03  // By hand, 16.028 %RH.
 }
 
 test "outside the curve there's a position, but no margin" {

@@ -1,4 +1,4 @@
-import ./samples { plant_json, plant_json_with, plant_json_with_step, skim }
+import ./samples { plant_json, plant_json_with, skim }
 
 // Returns what's said of the sample plant, once `from` is changed to `to`.
 fn refusal(from: Str, to: Str) -> Text {
@@ -42,14 +42,14 @@ test "a curve's numbers aren't rounded to fit" {
 
 test "fixed heat may be left out, and is read up to the ends of its ranges" {
   expect parse(plant_json).fixed_heat is none
-  expect parse(plant_json_with(`{"feed_temperature": 0, "settle_seconds": 3600}`)).fixed_heat
-    == FixedHeat { feed_temperature: 0, settle_seconds: 3600 }
-  expect parse(plant_json_with(`{"feed_temperature": 100, "settle_seconds": 0}`)).fixed_heat
-    == FixedHeat { feed_temperature: 100, settle_seconds: 0 }
+  coolest = plant_json_with("fixed_heat", `{"feed_temperature": 0, "settle_seconds": 3600}`)
+  expect parse(coolest).fixed_heat == FixedHeat { feed_temperature: 0, settle_seconds: 3600 }
+  hottest = plant_json_with("fixed_heat", `{"feed_temperature": 100, "settle_seconds": 0}`)
+  expect parse(hottest).fixed_heat == FixedHeat { feed_temperature: 100, settle_seconds: 0 }
 }
 
 test "the feed's step may be left out, and is read up to the ends of its range" {
   expect parse(plant_json).feed_step is none
   step = each(1, 250, 10_000)
-  expect parse(plant_json_with_step("{step}")).feed_step == step
+  expect parse(plant_json_with("feed_step", "{step}")).feed_step == step
 }

@@ -1,11 +1,13 @@
 // Values that several modules' tests share.
+import random
 import ./balance { Conditions }
 import ./curve { Curve, Point }
 import ./forecast { Outlook }
 import ./heat { FixedHeat }
 import ./margin { Product }
 import ./plant { Plant }
-import ./reading { Reading }
+import ./reading { Reading, Sensor }
+import ./units { Number }
 
 // A large dryer on an ordinary day. Its outlet air is at 13.90 %RH.
 pub const ordinary = Conditions {
@@ -17,6 +19,9 @@ pub const ordinary = Conditions {
   weather_humidity: 50,
   pressure: 1013.25,
 }
+
+// This is over the line for skim milk, with a margin of -1.03.
+pub const sticky = Conditions { ..ordinary, feed: 12_000 }
 
 pub const gentle = Conditions { ..ordinary, feed: 9000 }
 
@@ -44,6 +49,19 @@ pub fn outlook_for(
 // 2027-01-07T08:00:00Z
 pub const eight = Moment.from_seconds(1_799_308_800)
 
+pub fn at(second: Int) -> Moment { eight + 1s * second }
+
+pub fn feed_reading(value: Number?, time: Moment) -> Reading {
+  Reading { sensor: :feed, time, value }
+}
+
+pub fn draw_sensor(edit rng: random.Rng) -> Sensor { Sensor.all[rng.below(Sensor.all.size)] }
+
+// The value is in the sensor's range.
+pub fn draw_value(edit rng: random.Rng, sensor: Sensor) -> Number {
+  Number(rng.below(50) + if sensor is :pressure { 1000 } else { 1 })
+}
+
 pub fn readings_of(conditions: Conditions, time: Moment) -> List<Reading> {
   [
     Reading { sensor: :feed, time, value: conditions.feed },
@@ -58,8 +76,10 @@ pub fn readings_of(conditions: Conditions, time: Moment) -> List<Reading> {
 
 pub const plant_json: [u8] = embed "../sample/plant.json"
 
+pub fn sample_plant() -> Plant { plant.parse(plant_json) }
+
 pub fn heated_plant(product: Product = skim, settle_seconds: Int = 120) -> Plant {
-  sample = plant.parse(plant_json)
+  sample = sample_plant()
   Plant {
     ..sample,
     fixed_heat: FixedHeat { ..heating, settle_seconds },
@@ -67,25 +87,25 @@ pub fn heated_plant(product: Product = skim, settle_seconds: Int = 120) -> Plant
   }
 }
 
-// The sample plant's file, with this JSON as its `fixed_heat`.
-pub fn plant_json_with(fixed_heat: Str) -> List<u8> {
-  plant_json.replace(`"products"`, `"fixed_heat": ` + fixed_heat + `, "products"`)
+// The sample plant's file, with this JSON as one of its settings.
+pub fn plant_json_with(setting: Str, value: Str) -> List<u8> {
+  others = plant_json.utf8_lossy().lines().filter(line => not line.contains(setting)).join("\n")
+  others.replace(`"products"`, "\"{setting}\": {value}, \"products\"").into_bytes()
 }
 
-// The sample plant's file, with this JSON as its `feed_step`.
-pub fn plant_json_with_step(feed_step: Str) -> List<u8> {
-  plant_json.replace(`"products"`, `"feed_step": ` + feed_step + `, "products"`)
-}
-
+// A set of lines, with one for each sensor.
 pub fn log_of(conditions: Conditions, time: Moment) -> Text {
   readings_of(conditions, time)
     .map(each_reading => "{time},{each_reading.sensor.name},{each_reading.value else 0}\n")
     .join("")
 }
 
+pub fn log_without_solids(time: Moment) -> Text {
+  log_of(ordinary, time).replace("{time},solids,48.00\n", "")
+}
+
 // A set that's over the line for each of 30 seconds from `start`, and then one that's under it.
 pub fn half_a_minute_over(start: Moment) -> Text {
-  sticky = Conditions { ..ordinary, feed: 12_000 }
   List.filled_by(30, second => log_of(sticky, start + 1s * second)).join("")
     + log_of(ordinary, start + 30s)
 }

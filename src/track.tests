@@ -1,8 +1,6 @@
-import ./samples { eight }
+import ./samples { at }
 
 const length = 3 * block_size + 10
-
-fn at(second: Int) -> Moment { eight + 1s * second }
 
 // Its value from each even second is that second.
 fn long_track() -> Track<Int> {

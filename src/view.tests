@@ -3,14 +3,16 @@ import random
 import ./balance { Conditions }
 import ./excerpt { Excerpt }
 import ./plant { Plant }
-import ./samples { eight, gentle, heated_plant, log_of, ordinary, plant_json, skim_from_70 }
+import ./samples {
+  eight, gentle, heated_plant, log_of, ordinary, sample_plant, skim_from_70, sticky,
+}
 import ./units { AirRate, Celsius, FeedRate, Hectopascals, Percent, Solids, WeatherCelsius }
 import ./margin
 import ./trail
 import ./ledger
 
 // Skim milk is being dried, and these readings have just come in.
-fn drying(conditions: Conditions, settings: Plant = plant.parse(plant_json)) -> App {
+fn drying(conditions: Conditions, settings: Plant = sample_plant()) -> App {
   var app = App.new(settings, 0, eight)
   app.update(log_of(conditions, eight), eight)
   app
@@ -112,7 +114,7 @@ test "lines that are skipped are counted, and the rest are used" {
 }
 
 test "a sensor whose last line is too far ahead is named, whatever else is wrong" {
-  var app = each(drying(ordinary), App.new(plant.parse(plant_json), 0, eight))
+  var app = each(drying(ordinary), App.new(sample_plant(), 0, eight))
   app.update("2027-01-07T09:00:00Z,airflow,140000\n", eight + each(3s, 40s))
   expect headlines(app)
     == ["UNKNOWN   Airflow is dated ahead of this clock", "Highest feed: unknown"]
@@ -186,7 +188,7 @@ test "outside the curve the humidity is still shown, but no limit" {
 }
 
 test "old readings are marked, and nothing that came from them is left" {
-  var app = drying(Conditions { ..ordinary, feed: 12_000 })
+  var app = drying(sticky)
   app.update("2027-01-07T08:01:35Z,pressure,oops\n", eight + 95s)
   text = screen(app)
   expect shows(text, "Feed ! 12,000.00 kg/h 95s") and shows(text, "Pressure ! bad hPa 0s")
@@ -196,7 +198,7 @@ test "old readings are marked, and nothing that came from them is left" {
 
 test "each time has its own row, and only the time over the line is rounded up" {
   var app = drying(ordinary)
-  app.update(log_of(Conditions { ..ordinary, feed: 12_000 }, eight + 5.9s), eight + 5.9s)
+  app.update(log_of(sticky, eight + 5.9s), eight + 5.9s)
   expect shows(screen(app), "Over the line 0:00:00")
     and style_of(app, "Over the line").color == :usual
 
@@ -214,7 +216,7 @@ const down = "\x1b[B"
 const escape = "\x1b"
 
 test "with no product, it asks for one and shows no margin meanwhile" {
-  var app = App.new(plant.parse(plant_json), none, eight)
+  var app = App.new(sample_plant(), none, eight)
   app.update(log_of(ordinary, eight), eight)
   expect screen(app).contains("Which product") and screen(app).contains("Infant formula")
   expect headlines(app) == ["UNKNOWN   No product is chosen. Press p", "Highest feed: unknown"]
@@ -237,14 +239,14 @@ test "Escape leaves the product as it was" {
 }
 
 test "the times are reset only after y" {
-  var app = drying(Conditions { ..ordinary, feed: 12_000 })
+  var app = drying(sticky)
   app.update("", eight + 10s)
   expect shows(screen_after(edit app, "rr\r{escape}y"), "Over the line 0:00:10")
   expect shows(screen_after(edit app, "ry"), "Over the line 0:00:00")
 }
 
 test "no other key changes the times" {
-  var app = drying(Conditions { ..ordinary, feed: 12_000 })
+  var app = drying(sticky)
   app.update("", eight + 10s)
   keys = each("z", "y", "\r", "p{down}\r", "py{escape}", "rn{escape}", "+-w")
   expect shows(screen_after(edit app, keys), "Over the line 0:00:10")
@@ -425,7 +427,7 @@ test "a change that's in the log at the start is waited for from its own time" {
 }
 
 test "without fixed heat, or with no time to settle, a change of feed isn't waited for" {
-  var app = drying(ordinary, each(plant.parse(plant_json), heated_plant(settle_seconds: 0)))
+  var app = drying(ordinary, each(sample_plant(), heated_plant(settle_seconds: 0)))
   run_until(edit app, 1, gentle)
   expect headlines(app) == headlines(drying(gentle, app.plant.value))
     and app.prospect() is :known(_)
@@ -556,7 +558,7 @@ fn stepped(feed_step: FeedStep?, settings: Plant = heated_plant()) -> Plant {
 test "with a step and a held outlet, the highest feed is rounded down to a setting" {
   (step, highest): (FeedStep?, Str) =
     each((250, "11,000"), (10_000, "10,000"), (8, "11,032"), (1, "11,032"), (none, "11,032"))
-  expect headlines(drying(gentle, stepped(step, plant.parse(plant_json)))) == [
+  expect headlines(drying(gentle, stepped(step, sample_plant()))) == [
     "UNDER THE LINE   Margin +2.19 %RH",
     "Highest feed: {highest} kg/h, with the outlet held at 80.00 °C",
   ]
@@ -569,7 +571,7 @@ test "a step can round the highest feed down to zero, or from the top of the fee
     (Conditions { ..gentle, weather_temperature: 45, weather_humidity: 100 }, "none. The air"),
     (Conditions { ..gentle, outlet_temperature: 95.01 }, "unknown"),
   )
-  expect headlines(drying(conditions, stepped(300, plant.parse(plant_json))))[1]
+  expect headlines(drying(conditions, stepped(300, sample_plant())))[1]
     .starts_with("Highest feed: {advice}")
 }
 
@@ -613,7 +615,7 @@ test "with a step, a trial is of the rate that was typed, and the arrows go to s
 }
 
 test "a trial stays where it is if there's no setting beyond it" {
-  var app = drying(gentle, stepped(300, each(heated_plant(), plant.parse(plant_json))))
+  var app = drying(gentle, stepped(300, each(heated_plant(), sample_plant())))
   expect trial_after(edit app, "t999950\r{up}").starts_with("TRIAL of 999,950 kg/h")
   expect trial_after(edit app, down).starts_with("TRIAL of 999,900 kg/h")
   expect trial_after(edit app, up).starts_with("TRIAL of 999,900 kg/h")
@@ -623,11 +625,7 @@ test "a trial stays where it is if there's no setting beyond it" {
 
 test "a step changes nothing on the screen but the suggested feed" (seed: Int, step: FeedStep) {
   var rng = random.new(seed)
-  settings = if rng.below(2) == 0 {
-    heated_plant(settle_seconds: 1)
-  } else {
-    plant.parse(plant_json)
-  }
+  settings = if rng.below(2) == 0 { heated_plant(settle_seconds: 1) } else { sample_plant() }
 
   var app = drying(gentle, stepped(step, settings)), without = drying(gentle, settings)
   feeds: List<FeedRate> = [9000, 9100.25, 11_457]

@@ -2,10 +2,8 @@ import random
 import ./balance { Conditions }
 import ./curve { Point }
 import ./reading { Sensor }
-import ./samples { eight, ordinary, readings_of, skim }
+import ./samples { draw_sensor, eight, feed_reading, ordinary, readings_of, skim, sticky }
 import ./units { AirRate, Celsius, FeedRate, Hectopascals, Percent, Solids, WeatherCelsius }
-
-const sticky = Conditions { ..ordinary, feed: 12_000 }
 
 fn watching_skim() -> Watch {
   var watch = Watch.new(60s, eight)
@@ -95,14 +93,12 @@ test "the tally outlasts a change of product, but not a reset" {
   expect watch.tally == Tally {}
 }
 
-fn feed(value: Number, time: Moment) -> Reading { Reading { sensor: :feed, time, value } }
-
 test "a line that's older than its sensor's latest corrects nothing" {
   var watch = watching_skim()
   watch.add_all(ordinary, eight, eight)
-  watch.add(feed(10_000, eight + 10s), eight + 10s)
+  watch.add(feed_reading(10_000, eight + 10s), eight + 10s)
   watch.tick(eight + 10s)
-  watch.add(feed(12_000, eight + 5s), eight + 20s)
+  watch.add(feed_reading(12_000, eight + 5s), eight + 20s)
   watch.tick(eight + 20s)
   expect watch.tally == Tally { under: 20s }
 }
@@ -110,7 +106,7 @@ test "a line that's older than its sensor's latest corrects nothing" {
 test "a line that's ahead of the clock counts from when it was read, even in a correction" {
   var watch = watching_skim()
   watch.add_all(ordinary, eight, eight)
-  watch.add(feed(12_000, eight + 25s), eight + 10s)
+  watch.add(feed_reading(12_000, eight + 25s), eight + 10s)
   watch.tick(eight + 20s)
   watch.add(Reading { sensor: :solids, time: eight + 1s, value: 48 }, eight + 30s)
   watch.tick(eight + 30s)
@@ -120,7 +116,7 @@ test "a line that's ahead of the clock counts from when it was read, even in a c
 test "a late line isn't combined with a reading that was too far from it" {
   var watch = watching_skim()
   watch.add_all(ordinary, eight, eight)
-  watch.add(feed(12_000, eight + 70s), eight + 10s)
+  watch.add(feed_reading(12_000, eight + 70s), eight + 10s)
   watch.tick(eight + 30s)
   for late in readings_of(ordinary, eight + 5s) + readings_of(ordinary, eight + 25s) {
     if late.sensor is not :feed { watch.add(late, eight + 40s) }
@@ -135,8 +131,8 @@ test "a batch still corrects the time before a small step back of the clock" {
   watch.add_all(ordinary, eight, eight)
   watch.tick(eight + 30s)
   watch.tick(eight + 29s)
-  watch.add(feed(12_000, eight + 10s), eight + 40s)
-  watch.add(feed(10_000, eight + 25s), eight + 40s)
+  watch.add(feed_reading(12_000, eight + 10s), eight + 40s)
+  watch.add(feed_reading(10_000, eight + 25s), eight + 40s)
   watch.tick(eight + 40s)
   expect watch.tally == Tally { under: 26s, over: 15s }
 }
@@ -148,7 +144,7 @@ test "with the longest gap, one line corrects a whole day" {
   watch.add_all(ordinary, eight, eight)
   for second in 1..=86_400 {
     now = eight + 1s * second
-    watch.add(feed(if second % 3600 < 900 { 10_900 } else { 10_000 }, now), now)
+    watch.add(feed_reading(if second % 3600 < 900 { 10_900 } else { 10_000 }, now), now)
     watch.tick(now)
   }
 
@@ -217,7 +213,7 @@ table conditions_in(scene: Scene) -> Conditions {
 // The feed has been `before` for a minute, and it's waited for for 10 seconds.
 fn steady_at(before: Number) -> Watch {
   var watch = Watch.new(30s, eight, settle_time: 10s)
-  watch.add(feed(before, eight - 1m), eight)
+  watch.add(feed_reading(before, eight - 1m), eight)
   watch
 }
 
@@ -236,7 +232,7 @@ test "it's settling if the feed differed by more than 2% of what it is now" {
     (0, 0, false),
   )
   var watch = steady_at(before)
-  watch.add(feed(present, eight), eight)
+  watch.add(feed_reading(present, eight), eight)
   expect watch.is_settling_at(eight + 10s - 1us) == expected
   expect not watch.is_settling_at(eight + 10s)
 }
@@ -244,7 +240,7 @@ test "it's settling if the feed differed by more than 2% of what it is now" {
 test "small steps add up, and a spike in a late batch counts from its own time" {
   var watch = steady_at(9000)
   for second, value in each([9100, 9200, 9300], [9000, 12_000, 9000]) {
-    watch.add(feed(Number(value), eight + 1s * second), eight + 5s)
+    watch.add(feed_reading(Number(value), eight + 1s * second), eight + 5s)
   }
 
   expect watch.is_settling_at(eight + 9s) and not watch.is_settling_at(eight + 12s)
@@ -252,10 +248,10 @@ test "small steps add up, and a spike in a late batch counts from its own time" 
 
 test "setting the clock back neither ends the settling nor starts it again" {
   var watch = steady_at(8000)
-  watch.add(feed(9000, eight + 1s), eight + 1s)
+  watch.add(feed_reading(9000, eight + 1s), eight + 1s)
   watch.tick(eight + 5s)
   back = eight + 5s - each(1s, 8s, 1h)
-  if each(false, true) { watch.add(feed(9000, back), back) }
+  if each(false, true) { watch.add(feed_reading(9000, back), back) }
   expect watch.is_settling_at(back) and watch.is_settling_at(back + 5.9s)
   expect not watch.is_settling_at(back + 6s)
 }
@@ -265,12 +261,12 @@ test "a value is held no longer once the feed has none" {
   watch.add(Reading { sensor: :solids, time: eight, value: 48 }, eight)
   match each(0..4) {
     0 => watch.add(Reading { sensor: :feed, time: eight, value: none }, eight)
-    1 => watch.add(feed(8000, eight + 1h), eight) catch :from_the_future {}
+    1 => watch.add(feed_reading(8000, eight + 1h), eight) catch :from_the_future {}
     2 => watch.add_damaged(:feed, eight)
     else => watch.pass_over(eight + 3s)
   }
 
-  watch.add(feed(9000, eight + 5s), eight + 5s)
+  watch.add(feed_reading(9000, eight + 5s), eight + 5s)
   expect watch.is_settling_at(eight + 9s) and not watch.is_settling_at(eight + 10s)
 }
 
@@ -486,13 +482,13 @@ fn draw_batch(edit rng: random.Rng, now: Moment) -> List<Logged> {
   var batch = List<Reading>()
   for _ in 0..rng.below(30) {
     age = if rng.chance(0.95) { rng.below(gap_seconds) } else { rng.below(24) - 8 }
-    batch.push(draw_reading(edit rng, Sensor.all[rng.below(7)], now - 1s * age))
+    batch.push(draw_reading(edit rng, draw_sensor(edit rng), now - 1s * age))
   }
 
   if rng.chance(0.7) { batch.sort_by(new => (Int(new.sensor), new.time)) }
   var logged = batch.map(new => Logged.line(new))
   while rng.chance(0.2) {
-    loss: Logged = if rng.chance(0.5) { :passed_over } else { :damaged(Sensor.all[rng.below(7)]) }
+    loss: Logged = if rng.chance(0.5) { :passed_over } else { :damaged(draw_sensor(edit rng)) }
     logged.insert(rng.below(logged.size + 1), loss)
   }
 

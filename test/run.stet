@@ -38,6 +38,10 @@ fn lines_at(time: Moment, feed: Int) -> List<Text> {
   values.map(value => "{time},{value}\n")
 }
 
+fn set_without_solids(time: Moment) -> Text {
+  lines_at(time, 10_000).filter(line => not line.contains("solids")).join("")
+}
+
 // Plays the program's output on `screen`, which is a terminal emulator, until that shows `text`.
 fn wait_for(terminal: net.Conn, edit screen: tui.Pane, text: Str) {
   start = Clock.monotonic()
@@ -135,7 +139,7 @@ fn pass_over_a_backlog_with_one_solids_line() {
   while_running((terminal, edit screen) => {
     wait_for(terminal, edit screen, "UNDER THE LINE")
     solids = "{Clock.now()},solids,40\n"
-    others = lines_at(Clock.now(), 10_000).filter(line => not line.contains("solids")).join("")
+    others = set_without_solids(Clock.now())
     io.save("log.csv", first + solids + others.repeat(6_000_000 / others.size))
     wait_for(terminal, edit screen, "UNKNOWN   Feed solids may have had a line passed over")
     wait_for(terminal, edit screen, "Part of the log was passed over")
@@ -164,10 +168,7 @@ fn skip_half_of_the_largest_batch() {
 fn correct_the_start_of_the_largest_copy() {
   save_plant(largest_curve())
   start = Clock.now() - 1m
-  others = List
-    .filled_by(15_000, at => lines_at(start + 1ms * at, 10_000))
-    .map(set => set.filter(line => not line.contains("solids")).join(""))
-    .join("")
+  others = List.filled_by(15_000, at => set_without_solids(start + 1ms * at)).join("")
   io.save("log.csv", "{start},solids,48\n" + others)
   while_running((terminal, edit screen) => {
     wait_for(terminal, edit screen, "UNDER THE LINE   Margin +1.10 %RH")
