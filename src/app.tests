@@ -1,4 +1,5 @@
-// A logger that writes in batches. Set N is a line from each sensor, dated second N.
+// What the log's lines do to the margin, the times and the foot, when they're late, dated ahead,
+// passed over or damaged. Set N is a line from each sensor, dated second N.
 import random
 import ./balance { Conditions }
 import ./ledger { Tally }
@@ -30,20 +31,20 @@ fn started(max_gap_seconds: Int = 30) -> App {
 }
 
 // Looks at the log once a second until `second`, and finds `lines` there at the last look.
-fn App.run_until(edit self, second: Int, lines: Str = "") {
+fn App.look_until(edit self, second: Int, lines: Str = "") {
   while @watch.now + 1s < at(second) { @update("", @watch.now + 1s) }
   @update(lines, at(second))
 }
 
 fn after_first_batch(upset: Upset) -> App {
   var app = started()
-  app.run_until(20, upset.sets(1, 20))
+  app.look_until(20, upset.sets(1, 20))
   app
 }
 
 test "time over the line in the middle of a batch is counted" {
   var app = after_first_batch(long_upset)
-  app.run_until(40, long_upset.sets(21, 40))
+  app.look_until(40, long_upset.sets(21, 40))
   expect app.watch.tally == Tally { over: 15s, under: 25s }
   expect app.watch.status().margin() == 1.10
 }
@@ -51,9 +52,9 @@ test "time over the line in the middle of a batch is counted" {
 test "a spike at the end of a batch counts only until the next batch corrects it" {
   spike = Upset { conditions: sticky, first: 20, last: 20 }
   var app = after_first_batch(spike)
-  app.run_until(39)
+  app.look_until(39)
   expect app.watch.tally == Tally { over: 19s, under: 20s }
-  app.run_until(40, spike.sets(21, 40))
+  app.look_until(40, spike.sets(21, 40))
   expect app.watch.tally == Tally { over: 1s, under: 39s }
 }
 
@@ -66,45 +67,45 @@ fn grouped_by_sensor(lines: Str) -> Text {
 
 test "a batch may have all of one sensor's lines before the next sensor's" {
   var app = started()
-  app.run_until(20, grouped_by_sensor(long_upset.sets(1, 20)))
-  app.run_until(40, grouped_by_sensor(long_upset.sets(21, 40)))
+  app.look_until(20, grouped_by_sensor(long_upset.sets(1, 20)))
+  app.look_until(40, grouped_by_sensor(long_upset.sets(21, 40)))
   expect app.watch.tally == Tally { over: 15s, under: 25s }
 }
 
 test "time outside the curve in the middle of a batch is unknown" {
   cold = Upset { ..long_upset, conditions: Conditions { ..ordinary, outlet_temperature: 59 } }
   var app = after_first_batch(cold)
-  app.run_until(40, cold.sets(21, 40))
+  app.look_until(40, cold.sets(21, 40))
   expect app.watch.tally == Tally { under: 25s, unknown: 15s }
 }
 
 test "a batch doesn't bring back time from before a reset" {
   var app = after_first_batch(long_upset)
-  app.run_until(30)
+  app.look_until(30)
   app.reset_tally()
-  app.run_until(40, long_upset.sets(21, 40))
+  app.look_until(40, long_upset.sets(21, 40))
   expect app.watch.tally == Tally { over: 7s, under: 3s }
 }
 
 test "each moment of a batch is judged against the product of that moment" {
   var app = after_first_batch(long_upset)
-  app.run_until(30)
+  app.look_until(30)
   app.choose_product(whole_milk)
-  app.run_until(40, long_upset.sets(21, 40))
+  app.look_until(40, long_upset.sets(21, 40))
   expect app.watch.tally == Tally { over: 8s, under: 32s }
 }
 
 test "a batch corrects only as far back as the gap" {
   var app = started()
-  app.run_until(49)
+  app.look_until(49)
   expect app.watch.tally == Tally { under: 30s, unknown: 19s }
-  app.run_until(50, Upset { conditions: sticky, first: 10, last: 24 }.sets(1, 50))
+  app.look_until(50, Upset { conditions: sticky, first: 10, last: 24 }.sets(1, 50))
   expect app.watch.tally == Tally { over: 5s, under: 45s }
 }
 
 test "a batch's lines are taken in order, so the later of two with one time wins" {
   var app = started()
-  app.run_until(10, log_of(ordinary, at(4)) + log_of(sticky, at(4)))
+  app.look_until(10, log_of(ordinary, at(4)) + log_of(sticky, at(4)))
   expect app.watch.tally == Tally { under: 4s, over: 6s }
 }
 
@@ -112,42 +113,42 @@ fn feed_line(feed: Int, second: Int) -> Text { "{at(second)},feed,{feed}\n" }
 
 test "the lines of a logger whose fast clock is put right count at once" {
   var app = started()
-  for second in 1..=4 { app.run_until(second, log_of(ordinary, at(second + 20))) }
-  for second in 5..=15 { app.run_until(second, log_of(sticky, at(second))) }
+  for second in 1..=4 { app.look_until(second, log_of(ordinary, at(second + 20))) }
+  for second in 5..=15 { app.look_until(second, log_of(sticky, at(second))) }
   expect app.watch.status().margin() == -1.03
   expect app.watch.tally == Tally { over: 10s, under: 5s }
 }
 
 test "with a long gap, one line that's dated ahead doesn't shut out the next" {
   var app = started(max_gap_seconds: 3600)
-  app.run_until(1, feed_line(10_000, 3000))
-  app.run_until(5, feed_line(12_000, 5))
-  app.run_until(15)
+  app.look_until(1, feed_line(10_000, 3000))
+  app.look_until(5, feed_line(12_000, 5))
+  app.look_until(15)
   expect app.watch.status().margin() == -1.03
   expect app.watch.tally == Tally { over: 10s, under: 5s }
 }
 
 test "new lines count at once after the clock is set back by less than the gap" {
   var app = started()
-  app.run_until(25, log_of(ordinary, at(25)))
+  app.look_until(25, log_of(ordinary, at(25)))
   app.update(log_of(sticky, at(5)), at(5))
-  app.run_until(15)
+  app.look_until(15)
   expect app.watch.status().margin() == -1.03
   expect app.watch.tally == Tally { over: 10s, under: 25s }
 }
 
 test "a line that replaces one from ahead doesn't count from before that one did" {
   var app = started()
-  app.run_until(5, feed_line(10_000, 25))
-  app.run_until(10, feed_line(12_000, 2))
+  app.look_until(5, feed_line(10_000, 25))
+  app.look_until(10, feed_line(12_000, 2))
   expect app.watch.tally == Tally { over: 5s, under: 5s }
 }
 
 test "an older line is ignored once the clock has reached its sensor's reading" {
   var app = started()
-  for second in 1..=4 { app.run_until(second, log_of(ordinary, at(second))) }
-  app.run_until(5, feed_line(12_000, 2))
-  app.run_until(7)
+  for second in 1..=4 { app.look_until(second, log_of(ordinary, at(second))) }
+  app.look_until(5, feed_line(12_000, 2))
+  app.look_until(7)
   expect app.watch.status().margin() == 1.10
   expect app.watch.tally == Tally { under: 7s }
 }
@@ -159,25 +160,25 @@ test "a logger that's an hour fast gives no margin from an hour ago" {
   }
 
   app.update(log, eight)
-  app.run_until(5)
+  app.look_until(5)
   expect app.watch.status() == :unusable(:too_far_ahead(:feed))
   expect app.watch.tally == Tally { unknown: 5s } and app.skipped?.count == 2499
 }
 
 test "after a line from too far ahead, the time is unknown until its sensor's next line" {
   var app = started()
-  app.run_until(3, feed_line(12_000, 3600))
+  app.look_until(3, feed_line(12_000, 3600))
   expect app.watch.status() == :unusable(:too_far_ahead(:feed)) and app.skipped?.count == 1
-  app.run_until(8, feed_line(10_000, 8))
-  app.run_until(10)
+  app.look_until(8, feed_line(10_000, 8))
+  app.look_until(10)
   expect app.watch.status().margin() == 1.10
   expect app.watch.tally == Tally { under: 5s, unknown: 5s }
 }
 
 test "a line that's ignored doesn't make up for one from too far ahead" {
   var app = started()
-  app.run_until(3, feed_line(12_000, 3600) + feed_line(10_000, -1))
-  app.run_until(8, feed_line(10_000, -1))
+  app.look_until(3, feed_line(12_000, 3600) + feed_line(10_000, -1))
+  app.look_until(8, feed_line(10_000, -1))
   expect app.watch.status() == :unusable(:too_far_ahead(:feed))
   expect app.watch.tally == Tally { under: 3s, unknown: 5s }
 }
@@ -187,10 +188,10 @@ test "a line from too far ahead changes nothing in a batch, even one that's read
   (start, rest) = (upset.sets(1, 3) + feed_line(12_000, 3600), upset.sets(4, 20))
   var app = started()
   if each(false, true) {
-    app.run_until(19, start)
-    app.run_until(20, rest)
+    app.look_until(19, start)
+    app.look_until(20, rest)
   } else {
-    app.run_until(20, start + rest)
+    app.look_until(20, start + rest)
   }
 
   expect app.watch.status().margin() == 1.10
@@ -199,8 +200,8 @@ test "a line from too far ahead changes nothing in a batch, even one that's read
 
 test "a late line ends the unknown time at its own time" {
   var app = started()
-  app.run_until(3, feed_line(10_000, 3600))
-  app.run_until(10, feed_line(12_000, 6))
+  app.look_until(3, feed_line(10_000, 3600))
+  app.look_until(10, feed_line(12_000, 6))
   expect app.watch.tally == Tally { under: 3s, unknown: 3s, over: 4s }
 }
 
@@ -220,22 +221,22 @@ test "the lines on both sides of a part that's passed over count by their own ti
 test "a line that's ignored doesn't make up for a part that was passed over" {
   var app = started()
   app.catch_up([after_skip(log_of(ordinary, at(-1)))], at(2))
-  app.run_until(5)
+  app.look_until(5)
   expect app.watch.status() == :unusable(:passed_over(:feed))
   expect app.watch.tally == Tally { unknown: 5s }
 }
 
 test "a part that's passed over corrects only as far back as the gap" {
   var app = started()
-  app.run_until(39)
+  app.look_until(39)
   app.catch_up([after_skip(long_upset.sets(38, 40))], at(40))
   expect app.watch.tally == Tally { under: 12s, unknown: 28s }
 }
 
 test "a part that's passed over reaches back to the newest line, whatever else was withdrawn" {
   var app = started(max_gap_seconds: 3600)
-  app.run_until(5, feed_line(10_000, 3000))  // This counts from when it's read.
-  app.run_until(8, "noon,solids,48\n")
+  app.look_until(5, feed_line(10_000, 3000))  // This counts from when it's read.
+  app.look_until(8, "noon,solids,48\n")
   app.catch_up([after_skip(log_without_solids(at(6)))], at(10))
   expect app.watch.status() == :unusable(:damaged(:solids))
   expect app.watch.tally == Tally { under: 5s, unknown: 5s }

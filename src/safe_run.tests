@@ -78,7 +78,7 @@ test "a large dryer has a run of a quarter of a million rates" {
   expect longest(outlook) == Run { lowest: 461_802, highest: 725_664 }
 }
 
-// A slow search, written from the ticket's words.
+// A slow search, written from README.md's rule for the highest feed with fixed heat.
 fn runs_one_by_one(outlook: Outlook) -> List<Run> {
   var runs = List<Run>()
   for rate in 0..=max_feed {

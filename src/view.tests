@@ -386,7 +386,7 @@ test "the longest advice fits in 80 columns" {
 }
 
 // Logs these readings each second, up to and including `last`.
-fn run_until(edit app: App, last: Int, conditions: Conditions) {
+fn log_until(edit app: App, last: Int, conditions: Conditions) {
   while app.watch.now < eight + 1s * last {
     now = app.watch.now + 1s
     app.update(log_of(conditions, now), now)
@@ -399,15 +399,15 @@ test "after a rise in the feed, there's no advice until the dryer has settled" {
   var app = drying(gentle, heated_plant(settle_seconds: 10))
   risen = Conditions { ..gentle, feed: 10_457 }
   cooled = Conditions { ..risen, outlet_temperature: 69.18 }
-  run_until(edit app, 4, gentle)
-  run_until(edit app, 7, risen)
+  log_until(edit app, 4, gentle)
+  log_until(edit app, 7, risen)
   expect headlines(app) == ["CLOSE TO THE LINE   Margin +0.61 %RH", settling]
-  run_until(edit app, 8, risen)
-  run_until(edit app, 12, cooled)
+  log_until(edit app, 8, risen)
+  log_until(edit app, 12, cooled)
   _ = screen_after(edit app, each("ry", "p{down}\rp{up}\r"))
-  run_until(edit app, 14, cooled)
+  log_until(edit app, 14, cooled)
   expect headlines(app)[1] == settling
-  run_until(edit app, 16, cooled)
+  log_until(edit app, 16, cooled)
   expect headlines(app)[1] == "Highest feed: 10,457 kg/h at 69.18 °C, lowest 7,052"
   expect app.watch.tally.unknown == 0s
 }
@@ -420,15 +420,15 @@ test "a change that's in the log at the start is waited for from its own time" {
   }
 
   app.update(log, eight)
-  run_until(edit app, 59, gentle)
+  log_until(edit app, 59, gentle)
   expect headlines(app)[1] == settling
-  run_until(edit app, 61, gentle)
+  log_until(edit app, 61, gentle)
   expect headlines(app)[1].starts_with("Highest feed: 10,457 kg/h")
 }
 
 test "without fixed heat, or with no time to settle, a change of feed isn't waited for" {
   var app = drying(ordinary, each(sample_plant(), heated_plant(settle_seconds: 0)))
-  run_until(edit app, 1, gentle)
+  log_until(edit app, 1, gentle)
   expect headlines(app) == headlines(drying(gentle, app.plant.value))
     and app.prospect() is :known(_)
 }
@@ -453,7 +453,7 @@ test "a trial shows its rate's forecast, and the arrows move it until Escape" {
   expect trial_after(edit app, up) == tried("9,100", "79.24", "+2.21")
   expect trial_after(edit app, down) == tried("9,000", "80.00", "+2.19")
   expect trial_after(edit app, "t11032\r") == tried("11,032", "65.01", "-2.40")
-  run_until(edit app, 5, gentle)
+  log_until(edit app, 5, gentle)
   expect headlines(app) == headlines(drying(gentle, heated_plant()))
   expect app.watch.tally == ledger.Tally { under: 5s }
   expect trial_after(edit app, "t12000\r")
@@ -480,24 +480,24 @@ test "without fixed heat a trial holds the outlet, and it's unknown while the ma
   app.update(others.join("\n"), later)
   unknown = "Forecast unknown / The real margin is unknown"
   expect trial_after(edit app, "").ends_with(unknown)
-  run_until(edit app, 32, gentle)
+  log_until(edit app, 32, gentle)
   expect trial_after(edit app, "") == tried("11,033", "80.00", "-0.01")
-  run_until(edit app, 33, Conditions { ..gentle, outlet_temperature: 59 })
+  log_until(edit app, 33, Conditions { ..gentle, outlet_temperature: 59 })
   expect trial_after(edit app, "").ends_with(unknown)
 }
 
 test "a trial is unknown while the dryer is settling" {
   var app = drying(ordinary, heated_plant(settle_seconds: 10))
-  run_until(edit app, 10, gentle)
+  log_until(edit app, 10, gentle)
   expect trial_after(edit app, "t9100\r").ends_with("Forecast unknown / The dryer is settling")
-  run_until(edit app, 11, gentle)
+  log_until(edit app, 11, gentle)
   expect trial_after(edit app, "") == tried("9,100", "79.24", "+2.21")
 }
 
 test "a trial follows new readings and a change of product, and a dialog keeps its own keys" {
   var app = drying(gentle, heated_plant())
   _ = screen_after(edit app, "t9000\r")
-  run_until(edit app, 1, Conditions { ..gentle, outlet_temperature: 70 })
+  log_until(edit app, 1, Conditions { ..gentle, outlet_temperature: 70 })
   expect trial_after(edit app, "r{escape}ry") == tried("9,000", "70.00", signed(real_margin(app)))
   before = real_margin(app)
   expect trial_after(edit app, "p{down}\r") == tried("9,000", "70.00", signed(real_margin(app)))
@@ -528,8 +528,8 @@ test "whatever is tried, the margin, the highest feed, the trail and the times a
     keys = ["t{rng.below(15_000)}\r", "t", "x\r", up, down, escape][rng.below(6)]
     _ = screen_after(edit app, keys)
     conditions = Conditions { ..gentle, feed: FeedRate(9000 + 3000 * rng.below(2)) }
-    run_until(edit app, second, conditions)
-    run_until(edit untouched, second, conditions)
+    log_until(edit app, second, conditions)
+    log_until(edit untouched, second, conditions)
     expect headlines(app) == headlines(untouched) and app.trail == untouched.trail
     expect app.watch.tally == untouched.watch.tally
   }
@@ -547,7 +547,7 @@ test "a trial with no forecast has no mark" {
   var app = drying(ordinary, heated_plant())
   expect not screen_after(edit app, "t14000\r").contains("[")
   expect screen_after(edit app, "t11000\r").contains("[◆]")
-  run_until(edit app, 1, gentle)
+  log_until(edit app, 1, gentle)
   expect not screen(app).contains("[")
 }
 
@@ -599,9 +599,9 @@ test "with a step, it says that the curve's range stops the highest just where i
 
 test "with a step, the feed's readings are taken as they are" {
   var app = drying(gentle, stepped(400))
-  run_until(edit app, 5, Conditions { ..gentle, feed: 9100 })
+  log_until(edit app, 5, Conditions { ..gentle, feed: 9100 })
   expect app.prospect() is :known(_) and shows(screen(app), "Feed 9,100.00 kg/h")
-  run_until(edit app, 6, Conditions { ..gentle, feed: 10_457 })
+  log_until(edit app, 6, Conditions { ..gentle, feed: 10_457 })
   expect headlines(app) == ["CLOSE TO THE LINE   Margin +0.61 %RH", settling]
 }
 
@@ -631,8 +631,8 @@ test "a step changes nothing on the screen but the suggested feed" (seed: Int, s
   feeds: List<FeedRate> = [9000, 9100.25, 11_457]
   for second in 1..=4 {
     conditions = Conditions { ..gentle, feed: feeds[rng.below(3)] }
-    run_until(edit app, second, conditions)
-    run_until(edit without, second, conditions)
+    log_until(edit app, second, conditions)
+    log_until(edit without, second, conditions)
     keys = "t{6000 + rng.below(6000)}\r"
     rows = screen_after(edit app, keys).lines()
     expected = screen_after(edit without, keys).lines()

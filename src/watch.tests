@@ -355,8 +355,8 @@ test "lines that are read within the gap give the times that they'd give if none
   expect late.tally == prompt.tally and late.status() == prompt.status()
 }
 
-// A slow watch, written from the ticket's words. It keeps every line and every second, and judges
-// all the seconds that are in reach again whenever it looks at the log.
+// A slow watch, written from the rules in README.md and NOTES.md. It keeps every line and every
+// second, and judges all the seconds that are in reach again whenever it looks at the log.
 data Model {
   now: Moment = eight,
   product: Product? = none,

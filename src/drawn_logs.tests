@@ -1,4 +1,5 @@
-// These tests follow a log into the screen's state, with a limit that a few lines go over.
+// These tests follow drawn logs from the disk into the screen's state, through backlogs, rotations,
+// corrected copies and failed reads.
 import io
 import random
 import system { FakeDisk }
@@ -12,6 +13,7 @@ import ./units { Number }
 
 with Fs, Disk, FileInfo, FileControl = FakeDisk.new()
 
+// A few lines go over this.
 const max_backlog = 200
 
 fn look(edit follower: Follower, edit app: App, now: Moment = eight) {
