@@ -1,22 +1,10 @@
 // These tests run the real main on a simulated machine, whose disk can hang.
-import extra/tui
-import server/scenarios { HostProcess, set_disk_fault, start_command, wait, write_file }
+import server/scenarios { set_disk_fault, wait, write_file }
 import ./balance { Conditions }
+import ./machine { screen_of, start_watching }
 import ./main
 import ./samples { half_a_minute_over, log_of, ordinary, plant_json_with, sticky }
 import ./units { FeedRate }
-
-fn screen_of(program: HostProcess) -> Text {
-  var pane = tui.Pane.new(80, 24, 0)
-  _ = pane.push(program.terminal_output().bytes)
-  pane.frame(0).text()
-}
-
-fn start_watching(log: Str, gap_seconds: Int = 30) -> HostProcess {
-  write_file("plant.json", plant_json_with("max_gap_seconds", "{gap_seconds}"))
-  write_file("log.csv", log)
-  start_command(`plant.json log.csv --product "Skim milk"`, has_terminal: true)
-}
 
 test "the margin doesn't outlive a log whose disk has hung" with scenarios {
   scenarios.run(main.main, autostart: false, () => {
@@ -53,7 +41,7 @@ test "lines that piled up while the program was suspended are counted by their o
 test "a suspension that begins as the log is opened loses no time over the line" with scenarios {
   scenarios.run(main.main, autostart: false, () => {
     log = log_of(ordinary, Clock.now())
-    program = start_watching(log, gap_seconds: 5)
+    program = start_watching(log, plant_json_with("max_gap_seconds", "5"))
     wait(1.1s)
     set_disk_fault(:stalled("log.csv"))
     wait(200ms)

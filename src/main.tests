@@ -4,8 +4,8 @@ import sockets { FakeSignals }
 import system { FakeDisk, FakeEnv, FakeLog, FakeStdin, FakeStdout }
 import tasks
 import unix { FakeTerminal }
-import extra/tui
 import ./balance { Conditions }
+import ./machine { foot, terminal_text }
 import ./samples {
   half_a_minute_over, log_of, log_without_solids, ordinary, plant_json, plant_json_with,
   sample_plant, sticky,
@@ -30,9 +30,7 @@ fn next_screen() -> Text { screen_in(1s) }
 // Returns what the terminal shows after `delay`.
 fn screen_in(delay: Duration) -> Text {
   _ = tasks.sleep(delay)
-  var pane = tui.Pane.new(80, 24, 0)
-  _ = pane.push(Stdout.out)
-  pane.frame(0).text()
+  terminal_text(Stdout.out)
 }
 
 // Runs `script` while main runs, and then quits.
@@ -207,8 +205,6 @@ test "the time of a backlog that's passed over is unknown" {
   })
 }
 
-fn foot(screen: Str) -> Str { screen.lines()[22].trim() }
-
 fn rename_over_log(contents: Str) {
   Fs.files["copy.csv"] = copy contents.bytes
   io.rename("copy.csv", "log.csv") catch e { panic("{e}") }
@@ -342,6 +338,12 @@ test "a feed step that isn't a whole number from 1 to 10,000 stops it from start
   step = each("0", "10001", "2.5", "-250", "250.0", `"250"`, "true", "[250]", "null")
   Fs.files["plant.json"] = plant_json_with("feed_step", step)
   expect main() == 2 and Log.lines[0].contains("feed_step")
+}
+
+test "a null warning margin stops it from starting" {
+  run_as_written()
+  Fs.files["plant.json"] = plant_json_with("warning_margin", "null")
+  expect main() == 2 and Log.lines[0].contains("warning_margin")
 }
 
 test "a product that the plant doesn't have stops it from starting" {

@@ -3,15 +3,8 @@ import ./balance { Conditions }
 import ./curve { Curve, Point }
 import ./heat { FixedHeat }
 import ./margin { Product }
-import ./samples { gentle, heating, outlook_for, skim, skim_from_70 }
+import ./samples { gentle, heating, outlook_for, skim, skim_from_70, skim_with_curve }
 import ./units { AirRate, Celsius, Percent, PowderMoisture, Solids, FeedCelsius }
-
-fn curve_of(points: [(Celsius, Percent)]) -> Product {
-  Product {
-    ..skim,
-    curve: points.map(((temperature, humidity)) => Point { temperature, humidity }),
-  }
-}
 
 test "the run is the same from under the line and from over it" {
   over = Conditions { ..gentle, feed: 11_032, outlet_temperature: 65.01 }
@@ -41,7 +34,7 @@ test "the curve's range can stop the run" {
 }
 
 test "a longer run that begins above the present feed isn't chosen" {
-  dipped = curve_of([(60, 45), (70, 35), (77, 13), (78, 16.4), (80, 15), (83, 13.5)])
+  dipped = skim_with_curve([(60, 45), (70, 35), (77, 13), (78, 16.4), (80, 15), (83, 13.5)])
   outlook = outlook_for(gentle, dipped)
   expect longest(outlook) == Run { lowest: 8603, highest: 9335 }
   expect outlook.forecast(9335)?.position.temperature == 77.48
@@ -53,14 +46,14 @@ test "a longer run that begins above the present feed isn't chosen" {
 const small = Conditions { ..gentle, feed: 70, airflow: 1000 }
 
 test "a run may begin at the present feed rounded up, and no higher" {
-  cool_only = curve_of([(60, 100), (79.99, 100), (80, 0)])
+  cool_only = skim_with_curve([(60, 100), (79.99, 100), (80, 0)])
   expect longest(outlook_for(small, cool_only)) is none
   expect longest(outlook_for(Conditions { ..small, feed: 70.01 }, cool_only))?.lowest == 71
 }
 
 test "of two runs that are as long as each other, it's the lower" {
   outlook =
-    outlook_for(small, curve_of([(79.5, 100), (80.5, 100), (81, 0), (82, 100), (82.5, 100)]))
+    outlook_for(small, skim_with_curve([(79.5, 100), (80.5, 100), (81, 0), (82, 100), (82.5, 100)]))
   expect runs_one_by_one(outlook)
     == [Run { lowest: 68, highest: 68 }, Run { lowest: 70, highest: 70 }]
   expect longest(outlook)?.lowest == 68
@@ -68,7 +61,7 @@ test "of two runs that are as long as each other, it's the lower" {
 
 test "a run can reach both ends of the feed's range" {
   now = Conditions { ..gentle, feed: each(0, 1_000_000), solids: 80, airflow: 10_000_000 }
-  outlook = outlook_for(now, curve_of([(-50, 100), (200, 100)]))
+  outlook = outlook_for(now, skim_with_curve([(-50, 100), (200, 100)]))
   run = Run { lowest: 0, highest: max_feed }
   expect longest(outlook) == run and not run.is_stopped_by_range(outlook)
 }

@@ -7,7 +7,7 @@ import ./heat { FixedHeat }
 import ./margin { Product }
 import ./plant { Plant }
 import ./reading { Reading, Sensor }
-import ./units { Number }
+import ./units { Celsius, Number, Percent }
 
 // A large dryer on an ordinary day. Its outlet air is at 13.90 %RH.
 pub const ordinary = Conditions {
@@ -37,6 +37,13 @@ pub const skim_curve: Curve = [
 pub const skim = Product { name: "Skim milk", powder_moisture: 4, curve: skim_curve }
 
 pub const skim_from_70 = Product { ..skim, curve: copy skim_curve[1..] }
+
+pub fn skim_with_curve(points: [(Celsius, Percent)]) -> Product {
+  Product {
+    ..skim,
+    curve: points.map(((temperature, humidity)) => Point { temperature, humidity }),
+  }
+}
 
 pub fn outlook_for(
   now: Conditions,

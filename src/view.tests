@@ -4,7 +4,8 @@ import ./balance { Conditions }
 import ./excerpt { Excerpt }
 import ./plant { Plant }
 import ./samples {
-  eight, gentle, heated_plant, log_of, ordinary, sample_plant, skim_from_70, sticky,
+  eight, gentle, heated_plant, log_of, ordinary, plant_json_with, sample_plant, skim_from_70,
+  skim_with_curve, sticky,
 }
 import ./units { AirRate, Celsius, FeedRate, Hectopascals, Percent, Solids, WeatherCelsius }
 import ./margin
@@ -48,6 +49,17 @@ test "the margin is under the line, close to it or over it" {
   )
   expect headlines(drying(Conditions { ..ordinary, feed }))
     == [expected, "Highest feed: 11,032 kg/h, with the outlet held at 80.00 °C"]
+}
+
+test "a margin is close to the line if it's below the plant's warning margin, or is zero" {
+  (warning_margin, feed, expected): (Str, FeedRate, Str) = each(
+    ("1.11", 10_000, "CLOSE TO THE LINE   Margin +1.10 %RH"),
+    ("1.1", 10_000, "UNDER THE LINE   Margin +1.10 %RH"),
+    ("0", 10_500, "UNDER THE LINE   Margin +0.57 %RH"),
+    ("0", 11_032, "CLOSE TO THE LINE   Margin +0.00 %RH"),
+  )
+  settings = plant.parse(plant_json_with("warning_margin", warning_margin))
+  expect headlines(drying(Conditions { ..ordinary, feed }, settings))[0] == expected
 }
 
 test "outside the curve, the margin and the feed are unknown" {
@@ -369,6 +381,13 @@ test "with fixed heat, it shows the highest feed, the outlet there and the lowes
   expect headlines(drying(conditions, heated_plant())) == [verdict, "Highest feed: {advice}"]
 }
 
+test "fixed heat that's null is taken as left out" {
+  expect headlines(drying(gentle, plant.parse(plant_json_with("fixed_heat", "null")))) == [
+    "UNDER THE LINE   Margin +2.19 %RH",
+    "Highest feed: 11,032 kg/h, with the outlet held at 80.00 °C",
+  ]
+}
+
 test "it says so if the curve's range stops the highest feed" {
   expect headlines(drying(gentle, heated_plant(skim_from_70)))[1]
     == "Highest feed: 10,345 kg/h at 70.00 °C (end of curve's range), lowest 7,053"
@@ -586,6 +605,17 @@ test "with a step and fixed heat, both ends are settings, and the outlet is the 
   )
   expect headlines(drying(conditions, stepped(step)))
     == ["UNDER THE LINE   Margin {points} %RH", "Highest feed: {advice}"]
+}
+
+test "nothing is suggested if the longest run has no setting, even if the present one is safe" {
+  dipped = skim_with_curve([(71, 22), (73, 20), (73.5, 15), (74, 20), (79, 16), (80, 10)])
+  (step, advice): (FeedStep?, Str) = each(
+    (none, "9,832 kg/h at 73.78 °C, lowest 9,069"),
+    (1000, "none. The longest run of safe rates has no pump setting"),
+  )
+  cooler = Conditions { ..ordinary, outlet_temperature: 72.54 }
+  expect headlines(drying(cooler, stepped(step, heated_plant(dipped))))
+    == ["UNDER THE LINE   Margin +1.52 %RH", "Highest feed: {advice}"]
 }
 
 test "with a step, it says that the curve's range stops the highest just where it does without" {
