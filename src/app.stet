@@ -110,13 +110,8 @@ pub proof fn a_step_changes_no_watch_or_prospect(app: App, feed_step: FeedStep?,
   claim App { ..app, plant: Frozen.of(stepped) }.prospect() == app.prospect()
 }
 
-// Takes in an unbroken run of lines, and then moves on to `now`.
-pub fn App.update(edit self, lines: [u8], now: Moment) {
-  @catch_up([Excerpt { lines: copy lines }], now)
-}
-
 // Takes in what has been read from the log, and then moves on to `now`.
-pub fn App.catch_up(edit self, found: [Excerpt], now: Moment) {
+pub fn App.update(edit self, found: [Excerpt], now: Moment) {
   spec given = entries_in(found)
   claim @watch.now == now and @watch.product == old @watch.product
   claim @watch.latest.max_gap == old @watch.latest.max_gap and @watch.started == old @watch.started

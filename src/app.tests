@@ -4,7 +4,8 @@ import random
 import ./balance { Conditions }
 import ./ledger { Tally }
 import ./samples {
-  at, draw_sensor, draw_value, eight, log_of, log_without_solids, ordinary, sample_plant, sticky,
+  at, draw_sensor, draw_value, eight, log_of, log_without_solids, ordinary, read_lines,
+  sample_plant, sticky,
 }
 import ./units { Number }
 
@@ -26,14 +27,14 @@ fn Upset.sets(self, first: Int, last: Int) -> Text {
 
 fn started(max_gap_seconds: Int = 30) -> App {
   var app = App.new(Plant { ..sample_plant(), max_gap_seconds }, 0, eight)
-  app.update(log_of(ordinary, eight), eight)
+  read_lines(edit app, log_of(ordinary, eight), eight)
   app
 }
 
 // Looks at the log once a second until `second`, and finds `lines` there at the last look.
 fn App.look_until(edit self, second: Int, lines: Str = "") {
-  while @watch.now + 1s < at(second) { @update("", @watch.now + 1s) }
-  @update(lines, at(second))
+  while @watch.now + 1s < at(second) { read_lines(edit self, "", @watch.now + 1s) }
+  read_lines(edit self, lines, at(second))
 }
 
 fn after_first_batch(upset: Upset) -> App {
@@ -131,7 +132,7 @@ test "with a long gap, one line that's dated ahead doesn't shut out the next" {
 test "new lines count at once after the clock is set back by less than the gap" {
   var app = started()
   app.look_until(25, log_of(ordinary, at(25)))
-  app.update(log_of(sticky, at(5)), at(5))
+  read_lines(edit app, log_of(sticky, at(5)), at(5))
   app.look_until(15)
   expect app.watch.status().margin() == -1.03
   expect app.watch.tally == Tally { over: 10s, under: 25s }
@@ -159,7 +160,7 @@ test "a logger that's an hour fast gives no margin from an hour ago" {
     log.add(log_of(if second < 3000 { ordinary } else { sticky }, at(second)))
   }
 
-  app.update(log, eight)
+  read_lines(edit app, log, eight)
   app.look_until(5)
   expect app.watch.status() == :unusable(:too_far_ahead(:feed))
   expect app.watch.tally == Tally { unknown: 5s } and app.skipped?.count == 2499
@@ -213,14 +214,14 @@ test "the lines on both sides of a part that's passed over count by their own ti
     Excerpt { lines: long_upset.sets(1, 25).into_bytes() },
     after_skip(long_upset.sets(35, 100)),
   ]
-  app.catch_up(found, at(100))
+  app.update(found, at(100))
   expect app.watch.status().margin() == 1.10 and app.has_passed_over
   expect app.watch.tally == Tally { over: 5s, unknown: 10s, under: 85s }
 }
 
 test "a line that's ignored doesn't make up for a part that was passed over" {
   var app = started()
-  app.catch_up([after_skip(log_of(ordinary, at(-1)))], at(2))
+  app.update([after_skip(log_of(ordinary, at(-1)))], at(2))
   app.look_until(5)
   expect app.watch.status() == :unusable(:passed_over(:feed))
   expect app.watch.tally == Tally { unknown: 5s }
@@ -229,7 +230,7 @@ test "a line that's ignored doesn't make up for a part that was passed over" {
 test "a part that's passed over corrects only as far back as the gap" {
   var app = started()
   app.look_until(39)
-  app.catch_up([after_skip(long_upset.sets(38, 40))], at(40))
+  app.update([after_skip(long_upset.sets(38, 40))], at(40))
   expect app.watch.tally == Tally { under: 12s, unknown: 28s }
 }
 
@@ -237,7 +238,7 @@ test "a part that's passed over reaches back to the newest line, whatever else w
   var app = started(max_gap_seconds: 3600)
   app.look_until(5, feed_line(10_000, 3000))  // This counts from when it's read.
   app.look_until(8, "noon,solids,48\n")
-  app.catch_up([after_skip(log_without_solids(at(6)))], at(10))
+  app.update([after_skip(log_without_solids(at(6)))], at(10))
   expect app.watch.status() == :unusable(:damaged(:solids))
   expect app.watch.tally == Tally { under: 5s, unknown: 5s }
 }
@@ -278,7 +279,7 @@ test "however a line's beginning is damaged, it's counted and its sensor has no 
       batch.add("{line}\n")
     }
 
-    app.update(batch, at(second))
+    read_lines(edit app, batch, at(second))
     expect Sensor.all.map(sensor => app.watch.latest.by_sensor.get(sensor)?.value) == known
     expect (app.skipped?.count else 0) == damaged_count
   }

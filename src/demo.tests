@@ -1,11 +1,11 @@
 import ./app { App }
-import ./samples { eight }
+import ./samples { eight, read_lines }
 
 test "left alone, the demo goes over the line and comes back, and every line is read" {
   var dryer = Demo.new(eight), app = App.new(settings(), 0, eight)
   for second in 0..=150 {
     now = eight + 1s * second
-    app.update(dryer.read_new(now), now)
+    read_lines(edit app, dryer.read_new(now), now)
   }
 
   expect app.skipped is none and app.watch.tally.unknown == 0s and app.watch.tally.over > 10s

@@ -19,7 +19,7 @@ const max_backlog = 200
 fn look(edit follower: Follower, edit app: App, now: Moment = eight) {
   var found = List<Excerpt>()
   follower.read_new("log", edit found)
-  app.catch_up(found, now)
+  app.update(found, now)
 }
 
 // `offset` is where the line begins in its batch.

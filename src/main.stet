@@ -10,6 +10,7 @@ import terminal
 import extra/term_ui as ui
 import ./app { App }
 import ./demo { Demo }
+import ./excerpt { Excerpt }
 import ./log_reader
 import ./plant { Plant }
 import ./view
@@ -68,11 +69,11 @@ fn poll(edit state: State) {
     :log => {
       (batch, now) = log_reader.next_batch()
       state.app.log_failure = batch.failure
-      state.app.catch_up(batch.excerpts, now)
+      state.app.update(batch.excerpts, now)
     }
     :demo(dryer) => {
       now = Clock.now()
-      state.app.update(dryer.read_new(now), now)
+      state.app.update([Excerpt { lines: dryer.read_new(now).into_bytes() }], now)
     }
   }
 }

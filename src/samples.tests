@@ -1,7 +1,9 @@
-// Values that several modules' tests share.
+// Values and helpers that several modules' tests share.
 import random
+import ./app { App }
 import ./balance { Conditions }
 import ./curve { Curve, Point }
+import ./excerpt { Excerpt }
 import ./forecast { Outlook }
 import ./heat { FixedHeat }
 import ./margin { Product }
@@ -115,4 +117,9 @@ pub fn log_without_solids(time: Moment) -> Text {
 pub fn half_a_minute_over(start: Moment) -> Text {
   List.filled_by(30, second => log_of(sticky, start + 1s * second)).join("")
     + log_of(ordinary, start + 30s)
+}
+
+// An update at `now` finds that these lines have been added to the log.
+pub fn read_lines(edit app: App, lines: [u8], now: Moment) {
+  app.update([Excerpt { lines: copy lines }], now)
 }

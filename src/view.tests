@@ -4,8 +4,8 @@ import ./balance { Conditions }
 import ./excerpt { Excerpt }
 import ./plant { Plant }
 import ./samples {
-  eight, gentle, heated_plant, log_of, ordinary, plant_json_with, sample_plant, skim_from_70,
-  skim_with_curve, sticky,
+  eight, gentle, heated_plant, log_of, ordinary, plant_json_with, read_lines, sample_plant,
+  skim_from_70, skim_with_curve, sticky,
 }
 import ./units { AirRate, Celsius, FeedRate, Hectopascals, Percent, Solids, WeatherCelsius }
 import ./margin
@@ -15,7 +15,7 @@ import ./ledger
 // Skim milk is being dried, and these readings have just come in.
 fn drying(conditions: Conditions, settings: Plant = sample_plant()) -> App {
   var app = App.new(settings, 0, eight)
-  app.update(log_of(conditions, eight), eight)
+  read_lines(edit app, log_of(conditions, eight), eight)
   app
 }
 
@@ -69,26 +69,26 @@ test "outside the curve, the margin and the feed are unknown" {
 
 test "readings that are too far apart give no margin and no feed" {
   var app = drying(ordinary)
-  app.update("2027-01-07T08:00:31Z,feed,9000\n", eight + 31s)
+  read_lines(edit app, "2027-01-07T08:00:31Z,feed,9000\n", eight + 31s)
   expect headlines(app)
     == ["UNKNOWN   Feed solids is too old to combine with the rest", "Highest feed: unknown"]
 }
 
 test "a sensor's fault is named" {
   var app = drying(ordinary)
-  app.update("2027-01-07T08:00:01Z,airflow,0\n", eight + 1s)
+  read_lines(edit app, "2027-01-07T08:00:01Z,airflow,0\n", eight + 1s)
   expect headlines(app)[0] == "UNKNOWN   Airflow is unreadable or out of range"
 }
 
 test "a garbled value makes the margin unknown, even if it has a quote in it" {
   var app = drying(ordinary)
-  app.update("2027-01-07T08:00:01Z,feed,12\"000\n", eight + 1s)
+  read_lines(edit app, "2027-01-07T08:00:01Z,feed,12\"000\n", eight + 1s)
   expect headlines(app) == ["UNKNOWN   Feed is unreadable or out of range", "Highest feed: unknown"]
 }
 
 test "after the clock is set back, it says that the readings are ahead of it" {
   var app = drying(ordinary)
-  app.update("", eight - 31s)
+  read_lines(edit app, "", eight - 31s)
   expect headlines(app) == ["UNKNOWN   Feed is dated ahead of this clock", "Highest feed: unknown"]
 }
 
@@ -120,14 +120,18 @@ test "running the feed that's on the screen isn't over the line, and one more kg
 
 test "lines that are skipped are counted, and the rest are used" {
   var app = drying(ordinary)
-  app.update("oops\n2030-01-01T00:00:00Z,feed,1\n2027-01-07T08:00:01Z,feed,12000\n", eight + 1s)
+  read_lines(
+    edit app,
+    "oops\n2030-01-01T00:00:00Z,feed,1\n2027-01-07T08:00:01Z,feed,12000\n",
+    eight + 1s,
+  )
   expect screen(app).contains("Skipped 2 lines. The last: its time is ahead of this clock")
   expect headlines(app)[0] == "OVER THE LINE   Margin -1.03 %RH"
 }
 
 test "a sensor whose last line is too far ahead is named, whatever else is wrong" {
   var app = each(drying(ordinary), App.new(sample_plant(), 0, eight))
-  app.update("2027-01-07T09:00:00Z,airflow,140000\n", eight + each(3s, 40s))
+  read_lines(edit app, "2027-01-07T09:00:00Z,airflow,140000\n", eight + each(3s, 40s))
   expect headlines(app)
     == ["UNKNOWN   Airflow is dated ahead of this clock", "Highest feed: unknown"]
   expect shows(screen(app), "Airflow ! unknown") and shows(screen(app), "Skipped 1 line.")
@@ -138,7 +142,7 @@ const feed_after_zero_bytes = "\x00".repeat(300) + "2027-01-07T08:00:01Z,feed,12
 
 test "a sensor whose last line is damaged is named, and the line is counted" {
   var app = drying(ordinary)
-  app.update(each(Text(feed_with_no_zone), feed_after_zero_bytes), eight + 1s)
+  read_lines(edit app, each(Text(feed_with_no_zone), feed_after_zero_bytes), eight + 1s)
   expect headlines(app) == ["UNKNOWN   Feed had a damaged line", "Highest feed: unknown"]
   expect shows(screen(app), "Feed ! unknown")
   expect shows(screen(app), "Skipped 1 line. The last: its time isn't like")
@@ -147,25 +151,25 @@ test "a sensor whose last line is damaged is named, and the line is counted" {
 test "a damaged line costs nothing if its sensor's next line is read with it" {
   var app = drying(ordinary)
   damaged = each(Text(feed_with_no_zone), feed_after_zero_bytes)
-  app.update(damaged + "2027-01-07T08:00:01Z,feed,10000\n", eight + 2s)
-  app.update("", eight + 5s)
+  read_lines(edit app, damaged + "2027-01-07T08:00:01Z,feed,10000\n", eight + 2s)
+  read_lines(edit app, "", eight + 5s)
   expect headlines(app)[0] == "UNDER THE LINE   Margin +1.10 %RH"
   expect app.watch.tally == ledger.Tally { under: 5s } and app.skipped?.count == 1
 }
 
 test "another sensor's line is only counted, and the header isn't even that" {
   var app = drying(ordinary)
-  app.update("time,sensor,value\n", eight)
+  read_lines(edit app, "time,sensor,value\n", eight)
   expect screen(app) == screen(drying(ordinary))
-  app.update("2027-01-07T08:00:01Z,inlet_temperature,180\n", eight + 1s)
+  read_lines(edit app, "2027-01-07T08:00:01Z,inlet_temperature,180\n", eight + 1s)
   expect headlines(app)[0] == "UNDER THE LINE   Margin +1.10 %RH"
   expect shows(screen(app), "Skipped 1 line. The last: its sensor is unknown")
 }
 
 test "skipped lines and a failure come before the notice that part of the log was passed over" {
   var app = drying(ordinary)
-  app.update("2027-01-07T09:00:00Z,feed,10000\n", eight)
-  app.catch_up([Excerpt { follows_skip: true }], eight)
+  read_lines(edit app, "2027-01-07T09:00:00Z,feed,10000\n", eight)
+  app.update([Excerpt { follows_skip: true }], eight)
   expect headlines(app)[0] == "UNKNOWN   Feed is dated ahead of this clock"
   expect shows(screen(app), "Feed solids ! unknown")
   expect shows(
@@ -201,7 +205,7 @@ test "outside the curve the humidity is still shown, but no limit" {
 
 test "old readings are marked, and nothing that came from them is left" {
   var app = drying(sticky)
-  app.update("2027-01-07T08:01:35Z,pressure,oops\n", eight + 95s)
+  read_lines(edit app, "2027-01-07T08:01:35Z,pressure,oops\n", eight + 95s)
   text = screen(app)
   expect shows(text, "Feed ! 12,000.00 kg/h 95s") and shows(text, "Pressure ! bad hPa 0s")
   expect shows(text, "Humidity unknown") and not shows(text, "Out powder")
@@ -210,11 +214,12 @@ test "old readings are marked, and nothing that came from them is left" {
 
 test "each time has its own row, and only the time over the line is rounded up" {
   var app = drying(ordinary)
-  app.update(log_of(sticky, eight + 5.9s), eight + 5.9s)
+  read_lines(edit app, log_of(sticky, eight + 5.9s), eight + 5.9s)
   expect shows(screen(app), "Over the line 0:00:00")
     and style_of(app, "Over the line").color == :usual
 
-  app.update(
+  read_lines(
+    edit app,
     log_of(Conditions { ..ordinary, outlet_temperature: 50 }, eight + 5.901s),
     eight + 9.8s,
   )
@@ -229,7 +234,7 @@ const escape = "\x1b"
 
 test "with no product, it asks for one and shows no margin meanwhile" {
   var app = App.new(sample_plant(), none, eight)
-  app.update(log_of(ordinary, eight), eight)
+  read_lines(edit app, log_of(ordinary, eight), eight)
   expect screen(app).contains("Which product") and screen(app).contains("Infant formula")
   expect headlines(app) == ["UNKNOWN   No product is chosen. Press p", "Highest feed: unknown"]
   expect screen_after(edit app, "\r").contains("UNDER THE LINE   Margin +1.10 %RH")
@@ -252,14 +257,14 @@ test "Escape leaves the product as it was" {
 
 test "the times are reset only after y" {
   var app = drying(sticky)
-  app.update("", eight + 10s)
+  read_lines(edit app, "", eight + 10s)
   expect shows(screen_after(edit app, "rr\r{escape}y"), "Over the line 0:00:10")
   expect shows(screen_after(edit app, "ry"), "Over the line 0:00:00")
 }
 
 test "no other key changes the times" {
   var app = drying(sticky)
-  app.update("", eight + 10s)
+  read_lines(edit app, "", eight + 10s)
   keys = each("z", "y", "\r", "p{down}\r", "py{escape}", "rn{escape}", "+-w")
   expect shows(screen_after(edit app, keys), "Over the line 0:00:10")
 }
@@ -286,7 +291,7 @@ test "the chart shows the present product's curve" {
 
 test "the chart traces where the point has been" {
   var app = drying(Conditions { ..ordinary, feed: 2000 })
-  app.update(log_of(ordinary, eight + 1s), eight + 1s)
+  read_lines(edit app, log_of(ordinary, eight + 1s), eight + 1s)
   expect chart_rows(app) != chart_rows(drying(ordinary))
   app.trail = trail.Trail.new()
   expect chart_rows(app) == chart_rows(drying(ordinary))
@@ -294,14 +299,14 @@ test "the chart traces where the point has been" {
 
 test "the trail isn't drawn on while the readings are too old" {
   var app = drying(ordinary)
-  app.update("", eight + 31s)
+  read_lines(edit app, "", eight + 31s)
   expect app.trail.marks.size == 1
 }
 
 test "the point is on the chart only while the readings can be combined" {
   var app = drying(ordinary)
   expect screen(app).contains("●")
-  app.update("", eight + 31s)
+  read_lines(edit app, "", eight + 31s)
   expect not screen(app).contains("●")
 }
 
@@ -408,7 +413,7 @@ test "the longest advice fits in 80 columns" {
 fn log_until(edit app: App, last: Int, conditions: Conditions) {
   while app.watch.now < eight + 1s * last {
     now = app.watch.now + 1s
-    app.update(log_of(conditions, now), now)
+    read_lines(edit app, log_of(conditions, now), now)
   }
 }
 
@@ -438,7 +443,7 @@ test "a change that's in the log at the start is waited for from its own time" {
     log.add(log_of(Conditions { ..gentle, feed }, eight + 1s * second))
   }
 
-  app.update(log, eight)
+  read_lines(edit app, log, eight)
   log_until(edit app, 59, gentle)
   expect headlines(app)[1] == settling
   log_until(edit app, 61, gentle)
@@ -496,7 +501,7 @@ test "without fixed heat a trial holds the outlet, and it's unknown while the ma
   expect trial_after(edit app, "t11033\r") == tried("11,033", "80.00", "-0.01")
   later = eight + 31s
   others = log_of(gentle, later).lines().filter(line => not line.contains("weather"))
-  app.update(others.join("\n"), later)
+  read_lines(edit app, others.join("\n"), later)
   unknown = "Forecast unknown / The real margin is unknown"
   expect trial_after(edit app, "").ends_with(unknown)
   log_until(edit app, 32, gentle)
@@ -527,7 +532,7 @@ fn real_margin(app: App) -> Number { app.watch.status().margin() else panic("the
 
 test "a trial and its question hide nothing but the water" {
   var app = drying(gentle, heated_plant())
-  app.update("oops\n", eight + 1s)
+  read_lines(edit app, "oops\n", eight + 1s)
   before = screen(app).lines().map(row => Text(row))
   after = screen_after(edit app, each("t", "tx\r", "t1000000\r", "t9100\r")).lines()
   for row in [0, 1, 2, 22] { expect after[row] == before[row] }
