@@ -1,18 +1,14 @@
 // The state behind the screen. This module knows nothing about drawing or files.
-part proofs/app
-
 import ./excerpt { Excerpt }
 import ./forecast { Outlook, Prospect }
-import ./plant { Plant }
-import ./latest { Gap, Latest }
+import ./intake { Notices }
+import ./intake_rules { batch_of, obeys_reading_rules }
 import ./ledger { Tally }
+import ./plant { Plant }
 import ./pump { FeedStep }
-import ./reading { Line, Problem, Reading, Sensor }
 import ./trail { Trail }
 import ./trial { Trial }
 import ./watch { Watch }
-
-pub data Skipped { count: Int, last_reason: Problem }
 
 // `highlighted` is a position in the plant's list of products.
 pub type Dialog = products(highlighted: Size) | confirm_reset
@@ -22,8 +18,7 @@ pub data App {
   watch: Watch,
   trail: Trail = Trail.new(),
   is_zoomed: Bool = false,
-  skipped: Skipped? = none,
-  has_passed_over: Bool = false,  // Part of the log has been passed over since the last reset.
+  notices: Notices = Notices {},
   log_failure: Text? = none,
   dialog: Dialog? = none,
   trial: Trial? = none,
@@ -72,7 +67,7 @@ pub fn App.reset_tally(edit self) {
   claim @watch.tally == Tally {} and @watch.now == old @watch.now
 
   @watch.reset_tally()
-  @has_passed_over = false
+  @notices.has_passed_over = false
   @dialog = none
 }
 
@@ -112,7 +107,7 @@ pub proof fn a_step_changes_no_watch_or_prospect(app: App, feed_step: FeedStep?,
 
 // Takes in what has been read from the log, and then moves on to `now`.
 pub fn App.update(edit self, found: [Excerpt], now: Moment) {
-  spec given = entries_in(found)
+  spec batch = batch_of(found)
   claim @watch.now == now and @watch.product == old @watch.product
   claim @watch.latest.max_gap == old @watch.latest.max_gap and @watch.started == old @watch.started
 
@@ -120,8 +115,8 @@ pub fn App.update(edit self, found: [Excerpt], now: Moment) {
   claim @watch.tally.total() == (old @watch.tally).total() + max(now - old @watch.now, 0s)
 
   // Every reading goes to the watch, and has been counted by the end.
-  claim every entry in given {
-    entry?.reading is not some(new) or Watch.add(_, new, now) called
+  claim every entry in batch {
+    entry.reading() is not some(new) or Watch.add(_, new, now) called
   }
 
   claim @watch.changed_from is none
@@ -130,166 +125,16 @@ pub fn App.update(edit self, found: [Excerpt], now: Moment) {
   claim if old @watch.is_on_time
       and old @watch.changed_from is none
       and now >= old @watch.now
-      and every entry in given {
-        entry is some(line)
+      and every entry in batch {
+        entry is :line(line)
           and (line.reading is not some(new) or (old @watch).is_in_reach(new.time, now))
       } {
     @watch.is_on_time
   }
 
-  claim has_taken_in(@watch.latest, old @watch.latest, given, now)
+  claim obeys_reading_rules(@watch.latest, old @watch.latest, batch, now)
 
-  @take_in(found, now)
+  intake.take_in(edit @watch, edit @notices, found, now)
   @watch.tick(now)
   @trail.record(now, @watch.status().assessment()?.position)
-}
-
-fn App.take_in(edit self, found: [Excerpt], now: Moment) {
-  spec given = entries_in(found)
-  claim every entry in given {
-    entry?.reading is not some(new) or Watch.add(_, new, now) called
-  }
-
-  claim has_added(@watch, old @watch, given, now)
-
-  spec var done: [Line?] = []
-  for at, excerpt in found {
-    invariant done == entries_in(found[..at]) and has_added(@watch, old @watch, done, now)
-    invariant every entry in done {
-      entry?.reading is not some(new) or Watch.add(_, new, now) called
-    }
-
-    if excerpt.follows_skip {
-      spec before = @watch
-      @watch.pass_over(now)
-      @has_passed_over = true
-      proof one_more_entry(@watch, before, old @watch, done, none, now)
-      spec done = done + [none]
-    }
-
-    for line in excerpt.lines.split('\n') {
-      invariant done + entries_of(_rest.remaining()) == entries_in(found[..at + 1])
-
-      spec before = @watch
-      if @add_line(line, excerpt.was_there, now) is some(problem) {
-        @skipped = Skipped { count: (@skipped?.count else 0) + 1, last_reason: problem }
-      }
-
-      proof one_more_entry(@watch, before, old @watch, done, entry_of(line), now)
-      spec done = done + [entry_of(line)]
-    }
-  }
-}
-
-// Returns why the line counts as skipped, if it does. A log that's new to the program may repeat
-// lines from the last one, so what `was_there` isn't counted for being old.
-fn App.add_line(edit self, line: [u8], was_there: Bool, now: Moment) -> Problem? {
-  claim entry_of(line)?.reading is not some(new) or Watch.add(_, new, now) called
-  claim has_added_one(@watch, old @watch, entry_of(line), now)
-
-  // No reading that's added to the log is ignored without notice.
-  claim if entry_of(line)?.reading is some(new) and not was_there and result is none {
-    @watch.latest.by_sensor.get(new.sensor) == new or hides(entry_of(line), new.sensor)
-  }
-
-  found = reading.examine(line)
-  var problem = found.problem
-  if found.reading is some(new) {
-    is_kept = @watch.add(new, now) catch refusal {
-      problem = refusal
-      false
-    }
-
-    if not is_kept and not was_there and problem is none { problem = :out_of_order }
-  }
-
-  prove has_added_one(@watch, old @watch, Line { reading: found.reading }, now)
-  if found.damaged is some(sensor) { @watch.add_damaged(sensor, now) }
-  problem
-}
-
-// An entry for each line, in order, with none for each part that was passed over.
-spec fn entries_in(found: [Excerpt]) -> [Line?] {
-  last = found.last() else return []
-  skip: [Line?] = if last.follows_skip { [none] } else { [] }
-  entries_in(found[..found.size - 1]) + skip + entries_of(last.lines.parts('\n'))
-}
-
-spec fn entries_of(lines: [[u8]]) -> [Line?] { lines.map(line => entry_of(line)) }
-
-spec fn entry_of(line: [u8]) -> Line? {
-  opaque
-
-  // A proof can't see that the parser never panics, so this leaves that out.
-  if reading.examine(line) returns _ { reading.examine(line) } else { Line {} }
-}
-
-// Whether the entry may hide a reading of the sensor.
-spec fn hides(entry: Line?, sensor: Sensor) -> Bool {
-  entry is not some(line) or line.damaged == sensor
-}
-
-// Whether the entry leaves the sensor with no value.
-spec fn withdraws(entry: Line?, sensor: Sensor, max_gap: Gap, now: Moment) -> Bool {
-  hides(entry, sensor)
-    or (entry?.reading is some(new) and new.sensor == sensor and new.time > now + max_gap)
-}
-
-spec fn has_taken_in(after: Latest, before: Latest, given: [Line?], now: Moment) -> Bool {
-  outlives_nothing(after, given, now)
-    and heeds_last_lines(after, given, now)
-    and is_up_to_date(after, given, now)
-    and comes_from(after, before, given, now)
-}
-
-// No value outlives a damaged line, one that's too far ahead, or a part that was passed over.
-spec fn outlives_nothing(latest: Latest, given: [Line?], now: Moment) -> Bool {
-  every sensor: Sensor {
-    every at in 0..given.size {
-      if withdraws(given[at], sensor, latest.max_gap, now)
-          and latest.by_sensor.get(sensor) is some(held)
-          and held.value is not none {
-        any later in at + 1..given.size { given[later]?.reading == held }
-      }
-    }
-  }
-}
-
-// Unless its value was withdrawn, a sensor's last line is held, or the clock has reached a later
-// one.
-spec fn heeds_last_lines(latest: Latest, given: [Line?], now: Moment) -> Bool {
-  every sensor: Sensor {
-    if given.find_last_where(entry => entry?.reading?.sensor == sensor or hides(entry, sensor))
-          is some(at)
-        and not withdraws(given[at], sensor, latest.max_gap, now) {
-      given[at]?.reading is some(last)
-        and latest.by_sensor.get(sensor) is some(held)
-        and (held == last or last.time < held.time <= now)
-    }
-  }
-}
-
-// A sensor goes back to an older reading only from one that's ahead of the clock.
-spec fn is_up_to_date(latest: Latest, given: [Line?], now: Moment) -> Bool {
-  every entry in given {
-    if entry?.reading is some(new) and new.time <= now + latest.max_gap {
-      (latest.by_sensor.get(new.sensor) is some(held) and new.time <= held.time <= now)
-        or any other in given {
-          other?.reading is some(ahead)
-            and ahead.sensor == new.sensor
-            and now < ahead.time <= now + latest.max_gap
-        }
-    }
-  }
-}
-
-// No reading is made up, and no value is dropped without a cause.
-spec fn comes_from(after: Latest, before: Latest, given: [Line?], now: Moment) -> Bool {
-  every sensor: Sensor {
-    after.by_sensor.get(sensor) == before.by_sensor.get(sensor)
-      or (after.by_sensor.get(sensor) is some(held)
-        and any entry in given { entry?.reading == held })
-      or (after.by_sensor.get(sensor)?.value is none
-        and any entry in given { withdraws(entry, sensor, before.max_gap, now) })
-  }
 }

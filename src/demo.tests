@@ -8,6 +8,8 @@ test "left alone, the demo goes over the line and comes back, and every line is 
     read_lines(edit app, dryer.read_new(now), now)
   }
 
-  expect app.skipped is none and app.watch.tally.unknown == 0s and app.watch.tally.over > 10s
+  expect app.notices.skipped is none
+    and app.watch.tally.unknown == 0s
+    and app.watch.tally.over > 10s
   expect app.watch.status().margin() is some(points) and points > 0
 }

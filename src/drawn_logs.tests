@@ -157,7 +157,7 @@ test "each line that's added to the log is either kept or counted at the foot" (
     Fs.files[if is_renamed { "copy" } else { "log" }] = copy log.bytes
     if is_renamed { io.rename("copy", "log") }
     look(edit follower, edit app)
-    expect (app.skipped?.count else 0) == ignored
+    expect (app.notices.skipped?.count else 0) == ignored
   }
 }
 
@@ -183,7 +183,7 @@ test "passing over a part of the log only ever turns time into unknown time" (se
     look(edit full_follower, edit full, now)
     expect app.watch.tally.under - before.under <= full.watch.tally.under - full_before.under
     expect app.watch.tally.over - before.over <= full.watch.tally.over - full_before.over
-    if not app.has_passed_over { expect app.watch.tally == full.watch.tally }
+    if not app.notices.has_passed_over { expect app.watch.tally == full.watch.tally }
 
     write_sets(edit rng, edit now)
     if rng.chance(0.3) {

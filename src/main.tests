@@ -127,7 +127,7 @@ test "the times are the same wherever suspensions begin" (first: Places, more: L
       for _ in 0..places.sum() / 2 + 2 {
         _ = tasks.sleep(poll_interval)
         poll(edit state)
-        expect state.app.log_failure is none and state.app.skipped is none
+        expect state.app.log_failure is none and state.app.notices.skipped is none
       }
     },
     () => log_reader.serve("log.csv"),

@@ -228,14 +228,14 @@ fn held_outlet_advice(status: Status, step: FeedStep) -> Text {
 
 fn log_notice(app: App) {
   // A narrow screen cuts this short, so the words that matter come first.
-  also: Str = if app.has_passed_over { " · Passed over part of the log" } else { "" }
+  also: Str = if app.notices.has_passed_over { " · Passed over part of the log" } else { "" }
   warning = Style { color: :yellow }
   if app.log_failure is some(failure) {
     ui.label(" Can't read the log: {failure}{also}", style: Style { color: :red, bold: true })
-  } else if app.skipped is some(skipped) {
+  } else if app.notices.skipped is some(skipped) {
     lines = skipped.count.with_noun("line", "lines")
     ui.label(" Skipped {lines}. The last: {skipped.last_reason.message}{also}", style: warning)
-  } else if app.has_passed_over {
+  } else if app.notices.has_passed_over {
     ui.label(" Part of the log was passed over", style: warning)
   } else {
     ui.label("")

@@ -154,7 +154,7 @@ test "a damaged line costs nothing if its sensor's next line is read with it" {
   read_lines(edit app, damaged + "2027-01-07T08:00:01Z,feed,10000\n", eight + 2s)
   read_lines(edit app, "", eight + 5s)
   expect headlines(app)[0] == "UNDER THE LINE   Margin +1.10 %RH"
-  expect app.watch.tally == ledger.Tally { under: 5s } and app.skipped?.count == 1
+  expect app.watch.tally == ledger.Tally { under: 5s } and app.notices.skipped?.count == 1
 }
 
 test "another sensor's line is only counted, and the header isn't even that" {

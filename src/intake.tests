@@ -1,8 +1,11 @@
 // What the log's lines do to the margin, the times and the foot, when they're late, dated ahead,
 // passed over or damaged. Set N is a line from each sensor, dated second N.
 import random
+import ./app { App }
 import ./balance { Conditions }
 import ./ledger { Tally }
+import ./plant { Plant }
+import ./reading { Sensor }
 import ./samples {
   at, draw_sensor, draw_value, eight, log_of, log_without_solids, ordinary, read_lines,
   sample_plant, sticky,
@@ -60,7 +63,7 @@ test "a spike at the end of a batch counts only until the next batch corrects it
 }
 
 fn grouped_by_sensor(lines: Str) -> Text {
-  reading.Sensor.all
+  Sensor.all
     .flat_map(sensor => lines.lines().filter(line => line.contains(",{sensor.name},")))
     .map(line => "{line}\n")
     .join("")
@@ -163,13 +166,13 @@ test "a logger that's an hour fast gives no margin from an hour ago" {
   read_lines(edit app, log, eight)
   app.look_until(5)
   expect app.watch.status() == :unusable(:too_far_ahead(:feed))
-  expect app.watch.tally == Tally { unknown: 5s } and app.skipped?.count == 2499
+  expect app.watch.tally == Tally { unknown: 5s } and app.notices.skipped?.count == 2499
 }
 
 test "after a line from too far ahead, the time is unknown until its sensor's next line" {
   var app = started()
   app.look_until(3, feed_line(12_000, 3600))
-  expect app.watch.status() == :unusable(:too_far_ahead(:feed)) and app.skipped?.count == 1
+  expect app.watch.status() == :unusable(:too_far_ahead(:feed)) and app.notices.skipped?.count == 1
   app.look_until(8, feed_line(10_000, 8))
   app.look_until(10)
   expect app.watch.status().margin() == 1.10
@@ -196,7 +199,7 @@ test "a line from too far ahead changes nothing in a batch, even one that's read
   }
 
   expect app.watch.status().margin() == 1.10
-  expect app.watch.tally == Tally { over: 10s, under: 10s } and app.skipped?.count == 1
+  expect app.watch.tally == Tally { over: 10s, under: 10s } and app.notices.skipped?.count == 1
 }
 
 test "a late line ends the unknown time at its own time" {
@@ -215,7 +218,7 @@ test "the lines on both sides of a part that's passed over count by their own ti
     after_skip(long_upset.sets(35, 100)),
   ]
   app.update(found, at(100))
-  expect app.watch.status().margin() == 1.10 and app.has_passed_over
+  expect app.watch.status().margin() == 1.10 and app.notices.has_passed_over
   expect app.watch.tally == Tally { over: 5s, unknown: 10s, under: 85s }
 }
 
@@ -281,6 +284,6 @@ test "however a line's beginning is damaged, it's counted and its sensor has no 
 
     read_lines(edit app, batch, at(second))
     expect Sensor.all.map(sensor => app.watch.latest.by_sensor.get(sensor)?.value) == known
-    expect (app.skipped?.count else 0) == damaged_count
+    expect (app.notices.skipped?.count else 0) == damaged_count
   }
 }
