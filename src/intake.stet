@@ -5,6 +5,7 @@ import ./excerpt { Excerpt }
 import ./intake_rules {
   LogEntry, batch_of, entries_of, entry_of, hides, is_outcome_of_batch, is_outcome_of_entry,
 }
+import ./latest { Fate }
 import ./reading { Line, Problem }
 import ./watch { Watch }
 
@@ -57,8 +58,7 @@ pub fn take_in(edit watch: Watch, edit notices: Notices, found: [Excerpt], now: 
   }
 }
 
-// Returns why the line counts as skipped, if it does. A log that's new to the program may repeat
-// lines from the last one, so what `was_there` isn't counted for being old.
+// Returns why the line counts as skipped, if it does.
 fn take_line(edit watch: Watch, line: [u8], was_there: Bool, now: Moment) -> Problem? {
   claim entry_of(line).reading() is not some(new) or Watch.add(_, new, now) called
   claim is_outcome_of_entry(watch, old watch, entry_of(line), now)
@@ -69,17 +69,17 @@ fn take_line(edit watch: Watch, line: [u8], was_there: Bool, now: Moment) -> Pro
   }
 
   found = reading.examine(line)
-  var problem = found.problem
-  if found.reading is some(new) {
-    is_kept = watch.add(new, now) catch refusal {
-      problem = refusal
-      false
-    }
-
-    if not is_kept and not was_there and problem is none { problem = :out_of_order }
-  }
-
+  fate: Fate? = if found.reading is some(new) { watch.add(new, now) } else { none }
   prove is_outcome_of_entry(watch, old watch, :line(Line { reading: found.reading }), now)
   if found.damaged is some(sensor) { watch.add_damaged(sensor, now) }
-  problem
+  why_skipped(fate, found.problem, was_there)
+}
+
+// `fate` is that of the line's reading, and `problem` is what's wrong with its text. A log that's
+// new to the program may repeat lines from the last one, so what `was_there` isn't counted for
+// being old.
+table why_skipped(fate: Fate?, problem: Problem?, was_there: Bool) -> Problem? {
+  some(:too_far_ahead) | _    | _     => :too_far_ahead
+  some(:out_of_order)  | none | false => :out_of_order
+  _                    | _    | _     => problem
 }

@@ -2,7 +2,7 @@
 must only panic explicitly
 
 import ./balance { Conditions }
-import ./reading { Problem, Reading, Sensor }
+import ./reading { Reading, Sensor }
 import ./units { AirRate, Celsius, FeedRate, Hectopascals, Number, Percent, Solids, WeatherCelsius }
 
 // How far readings may be from each other, and from the clock.
@@ -25,6 +25,9 @@ pub type Unusable =
   | too_far_ahead(Sensor)
   | damaged(Sensor)
   | passed_over(Sensor)
+
+// What becomes of a new reading.
+pub type Fate = kept | out_of_order | too_far_ahead
 
 pub data Combined {
   conditions: Conditions,
@@ -55,25 +58,27 @@ pub spec fn Latest.has_taken(self, before: Latest, new: Reading, now: Moment) ->
   }
 }
 
-// Returns whether the reading was kept. Of two with the same time, the second wins.
-pub fn Latest.add(edit self, new: Reading, now: Moment) -> ignorable Bool {
-  claim fails == (new.time - now > @max_gap)
+// Of two readings with the same time, the second wins.
+pub fn Latest.add(edit self, new: Reading, now: Moment) -> ignorable Fate {
+  claim (result is :too_far_ahead) == (new.time - now > @max_gap)
   claim @max_gap == old @max_gap
-  claim (succeeds and result) == (old self).would_keep(new, now)
+  claim (result is :kept) == (old self).would_keep(new, now)
   claim @has_taken(old self, new, now)
 
   // A reading that's ahead of the clock never shuts out a later line.
-  claim if succeeds {
+  claim if result is not :too_far_ahead {
     @by_sensor.get(new.sensor) is some(held) and (held == new or held.time <= now)
   }
 
-  if @is_too_far_ahead(new.time, now) { fail Problem.from_the_future }
+  if @is_too_far_ahead(new.time, now) { return :too_far_ahead }
 
   // A time that the clock hasn't reached may be wrong, so it can't show that `new` is out of date.
-  if @by_sensor.get(new.sensor) is some(held) and new.time < held.time <= now { return false }
+  if @by_sensor.get(new.sensor) is some(held) and new.time < held.time <= now {
+    return :out_of_order
+  }
 
   @hold(new)
-  true
+  :kept
 }
 
 // Takes a reading that `add` has kept before, to go over the past again.

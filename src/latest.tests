@@ -41,7 +41,7 @@ test "a late line doesn't replace a newer reading, but a tie does" {
 
 test "a reading from far in the future doesn't shut out the true ones" {
   var latest = all_read_at(eight)
-  expect latest.add(feed_reading(1, eight + 24h * 365), eight) fails :from_the_future
+  expect latest.add(feed_reading(1, eight + 24h * 365), eight) == :too_far_ahead
   latest.add(feed_reading(2, eight + 1s), eight + 1s)
   expect latest.combine(eight + 1s).conditions.feed == 2
 }

@@ -37,7 +37,7 @@ pub table Problem | message: Str {
   malformed       | "it isn't time,sensor,value"
   bad_time        | "its time isn't like 2027-01-07T08:00:00Z"
   unknown_sensor  | "its sensor is unknown"
-  from_the_future | "its time is ahead of this clock"
+  too_far_ahead   | "its time is ahead of this clock"
   out_of_order    | "it was older than its sensor's last reading"
 }
 

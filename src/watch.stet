@@ -5,7 +5,7 @@ must only panic explicitly
 part proofs/watch
 
 import ./history { Change, History }
-import ./latest { Gap, Latest, Unusable }
+import ./latest { Fate, Gap, Latest, Unusable }
 import ./ledger { Ledger, Tally, Verdict, adds_up }
 import ./margin { Assessment, Product }
 import ./moments
@@ -285,17 +285,17 @@ pub fn Watch.tick(edit self, now: Moment) {
   (@now, @tally) = (now, @ledger.tally())
 }
 
-// Returns whether the reading was kept. It's counted at the next tick, so the order of the sensors
-// in a batch doesn't matter.
-pub fn Watch.add(edit self, new: Reading, now: Moment) -> ignorable Bool {
-  claim (succeeds and result) == (old @latest).would_keep(new, now)
+// A reading that's kept is counted at the next tick, so the order of the sensors in a batch doesn't
+// matter.
+pub fn Watch.add(edit self, new: Reading, now: Moment) -> ignorable Fate {
+  claim (result is :kept) == (old @latest).would_keep(new, now)
   claim @tally == old @tally and @now == old @now
   claim @product == old @product and @latest.max_gap == old @latest.max_gap
-  claim fails == (new.time - now > @latest.max_gap)
-  claim if succeeds {
-    @latest.has_taken(old @latest, new, now)
-  } else {
+  claim (result is :too_far_ahead) == (new.time - now > @latest.max_gap)
+  claim if result is :too_far_ahead {
     @latest.has_withdrawn(old @latest, new.sensor)
+  } else {
+    @latest.has_taken(old @latest, new, now)
   }
 
   // A reading that's kept holds from when it was taken or read, whichever came first, but never
@@ -308,7 +308,7 @@ pub fn Watch.add(edit self, new: Reading, now: Moment) -> ignorable Bool {
       @history.reading_at(sensor, time)
         == if sensor == new.sensor and time >= start and (old @latest).would_keep(new, now) {
           new
-        } else if sensor == new.sensor and time >= start and fails {
+        } else if sensor == new.sensor and time >= start and result is :too_far_ahead {
           (old @latest).by_sensor.get(sensor).map(held => held.without_value())
         } else {
           (old @history).reading_at(sensor, time)
@@ -321,17 +321,19 @@ pub fn Watch.add(edit self, new: Reading, now: Moment) -> ignorable Bool {
   claim @started == old @started and @is_on_time == old @is_on_time
   claim (@changed_from else end_of_time) >= min(old @changed_from else end_of_time, earliest)
 
-  is_kept = @latest.add(new, now) catch problem {
-    @withdraw(new.sensor, :too_far_ahead(new.sensor), now, now)
-    fail problem
+  fate = @latest.add(new, now)
+  match fate {
+    :kept => {
+      from = @history.add(new, now)
+      if new.sensor is :feed { @settling.hold(new.value, from, now) }
+      proof same_verdicts(@history, old @history, @latest.max_gap, from)
+      @changed_from = min(from, @changed_from else from)
+    }
+    :out_of_order => {}
+    :too_far_ahead => @withdraw(new.sensor, :too_far_ahead(new.sensor), now, now)
   }
 
-  if not is_kept { return false }
-  from = @history.add(new, now)
-  if new.sensor is :feed { @settling.hold(new.value, from, now) }
-  proof same_verdicts(@history, old @history, @latest.max_gap, from)
-  @changed_from = min(from, @changed_from else from)
-  true
+  fate
 }
 
 // A line of the sensor's couldn't be read, so it has no value from `now` until its next kept one.

@@ -58,7 +58,7 @@ test "what was logged before the watch began isn't counted" {
 test "a line from the future doesn't make the rest of a backlog count as unknown" {
   var watch = watching_skim()
   future = Reading { sensor: :feed, time: eight + 24h, value: 1 }
-  expect watch.add(future, eight + 1h) fails :from_the_future
+  expect watch.add(future, eight + 1h) == :too_far_ahead
   watch.add_all(sticky, eight, eight + 1h)
   watch.tick(eight + 1h)
   expect watch.tally.over == 1m
@@ -261,7 +261,7 @@ test "a value is held no longer once the feed has none" {
   watch.add(Reading { sensor: :solids, time: eight, value: 48 }, eight)
   match each(0..4) {
     0 => watch.add(Reading { sensor: :feed, time: eight, value: none }, eight)
-    1 => watch.add(feed_reading(8000, eight + 1h), eight) catch :from_the_future {}
+    1 => watch.add(feed_reading(8000, eight + 1h), eight)
     2 => watch.add_damaged(:feed, eight)
     else => watch.pass_over(eight + 3s)
   }
@@ -498,7 +498,7 @@ fn draw_batch(edit rng: random.Rng, now: Moment) -> List<Logged> {
 fn Watch.look(edit self, batch: [Logged], now: Moment) {
   for logged in batch {
     match logged {
-      :line(new) => @add(new, now) catch :from_the_future {}
+      :line(new) => @add(new, now)
       :damaged(sensor) => @add_damaged(sensor, now)
       :passed_over => @pass_over(now)
     }
