@@ -68,11 +68,11 @@ fn take_line(edit watch: Watch, line: [u8], was_there: Bool, now: Moment) -> Pro
     watch.latest.by_sensor.get(new.sensor) == new or hides(entry_of(line), new.sensor)
   }
 
-  found = reading.examine(line)
-  fate: Fate? = if found.reading is some(new) { watch.add(new, now) } else { none }
-  prove is_outcome_of_entry(watch, old watch, :line(Line { reading: found.reading }), now)
-  if found.damaged is some(sensor) { watch.add_damaged(sensor, now) }
-  why_skipped(fate, found.problem, was_there)
+  parsed = reading.parse(line)
+  fate: Fate? = if parsed.reading is some(new) { watch.add(new, now) } else { none }
+  prove is_outcome_of_entry(watch, old watch, :line(Line { reading: parsed.reading }), now)
+  if parsed.damaged is some(sensor) { watch.add_damaged(sensor, now) }
+  why_skipped(fate, parsed.problem, was_there)
 }
 
 // `fate` is that of the line's reading, and `problem` is what's wrong with its text. A log that's

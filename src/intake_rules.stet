@@ -24,7 +24,7 @@ pub spec fn entry_of(line: [u8]) -> LogEntry {
   opaque
 
   // A proof can't see that the parser never panics, so this leaves that out.
-  :line(if reading.examine(line) returns _ { reading.examine(line) } else { Line {} })
+  :line(if reading.parse(line) returns _ { reading.parse(line) } else { Line {} })
 }
 
 // Whether the entry may hide a reading of the sensor.

@@ -48,46 +48,56 @@ pub data Line {
   problem: Problem? = none,
 }
 
+// What a line's first two fields make of it.
+type Start = blank_or_header | reading(Sensor, Moment) | unreadable(Problem)
+
 // A line is damaged if its last field but one names a sensor, and it isn't that sensor's own
 // time,sensor,value line with a good time.
-pub fn examine(line: [u8]) -> Line {
-  reading = parse(line) catch problem {
-    return Line { damaged: sensor_at_end(fields_of(line)), problem }
+pub fn parse(line: [u8]) -> Line {
+  text = line.trim().utf8_lossy()
+
+  // The start is read apart from the rest, so that a garbled value can't hide whose it is.
+  (start, rest) = cut_at_second_comma(text)
+  match parse_start(start) {
+    :blank_or_header => followed_by(none, rest)
+    :reading(sensor, taken) =>
+      followed_by(Reading { sensor, time: taken, value: parse_value(sensor, rest) }, rest)
+    :unreadable(problem) => Line { damaged: sensor_at_end(text), problem }
   }
-
-  // Nearly every line is like this, and needn't be split again.
-  if reading is not none and line.count(byte => byte == ',') <= 2 { return Line { reading } }
-
-  fields = fields_of(line)
-  damaged = sensor_at_end(fields) else return Line { reading }
-  if reading is not none and fields.size == 3 { return Line { reading } }
-  Line { reading, damaged, problem: :malformed }
 }
 
-// Damage may have left a quote open, and then every comma ends a field.
-fn fields_of(line: [u8]) -> List<Text> {
-  text = line.trim().utf8_lossy()
-  cells_of(text) else text.split(',').map(field => Text(field.trim().trim_chars(`"`)))
+fn cut_at_second_comma(text: Str) -> (Str, Str) {
+  (first, some(others)) = text.cut(',') else return (text, "")
+  (second, rest) = others.cut(',')
+  (text[..first.size + 1 + second.size], rest else "")
 }
 
-fn sensor_at_end(fields: [Text]) -> Sensor? {
+fn parse_start(text: Str) -> Start {
+  if text.is_empty() { return :blank_or_header }
+  if not text.has(',') { return :unreadable(:malformed) }
+  some([time_cell, sensor_cell]) = cells_of(text) else return :unreadable(:malformed)
+  if time_cell.trim() == "time" and sensor_cell.trim() == "sensor" { return :blank_or_header }
+
+  taken = time.parse(time_cell.trim()) else return :unreadable(:bad_time)
+  sensor = Sensor.from_name(sensor_cell.trim()) else return :unreadable(:unknown_sensor)
+  :reading(sensor, taken)
+}
+
+// If `rest` has more than one field, it may end with another line's sensor and value. It gets its
+// comma back, so that it isn't read as the start of a file, whose byte order mark is dropped.
+fn followed_by(reading: Reading?, rest: Str) -> Line {
+  if rest.has(',') and sensor_at_end(",{rest}") is some(damaged) {
+    Line { reading, damaged, problem: :malformed }
+  } else {
+    Line { reading }
+  }
+}
+
+// Returns the sensor that the last field but one names. Damage may have left a quote open, and then
+// every comma ends a field.
+fn sensor_at_end(text: Str) -> Sensor? {
+  fields = cells_of(text) else text.split(',').map(field => Text(field.trim().trim_chars(`"`)))
   Sensor.from_name((try fields.get(fields.size - 2)).trim())
-}
-
-// Returns none for a blank line or the header.
-pub fn parse(line: [u8]) -> Reading? {
-  text = line.trim().utf8_lossy()
-  if text.is_empty() { return none }
-
-  // The value is read by itself, so that a garbled one can't hide whose it is.
-  (time_text, some(rest)) = text.cut(',') else fail Problem.malformed
-  (sensor_text, value_text) = rest.cut(',')
-  some([time_cell, sensor_cell]) = cells_of("{time_text},{sensor_text}") else fail Problem.malformed
-  if time_cell.trim() == "time" and sensor_cell.trim() == "sensor" { return none }
-
-  taken = time.parse(time_cell.trim()) else fail Problem.bad_time
-  sensor = Sensor.from_name(sensor_cell.trim()) else fail Problem.unknown_sensor
-  Reading { sensor, time: taken, value: parse_value(sensor, value_text else "") }
 }
 
 // Returns none unless the text is one row of CSV.

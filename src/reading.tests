@@ -1,8 +1,8 @@
 import ./samples { eight }
 
 fn value_of(sensor: Sensor, text: Str) -> Number? {
-  reading = parse("2027-01-07T08:00:00Z,{sensor.name},{text}") else panic("it's a reading")
-  reading.value
+  line = parse("2027-01-07T08:00:00Z,{sensor.name},{text}")
+  (line.reading else panic("it's a reading")).value
 }
 
 test "a line is a time, a sensor and a value" {
@@ -11,11 +11,11 @@ test "a line is a time, a sensor and a value" {
     "2027-01-07T21:00:00+13:00, feed , 1.00005e4\r",
     `"2027-01-07T08:00:00.000Z","feed","10000.499"`,
   )
-  expect parse(line) == Reading { sensor: :feed, time: eight, value: 10_000.5 }
+  expect parse(line) == Line { reading: Reading { sensor: :feed, time: eight, value: 10_000.5 } }
 }
 
-test "a blank line and the header are passed over" {
-  expect parse(each("", " \r", "time,sensor,value", "\u{feff}time,sensor,value\r")) is none
+test "a blank line and the header say nothing" {
+  expect parse(each("", " \r", "time,sensor,value", "\u{feff}time,sensor,value\r")) == Line {}
 }
 
 test "a value that isn't one number is a reading with no value" {
@@ -36,10 +36,15 @@ test "each sensor's range includes its ends and no more" {
   expect value_of(sensor, "{low - 0.01}") is none and value_of(sensor, "{high + 0.01}") is none
 }
 
-test "other lines say what's wrong with them" {
-  expect parse(each("hello", `"open,feed,1`)) fails :malformed
-  expect parse("2027-01-07T08:00:00,feed,1") fails :bad_time  // It has no zone.
-  expect parse("2027-01-07T08:00:00Z,{each("fan", "Feed")},1") fails :unknown_sensor
+test "other lines have no reading, and say what's wrong with them" {
+  (text, problem): (Str, Problem) = each(
+    ("hello", :malformed),
+    (`"open,feed,1`, :malformed),
+    ("2027-01-07T08:00:00,feed,1", :bad_time),  // It has no zone.
+    ("2027-01-07T08:00:00Z,fan,1", :unknown_sensor),
+    ("2027-01-07T08:00:00Z,Feed,1", :unknown_sensor),
+  )
+  expect parse(text).reading is none and parse(text).problem == problem
 }
 
 test "a line is damaged if it ends with a sensor and a value, and isn't that sensor's own" {
@@ -54,18 +59,18 @@ test "a line is damaged if it ends with a sensor and a value, and isn't that sen
     `"TIME","pressure","10"TIME","feed","1"`,
     `"TIME","pres"TIME","feed","1"`,
   )
-  found = examine(line.replace("TIME", "{eight}"))
+  found = parse(line.replace("TIME", "{eight}"))
   expect found.damaged == :feed and found.problem is not none
 }
 
 test "a sensor's own line isn't damaged by a bad value, and nor is a line that names no sensor" {
   rest = each("feed", "feed,", "feed,10,000", `feed,"1`, `feed,"a,solids,b"`, "fan,1", "Feed,1")
-  expect examine("{eight},{rest}").damaged is none
-  expect examine(each("", "time,sensor,value")) == Line {}
+  expect parse("{eight},{rest}").damaged is none
+  expect parse(each("", "time,sensor,value")) == Line {}
 }
 
 test "a line that was cut short is still its own sensor's reading, with no value" {
-  expect examine("{eight},pressure,10{eight},feed,12000") == Line {
+  expect parse("{eight},pressure,10{eight},feed,12000") == Line {
     reading: Reading { sensor: :pressure, time: eight, value: none },
     damaged: :feed,
     problem: :malformed,
@@ -73,7 +78,7 @@ test "a line that was cut short is still its own sensor's reading, with no value
 }
 
 test "no bytes make it panic" (start: Bool, rest: List<u8>) {
-  _ = examine(concat([if start { "2027-01-07T08:00:00Z,feed," } else { "" }, rest]))
+  _ = parse(concat([if start { "2027-01-07T08:00:00Z,feed," } else { "" }, rest]))
 }
 
 test "whatever follows a time and a sensor, the line is that sensor's reading" (
@@ -83,7 +88,7 @@ test "whatever follows a time and a sensor, the line is that sensor's reading" (
 ) {
   awkward = `"",, 1.` + "\r"
   value = choices.map(choice => awkward[choice % awkward.size]) + rest.filter(byte => byte != '\n')
-  expect parse(concat(["2027-01-07T08:00:00Z,{sensor.name},", value])) is some(reading)
+  expect parse(concat(["2027-01-07T08:00:00Z,{sensor.name},", value])).reading is some(reading)
     and reading.sensor == sensor
     and reading.time == eight
 }
