@@ -193,10 +193,10 @@ test "a log that's rewritten in the middle of a read is still read from its star
   var follower = Follower.new(), found = List<Excerpt>()
   _ = follower.after("a,1\n")
   file = open_log("log")
-  follower.start_again_if_changed(file, :last_read)
+  expect not follower.start_again_if_new(file, :same_as_last)
   rewritten = "b,2\n".repeat(2000)
   Fs.files["log"] = copy rewritten.bytes
-  follower.read_from(file, edit found) catch io.Error { reason: :changed, .. } {}
+  follower.read_from(file, edit found, was_there: false) catch io.Error { reason: :changed, .. } {}
   expect text_of(found) + follower.new_lines() == rewritten
   expect follower.new_lines() == ""
 }
