@@ -1,17 +1,16 @@
 // What the screen shows, and what each key does.
 import extra/term_ui as ui
 import extra/tui { Style }
+import ./advice { Advice }
 import ./app { App }
 import ./curve
-import ./forecast { Outlook, Prospect }
+import ./forecast { Prospect }
 import ./latest { Unusable }
 import ./panels
 import ./plot
-import ./pump { FeedStep }
-import ./safe_run
 import ./trial { Question }
 import ./trial_panel
-import ./units { FeedRate, Number, signed }
+import ./units { Number, signed }
 import ./watch { Status }
 
 // Each color has its own words, so that none of them depends on being seen.
@@ -30,7 +29,8 @@ pub fn show(edit app: App) {
   }
 
   claim any ui.label(content: line) returned _ {
-    line == " Highest feed: {feed_advice(old app, (old app).watch.status(), (old app).prospect())}"
+    advised = advice.advise(old app.plant.value, (old app).watch.status(), (old app).prospect())
+    line == " Highest feed: {highest_feed(advised)}"
   }
 
   // No key of a trial's changes the readings, the times or the trail.
@@ -43,7 +43,8 @@ pub fn show(edit app: App) {
   product: Str = if app.watch.product is some(chosen) { chosen.name } else { "no product" }
   ui.label(" {app.plant.dryer} · {product}", style: Style { bold: true })
   verdict(app, status)
-  ui.label(" Highest feed: {feed_advice(app, status, prospect)}", style: Style { bold: true })
+  advised = advice.advise(app.plant.value, status, prospect)
+  ui.label(" Highest feed: {highest_feed(advised)}", style: Style { bold: true })
   ui.row(height: :fill, () => {
     ui.column(width: :fill, () => {
       chart(app, status, prospect)
@@ -172,57 +173,30 @@ fn describe(fault: Unusable) -> Text {
   }
 }
 
-fn feed_advice(app: App, status: Status, prospect: Prospect) -> Text {
-  claim match prospect {
-    _ if app.plant.fixed_heat is none =>
-      result == held_outlet_advice(status, app.plant.feed_step else 1)
-    :known(outlook) => result == fixed_heat_advice(outlook, app.plant.feed_step else 1)
-    else => result.starts_with("unknown")
-  }
-
-  step = app.plant.feed_step else 1
-  if app.plant.fixed_heat is none { return held_outlet_advice(status, step) }
-  match prospect {
-    :settling => "unknown. The dryer is settling after a change of feed"
-    :no_margin => "unknown"
-    :known(outlook) => fixed_heat_advice(outlook, step)
-  }
-}
-
-// With the longest figures, this just fits in 80 columns.
-fn fixed_heat_advice(outlook: Outlook, step: FeedStep) -> Text {
-  claim match safe_run.longest(outlook)?.narrowed_to(step) {
-    some(run) => outlook.forecast(FeedRate(run.highest)) is some(top)
-      and result.starts_with("{run.highest.with_commas()} kg/h at {top.position.temperature} °C")
+// With the longest figures, its row just fits in 80 columns.
+fn highest_feed(advised: Advice) -> Text {
+  claim match advised {
+    :up_to(rate, _) => result.starts_with("{rate.with_commas()} kg/h")
+    :within(run, outlet, _) => result.starts_with("{run.highest.with_commas()} kg/h at {outlet} °C")
       and result.ends_with(", lowest {run.lowest.with_commas()}")
-    none => result.starts_with("none")
+    :no_feed_will_do | :no_safe_run | :no_setting_in_run => result.starts_with("none")
+    :unknown | :settling => result.starts_with("unknown")
   }
 
-  whole = safe_run.longest(outlook) else return "none. No rate up to the present feed is safe"
-  run = whole.narrowed_to(step)
-    else return "none. The longest run of safe rates has no pump setting"
-  top = outlook.forecast(FeedRate(run.highest)) else panic("a safe rate is inside the curve")
-  stop: Str = if whole.is_stopped_by_range(outlook) { " (end of curve's range)" } else { "" }
-  highest = "{run.highest.with_commas()} kg/h at {top.position.temperature} °C"
-  "{highest}{stop}, lowest {run.lowest.with_commas()}"
-}
+  claim if advised is :unknown { result == "unknown" }
 
-fn held_outlet_advice(status: Status, step: FeedStep) -> Text {
-  claim match status.assessment() {
-    some(known) if known.suggestion() is :up_to(rate) =>
-      result.starts_with("{pump.setting_at_or_below(rate, step).with_commas()} kg/h")
-    some(known) if known.suggestion() is :no_feed_will_do => result.starts_with("none")
-    else => result == "unknown"
-  }
-
-  known = status.assessment() else return "unknown"
-  match known.suggestion() {
+  match advised {
     :unknown => "unknown"
+    :up_to(rate, outlet) => "{rate.with_commas()} kg/h, with the outlet held at {outlet} °C"
     :no_feed_will_do => "none. The air is over the line even with no feed"
-    :up_to(rate) => {
-      setting = pump.setting_at_or_below(rate, step)
-      "{setting.with_commas()} kg/h, with the outlet held at {known.position.temperature} °C"
+    :within(run, outlet, is_stopped_by_range) => {
+      stop: Str = if is_stopped_by_range { " (end of curve's range)" } else { "" }
+      highest = "{run.highest.with_commas()} kg/h at {outlet} °C"
+      "{highest}{stop}, lowest {run.lowest.with_commas()}"
     }
+    :no_safe_run => "none. No rate up to the present feed is safe"
+    :no_setting_in_run => "none. The longest run of safe rates has no pump setting"
+    :settling => "unknown. The dryer is settling after a change of feed"
   }
 }
 

@@ -3,6 +3,7 @@ import random
 import ./balance { Conditions }
 import ./excerpt { Excerpt }
 import ./plant { Plant }
+import ./pump { FeedStep }
 import ./samples {
   eight, gentle, heated_plant, log_of, ordinary, plant_json_with, read_lines, sample_plant,
   skim_from_70, skim_with_curve, sticky,
