@@ -8,10 +8,13 @@ import ./samples {
   eight, gentle, heated_plant, log_of, ordinary, plant_json_with, read_lines, sample_plant,
   skim_from_70, skim_with_curve, sticky,
 }
-import ./units { AirRate, Celsius, FeedRate, Hectopascals, Percent, Solids, WeatherCelsius }
+import ./units {
+  AirRate, Celsius, FeedRate, Hectopascals, Number, Percent, Solids, WeatherCelsius, signed,
+}
 import ./margin
 import ./trail
 import ./ledger
+import ./curve
 
 // Skim milk is being dried, and these readings have just come in.
 fn drying(conditions: Conditions, settings: Plant = sample_plant()) -> App {
