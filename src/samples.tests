@@ -8,6 +8,7 @@ import ./forecast { Outlook }
 import ./heat { FixedHeat }
 import ./margin { Product }
 import ./plant { Plant }
+import ./pump { FeedStep }
 import ./reading { Reading, Sensor }
 import ./units { Celsius, Number, Percent }
 
@@ -94,6 +95,10 @@ pub fn heated_plant(product: Product = skim, settle_seconds: Int = 120) -> Plant
     fixed_heat: FixedHeat { ..heating, settle_seconds },
     products: [product, sample.products[1]],
   }
+}
+
+pub fn stepped(feed_step: FeedStep?, settings: Plant = heated_plant()) -> Plant {
+  Plant { ..settings, feed_step }
 }
 
 // The sample plant's file, with this JSON as one of its settings.
