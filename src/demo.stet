@@ -6,17 +6,18 @@ import ./reading { Sensor }
 
 const plant_json: [u8] = embed "../sample/plant.json"
 
-const feed_step = 250
-const max_feed = 20_000
+// The + and - keys move the target by this much, in kg/h, from zero up to `max_target`.
+const target_change = 250
+const max_target = 20_000
 
-// How fast the pump follows its setting, in kg/h each second.
+// How fast the feed follows its target, in kg/h each second.
 const pump_speed = 125
 
 pub type Demo {
   start: Moment,
   last_logged: Moment? = none,
   feed: Int = 10_000,
-  feed_setting: Int = 10_000,
+  target_feed: Int = 10_000,
   has_weather: Bool = true,
 }
 
@@ -31,7 +32,7 @@ pub fn Demo.new(now: Moment) -> Demo { Demo { start: now } }
 pub fn Demo.read_new(edit self, now: Moment) -> Text {
   if @last_logged is some(last) and (now - last).abs() < 1s { return "" }
   @last_logged = now
-  @feed += (@feed_setting - @feed).clamp(-pump_speed, pump_speed)
+  @feed += (@target_feed - @feed).clamp(-pump_speed, pump_speed)
   Sensor.all
     .filter(sensor => @has_weather or sensor is not (:weather_temperature | :weather_humidity))
     .map(sensor => "{now},{sensor.name},{@value(sensor, now - @start).to_fixed(2)}\n")
@@ -56,13 +57,13 @@ fn wave(elapsed: Duration, period: Duration) -> F64 {
 }
 
 pub fn Demo.handle_keys(edit self) {
-  if ui.is_pressed(:char('+'), help: "more") { @change_feed(feed_step) }
-  if ui.is_pressed(:char('-'), help: "less") { @change_feed(-feed_step) }
+  if ui.is_pressed(:char('+'), help: "more") { @move_target(target_change) }
+  if ui.is_pressed(:char('-'), help: "less") { @move_target(-target_change) }
   if ui.is_pressed(:char('w'), help: if @has_weather { "cut weather" } else { "fix weather" }) {
     @has_weather = not @has_weather
   }
 }
 
-fn Demo.change_feed(edit self, change: Int) {
-  @feed_setting = (@feed_setting + change).clamp(0, max_feed)
+fn Demo.move_target(edit self, change: Int) {
+  @target_feed = (@target_feed + change).clamp(0, max_target)
 }

@@ -130,16 +130,16 @@ fn Follower.read_from(edit self, file: io.File, edit found: List<Excerpt>, was_t
 
   // If the program has just been suspended, the log may have been emptied and filled again.
   if @has_changed(file, spot_check_bytes) { fail file.error(:changed) }
-  has_skipped = start > @offset
-  if has_skipped { @last_bytes.clear() }
+  has_passed_over = start > @offset
+  if has_passed_over { @last_bytes.clear() }
 
-  // After a skip, the first line may have lost its beginning, so it's dropped even if it's
-  // unfinished.
-  is_mid_line = has_skipped or (@last_bytes.last() is some(byte) and byte != '\n')
+  // After a part that's passed over, the first line may have lost its beginning, so it's dropped
+  // even if it's unfinished.
+  is_mid_line = has_passed_over or (@last_bytes.last() is some(byte) and byte != '\n')
   first = if is_mid_line { min(unread.find_or_end('\n') + 1, unread.size) } else { 0 }
   end = if unread.find_last('\n') is some(at) { at + 1 } else { first }
-  follows_skip = has_skipped and @reports_passing_over
-  found.push(Excerpt { lines: copy unread[first..end], follows_skip, was_there })
+  follows_passed_over = has_passed_over and @reports_passing_over
+  found.push(Excerpt { lines: copy unread[first..end], follows_passed_over, was_there })
   @last_bytes.extend(unread[..end])
   @last_bytes.remove_range(0, max(@last_bytes.size - @max_backlog, 0))
   @offset = start + end

@@ -73,7 +73,7 @@ fn Follower.passes_over(edit self, contents: Str) -> Bool {
   Fs.files["log"] = copy contents.bytes
   var found = List<Excerpt>()
   @read_new("log", edit found)
-  found.any(excerpt => excerpt.follows_skip)
+  found.any(excerpt => excerpt.follows_passed_over)
 }
 
 test "a long log isn't reported if it was there at the first read, and a later backlog is once" {

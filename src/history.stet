@@ -15,7 +15,7 @@ pub spec fn Change.is_of(self, sensor: Sensor) -> Bool {
   @event is :read(new) and new.sensor == sensor
 }
 
-// The last of the sensor's readings that have taken effect by `time`.
+// The last of the sensor's readings that have begun to count by `time`.
 pub spec fn reading_in(changes: [Change], sensor: Sensor, time: Moment) -> Reading? {
   at = try changes.find_last_where(change => change.is_of(sensor) and change.from <= time)
   if changes[at].event is :read(held) { held } else { none }
@@ -28,25 +28,25 @@ pub spec fn product_in(changes: [Change], time: Moment) -> Product? {
 
 pub type History {
   readings: Map<Sensor, Track<Reading>>,
-  // When each sensor's last reading took effect. Its value may have been withdrawn since.
+  // When each sensor's last reading began to count. Its value may have been withdrawn since.
   counted_from: Map<Sensor, Moment> = Map(),
   products: Track<Frozen<Product>>,
   // Every change there has ever been, in the order that it came. Only proofs have these.
-  log: ProofOnly<List<Change>> = proof_only([]),
+  all_changes: ProofOnly<List<Change>> = proof_only([]),
   pub readonly kept_from: ProofOnly<Moment>,
 }
-  // From `kept_from` on, the tracks say what the whole log does.
+  // From `kept_from` on, the tracks agree with `all_changes`.
   claim every sensor: Sensor {
     every time: Moment {
       if time >= @kept_from {
-        tracked(@readings, sensor, time) == reading_in(@log, sensor, time)
+        tracked(@readings, sensor, time) == reading_in(@all_changes, sensor, time)
       }
     }
   }
 
   claim every time: Moment {
     if time >= @kept_from {
-      @products.value_at(time).map(held => held.value) == product_in(@log, time)
+      @products.value_at(time).map(held => held.value) == product_in(@all_changes, time)
     }
   }
 
@@ -55,17 +55,17 @@ spec fn tracked(readings: Map<Sensor, Track<Reading>>, sensor: Sensor, time: Mom
 }
 
 pub spec fn History.reading_at(self, sensor: Sensor, time: Moment) -> Reading? {
-  reading_in(@log, sensor, time)
+  reading_in(@all_changes, sensor, time)
 }
 
-pub spec fn History.product_at(self, time: Moment) -> Product? { product_in(@log, time) }
+pub spec fn History.product_at(self, time: Moment) -> Product? { product_in(@all_changes, time) }
 
 // Each sensor's reading at `time`, in the order of `Sensor.all`.
 pub spec fn History.held_at(self, time: Moment) -> [Reading?] {
   Sensor.all.map(sensor => @reading_at(sensor, time))
 }
 
-pub spec fn History.last_read(self, sensor: Sensor) -> Moment? { @counted_from.get(sensor) }
+pub spec fn History.last_counted_from(self, sensor: Sensor) -> Moment? { @counted_from.get(sensor) }
 
 pub spec fn History.last_chosen(self) -> Moment? { @products.last_change() }
 
@@ -73,12 +73,14 @@ pub fn History.new(start: Moment) -> History {
   History { readings: Map(), products: Track.new(), kept_from: proof_only(start) }
 }
 
-// Returns when the reading takes effect: when it was taken or read, whichever came first.
+// Returns when the reading begins to count: when it was taken or read, whichever came first.
 pub fn History.add(edit self, new: Reading, now: Moment) -> Moment {
-  claim result == max(min(new.time, now), (old self).last_read(new.sensor) else min(new.time, now))
-  claim @log == old @log + [Change { from: result, event: :read(new) }]
+  claim result
+    == max(min(new.time, now), (old self).last_counted_from(new.sensor) else min(new.time, now))
+  claim @all_changes == old @all_changes + [Change { from: result, event: :read(new) }]
   claim every sensor: Sensor {
-    @last_read(sensor) == if sensor == new.sensor { result } else { (old self).last_read(sensor) }
+    @last_counted_from(sensor)
+      == if sensor == new.sensor { result } else { (old self).last_counted_from(sensor) }
   }
 
   claim @last_chosen() == (old self).last_chosen() and @kept_from == old @kept_from
@@ -88,26 +90,30 @@ pub fn History.add(edit self, new: Reading, now: Moment) -> Moment {
   from
 }
 
-// Returns when `held` stops having a value. A late reading may still take effect before that.
+// Returns when `held` stops having a value. A late reading may still begin to count before that.
 pub fn History.withdraw(edit self, held: Reading, time: Moment) -> Moment {
-  claim result == max(time, (old self).last_read(held.sensor) else time)
-  claim @log == old @log + [Change { from: result, event: :read(held.without_value()) }]
-  claim every sensor: Sensor { @last_read(sensor) == (old self).last_read(sensor) }
+  claim result == max(time, (old self).last_counted_from(held.sensor) else time)
+  claim @all_changes
+    == old @all_changes + [Change { from: result, event: :read(held.without_value()) }]
+  claim every sensor: Sensor {
+    @last_counted_from(sensor) == (old self).last_counted_from(sensor)
+  }
+
   claim @last_chosen() == (old self).last_chosen() and @kept_from == old @kept_from
 
   @overwrite(held.without_value(), time)
 }
 
-// Returns when `new` takes effect, which is never before its sensor's last reading did.
+// Returns when `new` begins to count, which is never before its sensor's last reading did.
 fn History.overwrite(edit self, new: Reading, time: Moment) -> Moment {
-  claim result == max(time, (old self).last_read(new.sensor) else time)
-  claim @log == old @log + [Change { from: result, event: :read(new) }]
+  claim result == max(time, (old self).last_counted_from(new.sensor) else time)
+  claim @all_changes == old @all_changes + [Change { from: result, event: :read(new) }]
   claim identical(@counted_from, old @counted_from)
   claim @last_chosen() == (old self).last_chosen() and @kept_from == old @kept_from
 
   from = max(time, @counted_from.get(new.sensor) else time)
   @readings.get_or_insert(new.sensor, Track.new()).overwrite(from, new)
-  @log = proof_only(@log + [Change { from, event: :read(new) }])
+  @all_changes = proof_only(@all_changes + [Change { from, event: :read(new) }])
   from
 }
 
@@ -129,7 +135,7 @@ pub fn History.choose(edit self, product: Product, now: Moment) {
   chosen = Frozen.of(product)
   spec event = Event.chosen(chosen)
   from = @products.add(now, chosen)
-  @log = proof_only(@log + [Change { from, event }])
+  @all_changes = proof_only(@all_changes + [Change { from, event }])
 }
 
 // Returns what held at `time`, and then each change since, in order.
@@ -192,30 +198,34 @@ pub fn History.since(self, time: Moment) -> List<Change> {
   changes
 }
 
-// Returns the time that every sensor has reported up to. No new reading can take effect before it.
+// Returns the time that every sensor has reported up to. No new reading can begin to count before
+// it.
 pub fn History.complete_until(self) -> Moment? {
   claim if result is some(time) {
-    every sensor: Sensor { @last_read(sensor) is some(last) and last >= time }
+    every sensor: Sensor { @last_counted_from(sensor) is some(last) and last >= time }
   }
 
   times = Sensor.all.filter_map(sensor => @counted_from.get(sensor))
   if times.size == Sensor.all.size { times.min() } else { none }
 }
 
-// Returns when the newest reading took effect, if there has been one.
-pub fn History.newest_from(self) -> Moment? {
+// Returns when the newest reading began to count, if there has been one.
+pub fn History.newest_counted_from(self) -> Moment? {
   claim every sensor: Sensor {
-    @last_read(sensor) is not some(last) or (result is some(time) and last <= time)
+    @last_counted_from(sensor) is not some(last) or (result is some(time) and last <= time)
   }
 
-  claim result is none or any sensor: Sensor { @last_read(sensor) == result }
+  claim result is none or any sensor: Sensor { @last_counted_from(sensor) == result }
 
   Sensor.all.filter_map(sensor => @counted_from.get(sensor)).max()
 }
 
 pub fn History.forget_before(edit self, time: Moment) {
-  claim @log == old @log and @kept_from == max(old @kept_from, time)
-  claim every sensor: Sensor { @last_read(sensor) == (old self).last_read(sensor) }
+  claim @all_changes == old @all_changes and @kept_from == max(old @kept_from, time)
+  claim every sensor: Sensor {
+    @last_counted_from(sensor) == (old self).last_counted_from(sensor)
+  }
+
   claim @last_chosen() == (old self).last_chosen()
 
   for _, edit readings in @readings { readings.forget_before(time) }
@@ -237,7 +247,7 @@ pub fn History.set_back(edit self, time: Moment) {
   }
 
   claim every sensor: Sensor {
-    @last_read(sensor) == (old self).last_read(sensor).map(last => min(last, time))
+    @last_counted_from(sensor) == (old self).last_counted_from(sensor).map(last => min(last, time))
   }
 
   claim @last_chosen() == (old self).last_chosen().map(last => min(last, time))
@@ -246,6 +256,7 @@ pub fn History.set_back(edit self, time: Moment) {
   for _, edit readings in @readings { readings.set_back(time) }
   for _, edit from in @counted_from { from = min(from, time) }
   @products.set_back(time)
-  @log = proof_only(@log.map(change => Change { ..change, from: min(change.from, time) }))
+  @all_changes =
+    proof_only(@all_changes.map(change => Change { ..change, from: min(change.from, time) }))
   @kept_from = proof_only(min(@kept_from, time))
 }

@@ -33,7 +33,7 @@ pub fn take_in(edit watch: Watch, edit notices: Notices, found: [Excerpt], now: 
       entry.reading() is not some(new) or Watch.add(_, new, now) called
     }
 
-    if excerpt.follows_skip {
+    if excerpt.follows_passed_over {
       spec before = watch
       watch.pass_over(now)
       notices.has_passed_over = true

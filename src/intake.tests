@@ -209,13 +209,15 @@ test "a late line ends the unknown time at its own time" {
   expect app.watch.tally == Tally { under: 3s, unknown: 3s, over: 4s }
 }
 
-fn after_skip(lines: Str) -> Excerpt { Excerpt { lines: copy lines.bytes, follows_skip: true } }
+fn after_passing_over(lines: Str) -> Excerpt {
+  Excerpt { lines: copy lines.bytes, follows_passed_over: true }
+}
 
 test "the lines on both sides of a part that's passed over count by their own times" {
   var app = started()
   found = [
     Excerpt { lines: long_upset.sets(1, 25).into_bytes() },
-    after_skip(long_upset.sets(35, 100)),
+    after_passing_over(long_upset.sets(35, 100)),
   ]
   app.update(found, at(100))
   expect app.watch.status().margin() == 1.10 and app.notices.has_passed_over
@@ -224,7 +226,7 @@ test "the lines on both sides of a part that's passed over count by their own ti
 
 test "a line that's ignored doesn't make up for a part that was passed over" {
   var app = started()
-  app.update([after_skip(log_of(ordinary, at(-1)))], at(2))
+  app.update([after_passing_over(log_of(ordinary, at(-1)))], at(2))
   app.look_until(5)
   expect app.watch.status() == :unusable(:passed_over(:feed))
   expect app.watch.tally == Tally { unknown: 5s }
@@ -233,7 +235,7 @@ test "a line that's ignored doesn't make up for a part that was passed over" {
 test "a part that's passed over corrects only as far back as the gap" {
   var app = started()
   app.look_until(39)
-  app.update([after_skip(long_upset.sets(38, 40))], at(40))
+  app.update([after_passing_over(long_upset.sets(38, 40))], at(40))
   expect app.watch.tally == Tally { under: 12s, unknown: 28s }
 }
 
@@ -241,7 +243,7 @@ test "a part that's passed over reaches back to the newest line, whatever else w
   var app = started(max_gap_seconds: 3600)
   app.look_until(5, feed_line(10_000, 3000))  // This counts from when it's read.
   app.look_until(8, "noon,solids,48\n")
-  app.update([after_skip(log_without_solids(at(6)))], at(10))
+  app.update([after_passing_over(log_without_solids(at(6)))], at(10))
   expect app.watch.status() == :unusable(:damaged(:solids))
   expect app.watch.tally == Tally { under: 5s, unknown: 5s }
 }

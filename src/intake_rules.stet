@@ -14,7 +14,7 @@ pub spec fn LogEntry.reading(self) -> Reading? {
 
 pub spec fn batch_of(found: [Excerpt]) -> [LogEntry] {
   last = found.last() else return []
-  unread: [LogEntry] = if last.follows_skip { [:passed_over] } else { [] }
+  unread: [LogEntry] = if last.follows_passed_over { [:passed_over] } else { [] }
   batch_of(found[..found.size - 1]) + unread + entries_of(last.lines.parts('\n'))
 }
 

@@ -77,8 +77,8 @@ fn Tally.plus_all(self, runs: [Run]) -> Tally {
 pub type Ledger {
   pub readonly open_from: Moment,
   pub readonly end: Moment,
-  pub readonly settled: Tally = Tally {},  // The time that can no longer be taken back.
-  runs: List<Run> = [],                    // The time from `open_from` to `end`, oldest first.
+  pub readonly closed: Tally = Tally {},  // The time that can no longer be taken back.
+  runs: List<Run> = [],                   // The time from `open_from` to `end`, oldest first.
 }
   claim micros_in(@runs) == @end.micros() - @open_from.micros()
 
@@ -116,9 +116,9 @@ pub spec fn is_part_of(part: Ledger, whole: Ledger) -> Bool {
 pub fn Ledger.new(start: Moment) -> Ledger { Ledger { open_from: start, end: start } }
 
 pub fn Ledger.tally(self) -> Tally {
-  claim adds_up(result, @settled, @open())
+  claim adds_up(result, @closed, @open())
 
-  @settled.plus_all(@runs)
+  @closed.plus_all(@runs)
 }
 
 // Counts the time from the ledger's end up to `time`, if there is any.
@@ -131,7 +131,7 @@ pub fn Ledger.count_until(edit self, time: Moment, verdict: Verdict) {
       == if old @end <= moment < time { verdict } else { (old self).verdict_at(moment) }
   }
 
-  claim @open_from == old @open_from and @settled == old @settled
+  claim @open_from == old @open_from and @closed == old @closed
 
   if time <= @end { return }
   if edit @runs.last() is some(last) and last.verdict == verdict {
@@ -148,7 +148,7 @@ pub fn Ledger.take_back(edit self, time: Moment) {
   claim @end == min(max(time, @open_from), old @end)
   claim @tally().total() + (old @end - @end) == (old self).tally().total()
   claim @open() == (old self).open()[..(old self).open_before(time)]
-  claim @open_from == old @open_from and @settled == old @settled
+  claim @open_from == old @open_from and @closed == old @closed
   claim is_part_of(self, old self)
 
   _ = @cut(time)
@@ -159,31 +159,31 @@ pub fn Ledger.set_back(edit self, time: Moment) {
   claim @end == min(old @end, time) and @tally() == (old self).tally()
   claim @open_from == min(old @open_from, time)
   claim @open() == (old self).open()[..(old self).open_before(time)]
-  claim adds_up(@settled, old @settled, (old self).open()[(old self).open_before(time)..])
+  claim adds_up(@closed, old @closed, (old self).open()[(old self).open_before(time)..])
   claim is_part_of(self, old self)
 
   first_pass = @cut(time)
-  @settled = @settled.plus_all(first_pass)
+  @closed = @closed.plus_all(first_pass)
   if time < @open_from { (@open_from, @end) = (time, time) }
 }
 
 // Closes the time before `time`.
-pub fn Ledger.settle(edit self, time: Moment) {
+pub fn Ledger.close_before(edit self, time: Moment) {
   claim @end == old @end and @tally() == (old self).tally()
   claim @open_from == min(max(time, old @open_from), @end)
   claim @open() == (old self).open()[(old self).open_before(time)..]
-  claim adds_up(@settled, old @settled, (old self).open()[..(old self).open_before(time)])
+  claim adds_up(@closed, old @closed, (old self).open()[..(old self).open_before(time)])
   claim is_part_of(self, old self)
 
   if time <= @open_from { return }
   end = @end
   open = @cut(time)
-  self = Ledger { open_from: @end, end, settled: @tally(), runs: open }
+  self = Ledger { open_from: @end, end, closed: @tally(), runs: open }
 }
 
 // Removes and returns the runs after `time`, and splits one if it has to.
 fn Ledger.cut(edit self, time: Moment) -> List<Run> {
-  claim @settled == old @settled and @open_from == old @open_from
+  claim @closed == old @closed and @open_from == old @open_from
   claim @end == min(max(time, @open_from), old @end)
   claim timeline(@runs) + timeline(result) == timeline(old @runs)
 

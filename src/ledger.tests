@@ -18,9 +18,9 @@ test "time that's taken back can be counted again" {
   expect ledger.tally() == Tally { under: 27s, over: 3s }
 }
 
-test "time that's settled can't be taken back" {
+test "time that's closed can't be taken back" {
   var ledger = half_a_minute()
-  ledger.settle(eight + 15s)
+  ledger.close_before(eight + 15s)
   expect ledger.tally() == half_a_minute().tally()
   ledger.take_back(eight + 25s)
   expect ledger.tally() == Tally { under: 10s, over: 10s, unknown: 5s }

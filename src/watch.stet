@@ -36,7 +36,7 @@ pub type Watch {
   ledger: Ledger,
   history: History,
   pub readonly settling: Settling,
-  // When the first reading since the last tick takes effect.
+  // When the first reading since the last tick begins to count.
   pub readonly changed_from: Moment? = none,
   pub readonly started: ProofOnly<Moment>,  // The start, or the last reset.
   // Since then, the clock hasn't been set back, and no line has come too late to correct the times.
@@ -68,14 +68,14 @@ pub type Watch {
   }
 
   claim if @is_on_time and max(@changed_from else end_of_time, @started) >= @ledger.open_from {
-    is_exact(@ledger.settled, @history, @latest.max_gap, @started, @ledger.open_from)
+    is_exact(@ledger.closed, @history, @latest.max_gap, @started, @ledger.open_from)
   }
 
   // Until the clock is set back, the feed values that are waited for are the history's.
   claim if @settling.set_back == 0s { has_same_feeds(@settling, @history) }
 
 spec fn has_same_feeds(recent: Settling, past: History) -> Bool {
-  (past.last_read(:feed) else recent.now) <= recent.now and every time: Moment {
+  (past.last_counted_from(:feed) else recent.now) <= recent.now and every time: Moment {
     if time >= recent.now - recent.period {
       recent.feed_at(time) == past.reading_at(:feed, time)?.value
     }
@@ -124,13 +124,15 @@ spec fn is_same_before(past: History, other: History, end: Moment) -> Bool {
 
 // Whether every sensor has reported up to `time`.
 spec fn is_complete(past: History, time: Moment) -> Bool {
-  every sensor: Sensor { past.last_read(sensor) is some(last) and last >= time }
+  every sensor: Sensor {
+    past.last_counted_from(sensor) is some(last) and last >= time
+  }
 }
 
 // Whether there have been lines, and they've all begun to count by `time`.
 spec fn has_all_begun(past: History, time: Moment) -> Bool {
-  (any sensor: Sensor { past.last_read(sensor) is not none })
-    and every sensor: Sensor { (past.last_read(sensor) else time) <= time }
+  (any sensor: Sensor { past.last_counted_from(sensor) is not none })
+    and every sensor: Sensor { (past.last_counted_from(sensor) else time) <= time }
 }
 
 pub fn Watch.new(max_gap: Gap, now: Moment, settle_time: Period = 0s) -> Watch {
@@ -230,7 +232,7 @@ pub fn Watch.tick(edit self, now: Moment) {
   spec gap = old @latest.max_gap
   spec start = min(max(old @ledger.open_from, now - gap), min(old @now, now))
   spec recounted = verdicts(old @history, gap, start, now)
-  claim adds_up(@tally, old @ledger.settled, (old @ledger).open_outside(start, now) + recounted)
+  claim adds_up(@tally, old @ledger.closed, (old @ledger).open_outside(start, now) + recounted)
 
   claim @started == old @started
   claim @is_on_time
@@ -252,9 +254,9 @@ pub fn Watch.tick(edit self, now: Moment) {
 
   // What was counted longer ago than the gap stays as it was.
   reach = now - @latest.max_gap
-  @ledger.settle(reach)
+  @ledger.close_before(reach)
   prove @ledger.open_from == start
-  prove adds_up(@ledger.settled, old @ledger.settled, (old @ledger).open_outside(start, now))
+  prove adds_up(@ledger.closed, old @ledger.closed, (old @ledger).open_outside(start, now))
   if @changed_from.take() is some(from) {
     @ledger.take_back(from)
     replay(edit @ledger, now, @history, @latest.max_gap)
@@ -269,15 +271,15 @@ pub fn Watch.tick(edit self, now: Moment) {
   spec caught_up = @ledger
 
   // Only what a late line could still change is kept.
-  @ledger.settle(max(reach, @history.complete_until() else reach))
+  @ledger.close_before(max(reach, @history.complete_until() else reach))
   @history.forget_before(@ledger.open_from)
   proof same_verdicts(@history, old @history, @latest.max_gap, now)
   prove if @is_on_time {
-    is_exact(@ledger.settled, @history, gap, @started, @ledger.open_from)
+    is_exact(@ledger.closed, @history, gap, @started, @ledger.open_from)
       and is_exact(@ledger.tally(), @history, gap, @started, now)
   } by {
-    stays_exact(old @ledger, caught_up.settled, old @history, gap, @started, start)
-    stays_exact(caught_up, @ledger.settled, @history, gap, @started, @ledger.open_from)
+    stays_exact(old @ledger, caught_up.closed, old @history, gap, @started, start)
+    stays_exact(caught_up, @ledger.closed, @history, gap, @started, @ledger.open_from)
     stays_exact(caught_up, @ledger.tally(), @history, gap, @started, now)
   }
 
@@ -302,7 +304,7 @@ pub fn Watch.add(edit self, new: Reading, now: Moment) -> ignorable Fate {
   // from before its sensor's last one did. One that's too far ahead leaves its sensor with no value
   // from then. Nothing else in the history changes.
   spec earliest = min(new.time, now)
-  spec start = max(earliest, (old @history).last_read(new.sensor) else earliest)
+  spec start = max(earliest, (old @history).last_counted_from(new.sensor) else earliest)
   claim every sensor: Sensor {
     every time: Moment {
       @history.reading_at(sensor, time)
@@ -342,7 +344,7 @@ pub fn Watch.add_damaged(edit self, sensor: Sensor, now: Moment) {
   claim @tally == old @tally and @now == old @now
   claim is_same_before(@history, old @history, now)
   claim every time: Moment {
-    if time >= max(now, (old @history).last_read(sensor) else now) {
+    if time >= max(now, (old @history).last_counted_from(sensor) else now) {
       @history.reading_at(sensor, time)?.value is none
     }
   }
@@ -361,7 +363,11 @@ pub fn Watch.pass_over(edit self, now: Moment) {
   }
 
   claim @tally == old @tally and @now == old @now
-  claim is_same_before(@history, old @history, min((old @history).newest_from() else now, now))
+  claim is_same_before(
+    @history,
+    old @history,
+    min((old @history).newest_counted_from() else now, now),
+  )
 
   // Once the newest line has begun to count, no moment has a value from before the part.
   claim every time: Moment {
@@ -370,7 +376,8 @@ pub fn Watch.pass_over(edit self, now: Moment) {
     }
   }
 
-  from = min(@history.newest_from() else now, now)  // The clock may have just been set back.
+  // The clock may have just been set back.
+  from = min(@history.newest_counted_from() else now, now)
   for at, sensor in Sensor.all {
     invariant is_same_before(@history, old @history, from)
     invariant every other: Sensor {
@@ -379,7 +386,10 @@ pub fn Watch.pass_over(edit self, now: Moment) {
           .map(held => if Int(other) < at { held.without_value() } else { held })
     }
 
-    invariant every other: Sensor { @history.last_read(other) == (old @history).last_read(other) }
+    invariant every other: Sensor {
+      @history.last_counted_from(other) == (old @history).last_counted_from(other)
+    }
+
     invariant every other: Sensor {
       every time: Moment {
         if Int(other) < at and has_all_begun(old @history, time) {
@@ -399,7 +409,7 @@ fn Watch.withdraw(edit self, sensor: Sensor, reason: Unusable, since: Moment, no
 
   claim @latest.has_withdrawn(old @latest, sensor)
 
-  spec start = max(since, (old @history).last_read(sensor) else since)
+  spec start = max(since, (old @history).last_counted_from(sensor) else since)
   claim every other: Sensor {
     every time: Moment {
       @history.reading_at(other, time)
@@ -462,7 +472,7 @@ spec fn is_extended(after: Ledger, before: Ledger, past: History, max_gap: Gap) 
 fn replay(edit times: Ledger, end: Moment, past: History, max_gap: Gap) {
   proved require times.end >= past.kept_from
 
-  claim times.open_from == old times.open_from and times.settled == old times.settled
+  claim times.open_from == old times.open_from and times.closed == old times.closed
   claim times.end == max(old times.end, end)
   claim times.tally().total() == (old times).tally().total() + (times.end - old times.end)
   claim is_extended(times, old times, past, max_gap)
@@ -506,7 +516,7 @@ fn count_until(edit times: Ledger, end: Moment, readings: Latest, product: Produ
       }
   }
 
-  claim times.open_from == old times.open_from and times.settled == old times.settled
+  claim times.open_from == old times.open_from and times.closed == old times.closed
   claim times.tally().total() == (old times).tally().total() + (times.end - old times.end)
 
   if end <= times.end { return }

@@ -110,7 +110,7 @@ test "another sensor's line is only counted, and the header isn't even that" {
 test "skipped lines and a failure come before the notice that part of the log was passed over" {
   var app = drying(ordinary)
   read_lines(edit app, "2027-01-07T09:00:00Z,feed,10000\n", eight)
-  app.update([Excerpt { follows_skip: true }], eight)
+  app.update([Excerpt { follows_passed_over: true }], eight)
   expect headlines(app)[0] == "UNKNOWN   Feed is dated ahead of this clock"
   expect shows(screen(app), "Feed solids ! unknown")
   expect shows(

@@ -46,9 +46,9 @@ proof fn stays_exact(
   end: Moment,
 ) {
   require start <= times.open_from <= end <= times.end
-  require is_exact(times.settled, past, max_gap, start, times.open_from)
+  require is_exact(times.closed, past, max_gap, start, times.open_from)
   require is_judged(times, past, max_gap, end)
-  require adds_up(sum, times.settled, times.open()[..times.open_before(end)])
+  require adds_up(sum, times.closed, times.open()[..times.open_before(end)])
 
   claim is_exact(sum, past, max_gap, start, end)
 
